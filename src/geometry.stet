@@ -1,0 +1,48 @@
+// Exact plane geometry, in whole centimeters.
+
+pub data Point { x: Int, y: Int }
+pub data Segment { from: Point, to: Point }
+
+// Rounds a position in meters to the nearest centimeter.
+pub fn Point.from_meters(x: F64, y: F64) -> Point { Point { x: centimeters(x), y: centimeters(y) } }
+
+pub fn centimeters(length: F64) -> Int {
+  (length * 100.0).round().to_int() else panic("lengths are checked as the trial is read")
+}
+
+// Returns a polygon's sides. Side i starts at corner i.
+pub fn sides(corners: [Point]) -> List<Segment> {
+  List.filled_by(corners.size, i => Segment {
+    from: corners[i],
+    to: corners[(i + 1) % corners.size],
+  })
+}
+
+// Positive if the point is to the left of the segment's line, negative to its right, and 0 on it.
+fn Segment.turn_to(self, point: Point) -> Int {
+  (@to.x - @from.x) * (point.y - @from.y) - (@to.y - @from.y) * (point.x - @from.x)
+}
+
+fn Segment.has(self, point: Point) -> Bool {
+  @turn_to(point) == 0
+    and min(@from.x, @to.x) <= point.x <= max(@from.x, @to.x)
+    and min(@from.y, @to.y) <= point.y <= max(@from.y, @to.y)
+}
+
+fn Segment.straddles_line_of(self, other: Segment) -> Bool {
+  other.turn_to(@from).sign() * other.turn_to(@to).sign() < 0
+}
+
+// Returns the positions of two sides that cross or touch anywhere but at a corner that joins them.
+pub fn find_crossing(outline: [Segment]) -> (Int, Int)? {
+  for i, side in outline {
+    for j, other in outline {
+      if i == j { continue }
+      crosses = side.straddles_line_of(other) and other.straddles_line_of(side)
+      is_next = j == (i + 1) % outline.size
+      if crosses or (not is_next and side.has(other.from)) { return (min(i, j), max(i, j)) }
+    }
+  }
+
+  none
+}

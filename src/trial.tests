@@ -1,0 +1,52 @@
+import ./samples { terrace }
+
+fn read_with(before: Str, after: Str) -> Trial {
+  expect terrace.contains(before)
+  read(terrace.replace(before, after))
+}
+
+test "a plot has two rows of five trees and one border row, unless the file says otherwise" {
+  expect read(terrace).plot == PlotSize { rows: 2, trees_per_row: 5, border: 1 }
+  expect read_with(`"seed"`, `"plot": {"rows": 3, "border": 0}, "seed"`).plot
+    == PlotSize { rows: 3, trees_per_row: 5, border: 0 }
+}
+
+test "the first corner may be repeated at the end" {
+  last = `{"east": 0, "north": 16}`
+  expect read_with(last, last + `, {"east": 0, "north": 0}`) == read(terrace)
+}
+
+test "a field has to enclose ground" {
+  expect read_with(`"east": 42, "north": 16`, `"east": -9, "north": 8`) fails Mistake.sides_cross(
+    2,
+    4,
+  )
+  expect read_with(
+    `{"east": 42, "north": 16}, {"east": 0, "north": 16}`,
+    `{"east": 0, "north": 0}`,
+  ) fails Mistake.too_few_corners
+}
+
+test "a mistyped position is refused" {
+  expect read_with(`"east": 21`, `"east": 21000`) fails Mistake.too_far(
+    list: "spot_heights",
+    item: 3,
+  )
+  expect read_with(
+    `"seed"`,
+    `"shade_trees": [{"east": 0, "north": 10001, "radius": 1}], "seed"`,
+  ) fails Mistake.too_far(list: "shade_trees", item: 1)
+}
+
+test "varieties need names that differ by more than case and spaces" {
+  expect read_with(`"Dessu"`, `" geisha"`) fails Mistake.repeated_variety(" geisha")
+  expect read_with(`"Dessu"`, `" "`) fails json.Error { path: "varieties[2]", .. }
+  expect read_with(`"74110", "Geisha", "Dessu"`, "") fails Mistake.no_varieties
+}
+
+test "numbers out of range and misspelled names are refused" {
+  expect read_with(`"blocks": 2`, `"blocks": 0`) fails json.Error { path: "blocks", .. }
+  expect read_with(`"in_row": 2`, `"in_row": 0`) fails json.Error { path: "spacing.in_row", .. }
+  expect read_with("1754", "1e999") fails json.Error { path: "spot_heights[2].height", .. }
+  expect read_with(`"seed"`, `"shade_tree": [], "seed"`) fails json.Error { .. }
+}
