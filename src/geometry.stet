@@ -19,9 +19,13 @@ pub fn sides(corners: [Point]) -> List<Segment> {
 }
 
 // Positive if the point is to the left of the segment's line, negative to its right, and 0 on it.
-fn Segment.turn_to(self, point: Point) -> Int {
+pub fn Segment.turn_to(self, point: Point) -> Int {
   (@to.x - @from.x) * (point.y - @from.y) - (@to.y - @from.y) * (point.x - @from.x)
 }
+
+// Whether the segment crosses the level line just above y. So a corner that's exactly at y is
+// counted for only one of the two sides that pass through it.
+pub fn Segment.spans(self, y: Int) -> Bool { (@from.y <= y) != (@to.y <= y) }
 
 fn Segment.has(self, point: Point) -> Bool {
   @turn_to(point) == 0

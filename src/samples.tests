@@ -1,3 +1,14 @@
+import ./geometry { Point }
+import ./ground { Circle, Ground }
+
+// Corners are (x, y), and shade trees are (x, y, radius).
+pub fn ground_of(corners: [(Int, Int)], shade: [(Int, Int, Int)]) -> Ground {
+  Ground {
+    fence: geometry.sides(corners.map(((x, y)) => Point { x, y })),
+    shade: shade.map(((x, y, radius)) => Circle { center: Point { x, y }, radius }),
+  }
+}
+
 // A field of 42 m by 16 m that rises to the north. It holds exactly two strips of three plots.
 pub const terrace = """
   \{

@@ -1,0 +1,99 @@
+// The ground that may be planted, and the exact test of whether a plot is on it.
+import ./geometry { Point, Segment }
+
+// A plot may touch an obstacle or another plot, so its own edges don't count as inside it.
+pub data Rect { left: Int, bottom: Int, right: Int, top: Int }
+pub data Circle { center: Point, radius: Int }
+pub data Ground { fence: List<Segment>, shade: List<Circle> }
+
+pub fn Rect.center(self) -> Point { Point { x: (@left + @right) / 2, y: (@bottom + @top) / 2 } }
+
+pub spec fn Rect.covers(self, x: Int, y: Int) -> Bool {
+  @left <= x <= @right and @bottom <= y <= @top
+}
+
+pub spec fn Circle.shades(self, x: Int, y: Int) -> Bool {
+  (x - @center.x) * (x - @center.x) + (y - @center.y) * (y - @center.y) < @radius * @radius
+}
+
+pub fn Circle.interrupts(self, plot: Rect) -> Bool {
+  claim if not result {
+    every x: Int, y: Int {
+      if plot.covers(x, y) { not @shades(x, y) }
+    }
+  }
+
+  gap_x = max(0, max(plot.left - @center.x, @center.x - plot.right))
+  gap_y = max(0, max(plot.bottom - @center.y, @center.y - plot.top))
+  prove every x: Int, y: Int {
+    if plot.covers(x, y) {
+      gap_x * gap_x + gap_y * gap_y
+        <= (x - @center.x) * (x - @center.x) + (y - @center.y) * (y - @center.y)
+    }
+  } by {
+    farther_squares_larger(gap_x, x - @center.x)
+    farther_squares_larger(gap_y, y - @center.y)
+  }
+
+  gap_x * gap_x + gap_y * gap_y < @radius * @radius
+}
+
+proof fn farther_squares_larger(gap: Int, offset: Int) {
+  claim if 0 <= gap and (gap <= offset or gap <= -offset) { gap * gap <= offset * offset }
+}
+
+// A side misses a plot if it's wholly beyond one edge, or has all four corners on one hand.
+fn cuts_through(side: Segment, plot: Rect) -> Bool {
+  if max(side.from.x, side.to.x) <= plot.left or min(side.from.x, side.to.x) >= plot.right {
+    return false
+  }
+
+  if max(side.from.y, side.to.y) <= plot.bottom or min(side.from.y, side.to.y) >= plot.top {
+    return false
+  }
+
+  turns = [
+    side.turn_to(Point { x: plot.left, y: plot.bottom }),
+    side.turn_to(Point { x: plot.right, y: plot.bottom }),
+    side.turn_to(Point { x: plot.right, y: plot.top }),
+    side.turn_to(Point { x: plot.left, y: plot.top }),
+  ]
+  turns.any(turn => turn < 0) and turns.any(turn => turn > 0)
+}
+
+// Counts the sides to the point's right. A point on the fence may go either way.
+pub fn Ground.encloses(self, point: Point) -> Bool {
+  crossings = @fence.count(side => {
+    side.spans(point.y) and side.turn_to(point).sign() == (side.to.y - side.from.y).sign()
+  })
+
+  crossings % 2 == 1
+}
+
+pub fn Ground.is_clear(self, plot: Rect) -> Bool {
+  claim if result {
+    every tree in @shade {
+      every x: Int, y: Int {
+        if plot.covers(x, y) { not tree.shades(x, y) }
+      }
+    }
+  }
+
+  @encloses(plot.center())
+    and not @fence.any(side => cuts_through(side, plot))
+    and not @shade.any(tree => tree.interrupts(plot))
+}
+
+// Returns the smallest rectangle that holds the field.
+pub fn Ground.bounds(self) -> Rect {
+  start = @fence[0].from
+  var bounds = Rect { left: start.x, bottom: start.y, right: start.x, top: start.y }
+  for side in @fence {
+    bounds.left = min(bounds.left, side.to.x)
+    bounds.bottom = min(bounds.bottom, side.to.y)
+    bounds.right = max(bounds.right, side.to.x)
+    bounds.top = max(bounds.top, side.to.y)
+  }
+
+  bounds
+}
