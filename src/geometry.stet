@@ -27,6 +27,14 @@ pub fn Segment.turn_to(self, point: Point) -> Int {
 // counted for only one of the two sides that pass through it.
 pub fn Segment.spans(self, y: Int) -> Bool { (@from.y <= y) != (@to.y <= y) }
 
+pub fn Segment.x_at(self, y: Int, rounding: Round) -> Int {
+  require @from.y != @to.y
+
+  (low, high) = if @from.y < @to.y { (@from, @to) } else { (@to, @from) }
+  shift = (high.x - low.x).mul_div(y - low.y, high.y - low.y, rounding)
+  low.x + (shift else panic("positions are checked as the trial is read"))
+}
+
 fn Segment.has(self, point: Point) -> Bool {
   @turn_to(point) == 0
     and min(@from.x, @to.x) <= point.x <= max(@from.x, @to.x)

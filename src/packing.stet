@@ -1,0 +1,99 @@
+// Fits equal plots on the ground, in level strips that are one plot deep.
+import ./geometry { Segment }
+import ./ground { Circle, Ground, Rect }
+
+// How many positions a strip is tried at, within the depth of one plot.
+const steps_per_strip = 40
+
+pub type Length = Int where it >= 1
+pub data Footprint { width: Length, depth: Length }
+
+data Span { left: Int, right: Int }
+
+// A stretch of a strip, with plots side by side from `left`.
+data Run { left: Int, bottom: Int, plots: Int }
+
+pub type Packing { footprint: Footprint, runs: List<Run> }
+
+pub fn Packing.plot_count(self) -> Int { @runs.sum(run => run.plots) }
+
+// Lists the plots strip by strip from the bottom, and each strip from the left.
+pub fn Packing.plots(self) -> List<Rect> {
+  @runs.flat_map(run => List.filled_by(run.plots, i => @footprint.at(run.left, run.bottom, i)))
+}
+
+fn Footprint.at(self, run_left: Int, bottom: Int, index: Int) -> Rect {
+  left = run_left + index * @width
+  Rect { left, bottom, right: left + @width, top: bottom + @depth }
+}
+
+// Chooses the strips that hold the most plots. A gap between strips lets the next one clear a shade
+// tree. Of equally good choices, it takes the lowest.
+pub fn pack(ground: Ground, footprint: Footprint) -> Packing {
+  bounds = ground.bounds()
+  steps = (bounds.top - bounds.bottom) * steps_per_strip / footprint.depth + 1
+  bottoms = List.filled_by(steps, step => bounds.bottom + step * footprint.depth / steps_per_strip)
+  counts = bottoms.map(bottom => runs_in_strip(ground, footprint, bottom).sum(run => run.plots))
+
+  // most[step] is the most plots that fit in strips from that step up.
+  var most = List.filled(steps + steps_per_strip, 0)
+  for step in reverse 0..steps {
+    most[step] = max(most[step + 1], counts[step] + most[step + steps_per_strip])
+  }
+
+  var runs = List<Run>(), step = 0
+  while step < steps {
+    if counts[step] > 0 and most[step] == counts[step] + most[step + steps_per_strip] {
+      runs.append(runs_in_strip(ground, footprint, bottoms[step]))
+      step += steps_per_strip
+    } else {
+      step += 1
+    }
+  }
+
+  Packing { footprint, runs }
+}
+
+fn runs_in_strip(ground: Ground, footprint: Footprint, bottom: Int) -> List<Run> {
+  top = bottom + footprint.depth
+  var blocked = ground.fence.filter_map(side => blocked_by_side(side, bottom, top))
+  blocked.append(ground.shade.filter_map(tree => blocked_by_tree(tree, bottom, top)))
+  blocked.sort_by_int(span => span.left)
+
+  var runs = List<Run>(), free_from = (blocked.first() else return []).right
+  for span in blocked {
+    plots = (span.left - free_from) / footprint.width
+
+    // No side enters the gap between two spans, so it's all inside the field or all outside.
+    if plots > 0 and ground.encloses(footprint.at(free_from, bottom, 0).center()) {
+      runs.push(Run { left: free_from, bottom, plots })
+    }
+
+    free_from = max(free_from, span.right)
+  }
+
+  runs
+}
+
+fn blocked_by_side(side: Segment, bottom: Int, top: Int) -> Span? {
+  low = min(side.from.y, side.to.y)
+  high = max(side.from.y, side.to.y)
+  if high <= bottom or low >= top { return none }
+  if low == high {
+    return Span { left: min(side.from.x, side.to.x), right: max(side.from.x, side.to.x) }
+  }
+
+  enters = max(low, bottom)
+  leaves = min(high, top)
+  Span {
+    left: min(side.x_at(enters, :floor), side.x_at(leaves, :floor)),
+    right: max(side.x_at(enters, :ceiling), side.x_at(leaves, :ceiling)),
+  }
+}
+
+fn blocked_by_tree(tree: Circle, bottom: Int, top: Int) -> Span? {
+  gap = max(0, max(bottom - tree.center.y, tree.center.y - top))
+  if gap >= tree.radius { return none }
+  reach = (tree.radius * tree.radius - gap * gap - 1).isqrt() + 1  // The square root, rounded up.
+  Span { left: tree.center.x - reach, right: tree.center.x + reach }
+}

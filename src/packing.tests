@@ -1,0 +1,73 @@
+import ./samples { ground_of }
+
+const small = Footprint { width: 30, depth: 20 }
+
+fn box(width: Int, depth: Int, shade: [(Int, Int, Int)]) -> Ground {
+  ground_of([(0, 0), (width, 0), (width, depth), (0, depth)], shade)
+}
+
+fn corners(packing: Packing) -> List<(Int, Int)> {
+  packing.plots().map(plot => (plot.left, plot.bottom))
+}
+
+type Side = Int where 1 <= it <= 200
+type Size40 = Int where 2 <= it <= 40
+
+test "a bare rectangle is filled" (width: Side, depth: Side, across: Size40, up: Size40) {
+  packing = pack(box(width, depth, []), Footprint { width: across, depth: up })
+  expect packing.plot_count() == (width / across) * (depth / up)
+}
+
+test "plots slide along a strip to pass a shade tree" {
+  expect corners(pack(box(100, 20, [(35, 10, 5)]), small)) == [(0, 0), (40, 0), (70, 0)]
+}
+
+test "a strip moves up to pass a shade tree" {
+  expect corners(pack(box(30, 46, [(15, 23, 3)]), small)) == [(0, 0), (0, 26)]
+}
+
+test "nothing is planted between the arms of a U" {
+  field =
+    ground_of([(0, 0), (100, 0), (100, 40), (70, 40), (70, 20), (30, 20), (30, 40), (0, 40)], [])
+  expect corners(pack(field, small)) == [(0, 0), (30, 0), (60, 0), (0, 20), (70, 20)]
+}
+
+// Tries every position in one strip, from the left.
+fn count_by_sliding(ground: Ground, bottom: Int) -> Int {
+  var count = 0, left = -100
+  while left < 100 {
+    if ground.is_clear(Rect { left, bottom, right: left + 30, top: bottom + 20 }) {
+      count += 1
+      left += 30
+    } else {
+      left += 1
+    }
+  }
+
+  count
+}
+
+type Reach = Int where 5 <= it <= 100
+type Near = Int where -100 <= it <= 100
+
+test "a jagged, shaded field holds as many plots as a slow search finds" (
+  reaches: [Reach; 8],
+  shade: [(Near, Near, Size40); 3],
+) {
+  rays = [(1, 0), (1, 1), (0, 1), (-1, 1), (-1, 0), (-1, -1), (0, -1), (1, -1)]
+  outline = List.filled_by(8, i => (rays[i].0 * reaches[i], rays[i].1 * reaches[i]))
+  field = ground_of(outline, shade.map(((x, y, radius)) => (Int(x), Int(y), Int(radius))))
+  plots = pack(field, small).plots()
+  for i, plot in plots {
+    expect field.is_clear(plot)
+    expect plots[..i].all(other => other.top <= plot.bottom or other.right <= plot.left)
+  }
+
+  var most_below = List.filled(201, 0)  // By height, counted from -100.
+  for top in 20..=200 {
+    with_strip = most_below[top - 20] + count_by_sliding(field, top - 120)
+    most_below[top] = max(most_below[top - 1], with_strip)
+  }
+
+  expect plots.size == most_below[200]
+}
