@@ -1,0 +1,51 @@
+fn at(x: Int, y: Int) -> Position { Vec2 { x: F64(x), y: F64(y) } }
+
+fn grid() -> List<Position> { List.filled_by(25, i => at(i % 5 * 20, i / 5 * 20)) }
+
+fn surveyed(height: fn(Position) -> F64) -> Terrain {
+  Terrain.through(grid().map(position => Spot { position, height: height(position) }))
+    else panic("a grid covers an area")
+}
+
+type Near = Int where -50 <= it <= 150
+type Percent = Int where -60 <= it <= 60
+
+test "an even slope stays even, beyond the spots too" (
+  x: Near,
+  y: Near,
+  east: Percent,
+  north: Percent,
+) {
+  slope = at(east, north).scale(0.01)
+  terrain = surveyed(position => 1800.0 + slope.dot(position))
+  expect (terrain.height_at(at(x, y)) - 1800.0 - slope.dot(at(x, y))).abs() < 0.001
+  match terrain.uphill(grid()) {
+    some(uphill) => expect uphill.dot(slope) > 0.9999 * slope.length()
+    none => expect east == 0 and north == 0
+  }
+}
+
+test "the surface passes through every spot" (heights: [Percent; 25]) {
+  spots = List.filled_by(25, i => Spot { position: grid()[i], height: F64(heights[i]) })
+  terrain = Terrain.through(spots) else panic("a grid covers an area")
+  for spot in spots {
+    expect (terrain.height_at(spot.position) - spot.height).abs() < 0.001
+  }
+}
+
+test "on a ridge, uphill is across the ridge" {
+  terrain = surveyed(position => 1800.0 - 0.2 * (position.x - 40.0).abs())
+  expect terrain.uphill(grid()) is some(uphill) and uphill.x.abs() > 0.999
+}
+
+test "spots in a line don't make a surface" {
+  count = each(0..6)
+  expect Terrain.through(List.filled_by(count, i => Spot { position: at(i, 2 * i), height: 1.0 }))
+    is none
+}
+
+test "two close spots and a distant one give a finite height" {
+  spots = [at(0, 0), at(1, 1), at(9000, 0)].map(position => Spot { position, height: position.y })
+  terrain = Terrain.through(spots) else panic("they cover an area")
+  expect (terrain.height_at(Vec2 { x: 0.5, y: 0.5 }) - 0.5).abs() < 0.001
+}
