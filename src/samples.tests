@@ -1,5 +1,6 @@
 import ./geometry { Point }
 import ./ground { Circle, Ground }
+import ./trial { Corner, PlotSize, ShadeTree, Spacing, SpotHeight, Trial }
 
 // Corners are (x, y), and shade trees are (x, y, radius).
 pub fn ground_of(corners: [(Int, Int)], shade: [(Int, Int, Int)]) -> Ground {
@@ -26,3 +27,54 @@ pub const terrace = """
     "seed": 7
   }
   """
+
+type Reach = Int where 15 <= it <= 45
+type Offset = Int where -30 <= it <= 30
+type Few = Int where 1 <= it <= 4
+type Border = Int where 0 <= it <= 1
+type Gap = Int where 150 <= it <= 300
+
+// A generated trial: an uneven, seven-cornered field with shade trees, at UTM coordinates.
+pub data Hill {
+  reaches: [Reach; 7],
+  heights: [Offset; 7],
+  shade: [(Offset, Offset, Few); 3],
+  is_clockwise: Bool,
+  gaps: (Gap, Gap),
+  plot: (Few, Few, Border),
+  varieties: Few,
+  blocks: Few,
+  seed: Int,
+}
+
+pub fn Hill.trial(self) -> Trial {
+  east = 256_000.0
+  north = 848_000.0
+  field = List.filled_by(7, i => {
+    angle = F64(i) * if @is_clockwise { -0.9 } else { 0.9 }
+    reach = F64(@reaches[i])
+    Corner { east: east + reach * angle.cos(), north: north + reach * angle.sin() }
+  })
+
+  Trial {
+    field,
+    spot_heights: List.filled_by(7, i => SpotHeight {
+      east: field[i].east,
+      north: field[i].north,
+      height: 1750.0 + F64(@heights[i]) / 4.0,
+    }),
+    shade_trees: @shade.map(((x, y, radius)) => ShadeTree {
+      east: east + F64(x),
+      north: north + F64(y),
+      radius: F64(radius),
+    }),
+    spacing: Spacing {
+      in_row: trial.Meters.units(@gaps.0),
+      between_rows: trial.Meters.units(@gaps.1),
+    },
+    plot: PlotSize { rows: @plot.0, trees_per_row: @plot.1, border: @plot.2 },
+    varieties: List.filled_by(@varieties, i => "V{i}"),
+    blocks: @blocks,
+    seed: @seed,
+  }
+}

@@ -1,7 +1,9 @@
 // The researcher's file, and the checks that it has to pass. Its lengths are in meters.
 import json { Json }
 import unicode
+import vectors { Vec2 }
 import ./geometry { Point }
+import ./terrain { Position, Spot, Terrain }
 
 // A point farther than this from the field is a mistyped number. The limit also keeps the exact
 // geometry's products well inside an Int.
@@ -10,6 +12,7 @@ const max_reach = 10_000.0
 pub type Coordinate = F64 where -10_000_000.0 <= it <= 10_000_000.0  // Any UTM position fits.
 pub type Height = F64 where -10_000.0 <= it <= 10_000.0
 pub type Radius = F64 where 0.01 <= it <= max_reach
+pub type Bearing = F64 where 0.0 <= it <= 360.0
 pub type Meters = Decimal(2)
 pub type Gap = Meters where 0.1 <= it <= 100
 pub type TreeCount = Int where 1 <= it <= 10_000
@@ -31,6 +34,7 @@ pub data Trial {
   spot_heights: List<SpotHeight>,
   shade_trees: List<ShadeTree> = [],
   spacing: Spacing,
+  row_bearing: Bearing? = none,
   plot: PlotSize = PlotSize {},
   varieties: List<Name>,
   blocks: BlockCount,
@@ -39,11 +43,21 @@ pub data Trial {
 
 pub Trial is Json
 
+pub fn Corner.position(self) -> Position { Vec2 { x: @east, y: @north } }
+pub fn SpotHeight.position(self) -> Position { Vec2 { x: @east, y: @north } }
+pub fn ShadeTree.position(self) -> Position { Vec2 { x: @east, y: @north } }
+
+pub fn Trial.terrain(self) -> Terrain {
+  spots = @spot_heights.map(spot => Spot { position: spot.position(), height: spot.height })
+  Terrain.through(spots) else fail Mistake.spots_in_line
+}
+
 // Corners and list items are numbered from 1.
 pub type Mistake =
   | too_few_corners
   | sides_cross(Int, Int)
   | too_far(list: Text, item: Int)
+  | spots_in_line
   | no_varieties
   | repeated_variety(Text)
 
@@ -52,6 +66,7 @@ pub fn Mistake.message(self) -> Text {
     :too_few_corners => "the field needs at least 3 corners"
     :sides_cross(first, second) => "the field's sides from corners {first} and {second} cross or touch; list each corner once, in order around the field"
     :too_far(list, item) => "item {item} of {list} is over 10 km from the field's first corner"
+    :spots_in_line => "the slope needs at least 3 spot heights that aren't in one line"
     :no_varieties => "the trial needs at least one variety"
     :repeated_variety(name) => "the variety {name} is listed twice"
   }
@@ -64,20 +79,18 @@ pub fn read(source: [u8]) -> Trial {
   if trial.field.size > 1 and trial.field.first() == trial.field.last() { _ = trial.field.pop() }
 
   if trial.field.size < 3 { fail Mistake.too_few_corners }
-  origin = trial.field[0]
-  check_reach(origin, "field", trial.field.map(corner => (corner.east, corner.north)))
-  check_reach(origin, "spot_heights", trial.spot_heights.map(spot => (spot.east, spot.north)))
-  check_reach(origin, "shade_trees", trial.shade_trees.map(tree => (tree.east, tree.north)))
+  origin = trial.field[0].position()
+  check_reach(origin, "field", trial.field.map(corner => corner.position()))
+  check_reach(origin, "spot_heights", trial.spot_heights.map(spot => spot.position()))
+  check_reach(origin, "shade_trees", trial.shade_trees.map(tree => tree.position()))
   check_outline(trial.field)
   check_varieties(trial.varieties)
   trial
 }
 
-fn check_reach(origin: Corner, list: Str, positions: [(F64, F64)]) {
-  for at, (east, north) in positions {
-    if (east - origin.east).hypot(north - origin.north) > max_reach {
-      fail Mistake.too_far(list: list, item: at + 1)
-    }
+fn check_reach(origin: Position, list: Str, positions: [Position]) {
+  for at, position in positions {
+    if (position - origin).length() > max_reach { fail Mistake.too_far(list: list, item: at + 1) }
   }
 }
 

@@ -50,3 +50,8 @@ test "numbers out of range and misspelled names are refused" {
   expect read_with("1754", "1e999") fails json.Error { path: "spot_heights[2].height", .. }
   expect read_with(`"seed"`, `"shade_tree": [], "seed"`) fails json.Error { .. }
 }
+
+test "spot heights along one line are refused" {
+  expect read_with(`"east": 21, "north": 16`, `"east": 21, "north": 0`)
+    .terrain() fails Mistake.spots_in_line
+}

@@ -1,0 +1,41 @@
+// The plan's own axes: x runs along the rows, and y across them, a quarter turn to the left.
+import vectors { Vec2 }
+import ./geometry { Point }
+import ./ground { Circle, Ground }
+import ./terrain { Position }
+import ./trial { Trial }
+
+pub data Frame {
+  origin: Position,
+  along: Position,  // a unit vector
+}
+
+pub fn Frame.across(self) -> Position { Vec2 { x: -@along.y, y: @along.x } }
+
+pub fn Frame.to_plan(self, position: Position) -> Point {
+  offset = position - @origin
+  Point.from_meters(offset.dot(@along), offset.dot(@across()))
+}
+
+pub fn Frame.to_survey(self, point: Point) -> Position {
+  @origin + @along.scale(F64(point.x) / 100.0) + @across().scale(F64(point.y) / 100.0)
+}
+
+// The direction of x, in degrees clockwise from north.
+pub fn Frame.bearing(self) -> F64 {
+  degrees = @along.x.atan2(@along.y).to_degrees()
+  if degrees < 0.0 { degrees + 360.0 } else { degrees }
+}
+
+pub fn Frame.ground(self, trial: Trial) -> Ground {
+  Ground {
+    fence: geometry.sides(trial.field.map(corner => @to_plan(corner.position()))),
+    shade: trial.shade_trees.map(tree => {
+      Circle { center: @to_plan(tree.position()), radius: geometry.centimeters(tree.radius) }
+    }),
+  }
+}
+
+pub fn direction_of_bearing(degrees: F64) -> Position {
+  Vec2 { x: degrees.to_radians().sin(), y: degrees.to_radians().cos() }
+}

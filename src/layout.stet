@@ -1,0 +1,99 @@
+// Chooses the direction of the rows, and fits the plots.
+import vectors { Vec2 }
+import ./frame { Frame }
+import ./geometry { Point }
+import ./ground { Ground, Rect }
+import ./packing
+import ./planting { Pattern }
+import ./terrain { Position, Terrain }
+import ./trial { Trial }
+
+const degrees_between_tries = 5
+const sides_tried = 8     // the longest ones
+const slope_samples = 32  // each way, across the field
+
+pub data Layout {
+  frame: Frame,
+  ground: Ground,
+  plots: List<Rect>,          // all that fit, which may be more than the trial needs
+  degrees_off_contour: F64?,  // none on flat ground
+}
+
+// The most that fit in any direction.
+pub data TooSmall { blocks: Int, plots: Int }
+
+// Takes the direction nearest to the contour in which the blocks fit. The directions don't depend
+// on how many blocks are asked for, so a request for `TooSmall.blocks` succeeds.
+pub fn fit(trial: Trial, terrain: Terrain) -> Layout {
+  footprint = Pattern.for_trial(trial).footprint()
+  uphill = terrain.uphill(places_in_field(trial))
+  var most_plots = 0
+  for frame in frames_to_try(trial, uphill) {
+    ground = frame.ground(trial)
+    packed = packing.pack(ground, footprint)
+    if packed.plot_count() / trial.varieties.size >= trial.blocks {
+      degrees_off_contour = uphill.map(up => degrees_between(frame.across(), up))
+      return Layout { frame, ground, plots: packed.plots(), degrees_off_contour }
+    }
+
+    most_plots = max(most_plots, packed.plot_count())
+  }
+
+  fail TooSmall { blocks: most_plots / trial.varieties.size, plots: most_plots }
+}
+
+fn degrees_between(a: Position, b: Position) -> F64 {
+  a.cross(b).abs().atan2(a.dot(b)).to_degrees()
+}
+
+fn places_in_field(trial: Trial) -> List<Position> {
+  north_up = Frame { origin: trial.field[0].position(), along: Vec2 { x: 1.0, y: 0.0 } }
+  ground = north_up.ground(trial)
+  bounds = ground.bounds()
+  grid = List.filled_by(slope_samples * slope_samples, i => Point {
+    x: middle_of_part(bounds.left, bounds.right, i % slope_samples),
+    y: middle_of_part(bounds.bottom, bounds.top, i / slope_samples),
+  })
+
+  grid.filter(point => ground.encloses(point)).map(point => north_up.to_survey(point))
+}
+
+fn middle_of_part(low: Int, high: Int, index: Int) -> Int {
+  low + (high - low) * (2 * index + 1) / (2 * slope_samples)
+}
+
+// Lists the best frame first. Each has y pointing uphill, or on flat ground northward.
+fn frames_to_try(trial: Trial, uphill: Position?) -> List<Frame> {
+  north: Position = Vec2 { x: 0.0, y: 1.0 }
+  up = uphill else north
+  var frames = row_directions(trial, uphill).map(direction => Frame {
+    origin: trial.field[0].position(),
+    along: if direction.cross(up) < 0.0 { direction.scale(-1.0) } else { direction },
+  })
+
+  if uphill is not none { frames.sort_by(frame => degrees_between(frame.across(), up)) }
+  frames
+}
+
+// The field's own sides come first, longest first, so flat ground is planted square to its fence.
+fn row_directions(trial: Trial, uphill: Position?) -> List<Position> {
+  if trial.row_bearing is some(bearing) { return [frame.direction_of_bearing(bearing)] }
+
+  corners = trial.field.map(corner => corner.position())
+  var sides = List.filled_by(corners.size, i => corners[(i + 1) % corners.size] - corners[i])
+  sides.sort_by(side => -side.length())
+
+  var directions = List<Position>()
+  for side in sides.first_items(sides_tried) {
+    along = side.scale(1.0 / side.length())
+    directions.push(along)
+    directions.push(Vec2 { x: -along.y, y: along.x })
+  }
+
+  contour = if uphill is some(up) { up.y.atan2(-up.x).to_degrees() } else { 0.0 }
+  for turn in 0..180 by degrees_between_tries {
+    directions.push(frame.direction_of_bearing(contour + F64(turn)))
+  }
+
+  directions
+}

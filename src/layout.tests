@@ -1,0 +1,68 @@
+import ./samples { terrace }
+import ./trial { Corner, SpotHeight }
+
+// The terrace, on a plane that rises by these amounts in each meter.
+fn tilted(east: F64, north: F64, blocks: Int) -> Trial {
+  base = trial.read(terrace)
+  spot_heights = base.spot_heights.map(spot => SpotHeight {
+    ..spot,
+    height: 1750.0 + east * spot.east + north * spot.north,
+  })
+
+  Trial { ..base, spot_heights, blocks }
+}
+
+fn layout_of(request: Trial) -> Layout { fit(request, request.terrain()) }
+
+fn is_near(value: F64?, expected: F64) -> Bool { value is some(x) and (x - expected).abs() < 0.1 }
+
+test "rows follow the contour, with uphill on their left" {
+  expect is_near(layout_of(tilted(0.0, 0.2, 2)).frame.bearing(), 90.0)
+  expect is_near(layout_of(tilted(0.0, -0.2, 2)).frame.bearing(), 270.0)
+
+  // Two plots fit askew.
+  askew = layout_of(Trial { ..tilted(-0.01, 0.2, 1), varieties: ["A", "B"] })
+  expect is_near(askew.frame.bearing(), 87.14) and is_near(askew.degrees_off_contour, 0.0)
+}
+
+test "rows turn off the contour only if the blocks need it" {
+  full = layout_of(tilted(-0.01, 0.2, 2))
+  expect is_near(full.frame.bearing(), 90.0) and is_near(full.degrees_off_contour, 2.86)
+}
+
+test "on flat ground, rows follow the longest side" {
+  flat = layout_of(tilted(0.0, 0.0, 1))
+  expect is_near(flat.frame.bearing(), 90.0) and flat.degrees_off_contour is none
+}
+
+test "a given bearing is kept, even if fewer blocks fit" {
+  expect layout_of(Trial { ..tilted(0.0, 0.2, 2), row_bearing: 0.0 }) fails TooSmall {
+    blocks: 1,
+    plots: 5,
+  }
+}
+
+test "a field that's too small says what it holds" {
+  expect layout_of(tilted(0.0, 0.2, each(3, Int.max_value()))) fails TooSmall {
+    blocks: 2,
+    plots: 6,
+  }
+
+  field = [(0.0, 0.0), (9.0, 0.0), (0.0, 9.0)].map(((east, north)) => Corner { east, north })
+  expect layout_of(Trial { ..tilted(0.0, 0.2, 1), field }) fails TooSmall { blocks: 0, plots: 0 }
+}
+
+test "the number of blocks that's offered fits, and one more doesn't" (hill: samples.Hill) {
+  request = hill.trial()
+  _ = layout_of(Trial { ..request, blocks: 9999 }) catch TooSmall(most) {
+    if most.blocks > 0 {
+      layout = layout_of(Trial { ..request, blocks: most.blocks })
+      expect layout.plots.size >= most.blocks * request.varieties.size
+    }
+
+    expect layout_of(Trial { ..request, blocks: most.blocks + 1 }) fails TooSmall { .. }
+    return
+  }
+
+  expect false
+}
