@@ -1,0 +1,88 @@
+// Gathers plots into blocks by height, and draws their varieties.
+import random { Rng }
+import ./ground { Rect }
+
+// A place where a plot fits, with the height of its center in centimeters.
+pub data Site { rect: Rect, height: Int }
+
+// `block` counts from 0 at the lowest, and `variety` is a position in the trial's list.
+pub data Plot { site: Site, block: Int, variety: Int }
+
+// Picks `count` blocks of `size` sites each, lowest first, so that the blocks' ranges of height add
+// up to the least possible. The sites that suit no block are left out.
+pub fn gather(take sites: List<Site>, count: Int, size: Int) -> List<List<Site>> {
+  require count >= 0 and size >= 1 and count * size <= sites.size
+  claim result.size == count
+  claim every block in result { block.size == size }
+
+  // Blocks never gain by interleaving, so each is a run of the sorted sites. The sort is stable,
+  // which keeps neighbors together on flat ground.
+  sites.sort_by_int(site => site.height)
+  starts = level_runs(sites.map(site => site.height), count, size)
+  List.filled_by(count, block => List.filled_by(size, i => sites[starts[block] + i]))
+}
+
+// Returns where each run starts. Run r starts at r * size, plus the heights skipped before it.
+fn level_runs(heights: [Int], count: Int, size: Int) -> List<Int> {
+  spare = heights.size - count * size
+
+  // After each round, least[s] is the least total range of the runs so far, with at most s skipped.
+  // improves[r][s] says whether it took skipping all s before run r to reach that.
+  var least = List.filled(spare + 1, 0), improves = List<List<Bool>>()
+  for run in 0..count {
+    var improved = List.filled(spare + 1, false)
+    for skipped in 0..=spare {
+      start = run * size + skipped
+      total = least[skipped] + heights[start + size - 1] - heights[start]
+      improved[skipped] = skipped == 0 or total < least[skipped - 1]
+      least[skipped] = if improved[skipped] { total } else { least[skipped - 1] }
+    }
+
+    improves.push(improved)
+  }
+
+  var starts = List.filled(count, 0), skipped = spare
+  for run in reverse 0..count {
+    while not improves[run][skipped] { skipped -= 1 }
+    starts[run] = run * size + skipped
+  }
+
+  starts
+}
+
+// The rule of a complete block design.
+pub spec fn is_complete(plots: [Plot], blocks: Int, varieties: Int) -> Bool {
+  plots.size == blocks * varieties and every block in 0..blocks {
+    every variety in 0..varieties {
+      plots.count(plot => plot.block == block and plot.variety == variety) == 1
+    }
+  }
+}
+
+// Shuffles the varieties afresh for each block.
+pub fn randomize(blocks: [List<Site>], varieties: Size, seed: Int) -> List<Plot> {
+  require every sites in blocks { sites.size == varieties }
+  claim is_complete(result, blocks.size, varieties)
+
+  var rng = random.new(seed), plots = List<Plot>()
+  for block, sites in blocks {
+    invariant is_complete(plots, block, varieties)
+    invariant every plot in plots { plot.block < block }
+
+    plots.append(draw_block(edit rng, block, sites))
+  }
+
+  plots
+}
+
+// Variety i gets the i-th site of a shuffled list, which is as fair as shuffling the varieties.
+fn draw_block(edit rng: Rng, block: Int, take sites: List<Site>) -> List<Plot> {
+  claim result.size == (old sites).size
+  claim every plot in result { plot.block == block }
+  claim every variety in 0..result.size { result.count(plot => plot.variety == variety) == 1 }
+
+  rng.shuffle(edit sites)
+  var plots = List<Plot>()
+  for variety, site in sites { plots.push(Plot { site, block, variety }) }
+  plots
+}
