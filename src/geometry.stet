@@ -18,6 +18,10 @@ pub fn sides(corners: [Point]) -> List<Segment> {
   })
 }
 
+pub fn Segment.length(self) -> Int {
+  centimeters(F64(@to.x - @from.x).hypot(F64(@to.y - @from.y)) / 100.0)
+}
+
 // Positive if the point is to the left of the segment's line, negative to its right, and 0 on it.
 pub fn Segment.turn_to(self, point: Point) -> Int {
   (@to.x - @from.x) * (point.y - @from.y) - (@to.y - @from.y) * (point.x - @from.x)

@@ -1,0 +1,61 @@
+// How to find the plots on the ground with a tape: a baseline between two pegs on the fence, and a
+// distance along it and off it for each plot. Distances are level, and in centimeters.
+import ./geometry { Point, Segment }
+import ./ground { Ground, Rect }
+
+// A tape can't be stretched closer than this to the center of a shade tree.
+const trunk_radius = 50
+
+// The peg is `distance` along the fence from one corner toward the next. Corners count from 1.
+pub data Peg { at: Point, from_corner: Int, to_corner: Int, distance: Int }
+
+// It's parallel to the rows, with `start` on the left.
+pub data Baseline { start: Peg, end: Peg }
+
+// The place of a plot's bottom left corner. `offset` is positive to the left, seen from the start.
+pub data Stake { along: Int, offset: Int }
+
+pub fn Baseline.length(self) -> Int { @end.at.x - @start.at.x }
+
+pub fn Baseline.stake(self, plot: Rect) -> Stake {
+  Stake { along: plot.left - @start.at.x, offset: plot.bottom - @start.at.y }
+}
+
+// Runs the baseline along the foot of a strip of plots. It prefers a line that can be walked, and
+// then one that's long beside its offsets, since a slip at a peg then moves the stakes least.
+pub fn choose_baseline(ground: Ground, plots: [Rect]) -> Baseline {
+  require not plots.is_empty()
+
+  levels = Set.of(plots.map(plot => plot.bottom)).keys().sorted()
+  scored = levels.map(y => {
+    pegs = pegs_at(ground, y)
+    line = Baseline { start: pegs[0], end: pegs[pegs.size - 1] }
+    meets_trunk = ground.shade.any(tree => {
+      (tree.center.y - y).abs() < trunk_radius and line.start.at.x < tree.center.x < line.end.at.x
+    })
+
+    farthest = max(y - levels[0], levels[levels.size - 1] - y)
+    (line, (meets_trunk or pegs.size > 2, F64(farthest) / F64(line.length())))
+  })
+
+  (scored.min_by(((_, score)) => score) else panic("there's a plot")).0
+}
+
+// Returns the places where the fence crosses a level line, from the left.
+fn pegs_at(ground: Ground, y: Int) -> List<Peg> {
+  var pegs = List<Peg>()
+  for index, side in ground.fence {
+    if not side.spans(y) { continue }
+    at = Point { x: side.x_at(y, :half_even), y }
+    distance = Segment { from: side.from, to: at }.length()
+    pegs.push(Peg {
+      at,
+      from_corner: index + 1,
+      to_corner: (index + 1) % ground.fence.size + 1,
+      distance,
+    })
+  }
+
+  pegs.sort_by(peg => peg.at.x)
+  pegs
+}
