@@ -19,8 +19,14 @@ pub data Layout {
   degrees_off_contour: F64?,  // none on flat ground
 }
 
-// The most that fit in any direction.
-pub data TooSmall { blocks: Int, plots: Int }
+// `blocks` and `plots` are the most that fit in any direction.
+pub data TooSmall { blocks: Int, plots: Int, blocks_wanted: Int, varieties: Int }
+
+pub fn TooSmall.message(self) -> Text {
+  blocks = @blocks.with_noun("block", "blocks")
+  plots = @plots.with_noun("plot", "plots")
+  "could fit {blocks} of the {@blocks_wanted} requested: there's room for {plots}, and each block needs {@varieties}"
+}
 
 // Takes the direction nearest to the contour in which the blocks fit. The directions don't depend
 // on how many blocks are asked for, so a request for `TooSmall.blocks` succeeds.
@@ -39,7 +45,13 @@ pub fn fit(trial: Trial, terrain: Terrain) -> Layout {
     most_plots = max(most_plots, packed.plot_count())
   }
 
-  fail TooSmall { blocks: most_plots / trial.varieties.size, plots: most_plots }
+  varieties = trial.varieties.size
+  fail TooSmall {
+    blocks: most_plots / varieties,
+    plots: most_plots,
+    blocks_wanted: trial.blocks,
+    varieties,
+  }
 }
 
 fn degrees_between(a: Position, b: Position) -> F64 {

@@ -39,6 +39,7 @@ test "a given bearing is kept, even if fewer blocks fit" {
   expect layout_of(Trial { ..tilted(0.0, 0.2, 2), row_bearing: 0.0 }) fails TooSmall {
     blocks: 1,
     plots: 5,
+    ..,
   }
 }
 
@@ -46,10 +47,15 @@ test "a field that's too small says what it holds" {
   expect layout_of(tilted(0.0, 0.2, each(3, Int.max_value()))) fails TooSmall {
     blocks: 2,
     plots: 6,
+    ..,
   }
 
   field = [(0.0, 0.0), (9.0, 0.0), (0.0, 9.0)].map(((east, north)) => Corner { east, north })
-  expect layout_of(Trial { ..tilted(0.0, 0.2, 1), field }) fails TooSmall { blocks: 0, plots: 0 }
+  expect layout_of(Trial { ..tilted(0.0, 0.2, 1), field }) fails TooSmall {
+    blocks: 0,
+    plots: 0,
+    ..,
+  }
 }
 
 test "the number of blocks that's offered fits, and one more doesn't" (hill: samples.Hill) {

@@ -1,10 +1,12 @@
 // coffee-trial TRIAL
 //
-// Exits with 2 if the trial can't be read.
+// Exits with 1 if the blocks don't fit, and 2 if the trial can't be read.
 import cli
 import io
 import json
 import system
+import ./layout
+import ./plan
 import ./trial
 
 // Plans a randomized coffee variety trial on a sloping field.
@@ -20,14 +22,15 @@ fn report(exit_code: u8, message: Str) -> u8 {
 
 fn main() -> u8 {
   options = cli.read<Options>("coffee-trial") catch e { return cli.report(e) }
-  request = trial.read(io.read(options.trial.path())) catch e {
+  made = plan.make(trial.read(io.read(options.trial.path()))) catch e {
     return match e {
+      layout.TooSmall(room) => report(1, room.message())
       io.Error(reason) => report(2, "{reason}")
       json.Error(reason) => report(2, "{reason}")
       trial.Mistake(mistake) => report(2, mistake.message())
     }
   }
 
-  Console.print("{request.blocks} blocks of {request.varieties.size} varieties")
+  Console.print("{made.plots.size} plots, {made.tags.size} tags")
   0
 }

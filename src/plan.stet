@@ -1,0 +1,107 @@
+// Puts the steps together, from a trial to the plan that's drawn.
+import ./blocks { Plot, Site }
+import ./frame { Frame }
+import ./geometry
+import ./ground { Ground, Rect }
+import ./layout
+import ./planting { Pattern }
+import ./staking { Baseline }
+import ./terrain { Terrain }
+import ./trial { Trial }
+import ./walk { Tag }
+
+pub data Plan {
+  trial: Trial,
+  terrain: Terrain,
+  frame: Frame,
+  ground: Ground,
+  pattern: Pattern,
+  plots: List<Plot>,  // A plot's number is its position, plus 1.
+  tags: List<Tag>,
+  baseline: Baseline,
+  spare_plots: Int,
+  degrees_off_contour: F64?,
+}
+
+pub fn make(trial: Trial) -> Plan {
+  // Every variety appears exactly once in every block.
+  claim if succeeds {
+    blocks.is_complete(result.plots, trial.blocks, trial.varieties.size)
+  }
+
+  // Every plot has the number of measured trees that was asked for.
+  claim if succeeds {
+    every plot in 0..result.plots.size {
+      result.tags.count(tag => tag.plot == plot) == trial.plot.rows * trial.plot.trees_per_row
+    }
+  }
+
+  // No plot is interrupted, and no two overlap. These hold because `check_ground` runs on each
+  // call.
+  claim if succeeds {
+    every plot in result.plots { result.ground.is_clear(plot.site.rect) }
+  }
+
+  claim if succeeds { are_apart(result.plots) }
+
+  terrain = trial.terrain()
+  fitted = layout.fit(trial, terrain)
+  sites = fitted.plots.map(rect => {
+    height = terrain.height_at(fitted.frame.to_survey(rect.center()))
+    Site { rect, height: geometry.centimeters(height) }
+  })
+
+  groups = blocks.gather(sites, trial.blocks, trial.varieties.size)
+  var plots = blocks.randomize(groups, trial.varieties.size, trial.seed)
+  plots.sort_by(plot => (plot.site.rect.bottom, plot.site.rect.left))
+  check_ground(plots, fitted.ground)
+
+  pattern = Pattern.for_trial(trial)
+  rects = plots.map(plot => plot.site.rect)
+  Plan {
+    trial,
+    terrain,
+    frame: fitted.frame,
+    ground: fitted.ground,
+    pattern,
+    plots,
+    tags: walk.tag_trees(rects, pattern),
+    baseline: staking.choose_baseline(fitted.ground, rects),
+    spare_plots: fitted.plots.size - rects.size,
+    degrees_off_contour: fitted.degrees_off_contour,
+  }
+}
+
+spec fn are_apart(plots: [Plot]) -> Bool {
+  every later in 0..plots.size {
+    every earlier in 0..later {
+      plots[earlier].site.rect.top <= plots[later].site.rect.bottom
+        or plots[earlier].site.rect.right <= plots[later].site.rect.left
+    }
+  }
+}
+
+// The packing proposes plots by its own arithmetic, and this decides. It takes the plots in strips
+// from the bottom, each from the left.
+fn check_ground(plots: [Plot], ground: Ground) {
+  claim every plot in plots { ground.is_clear(plot.site.rect) }
+  claim are_apart(plots)
+
+  for at, plot in plots {
+    invariant are_apart(plots[..at])
+    invariant every earlier in 0..at - 1 {
+      comes_before(plots[earlier].site.rect, plots[at - 1].site.rect)
+    }
+
+    rect = plot.site.rect
+    if not ground.is_clear(rect) { panic("a fitted plot is interrupted") }
+    if at > 0 and not comes_before(plots[at - 1].site.rect, rect) { panic("fitted plots overlap") }
+  }
+}
+
+fn comes_before(first: Rect, second: Rect) -> Bool {
+  is_same_strip = first.bottom == second.bottom and first.top == second.top
+  second.left < second.right
+    and second.bottom < second.top
+    and (first.top <= second.bottom or (is_same_strip and first.right <= second.left))
+}

@@ -1,0 +1,77 @@
+import ./samples { Hill, terrace }
+import ./terrain { Position }
+
+test "each strip of the terrace is a block" {
+  made = make(trial.read(terrace))
+  expect made.plots.map(plot => plot.block) == [0, 0, 0, 1, 1, 1]
+  expect made.plots.map(plot => plot.site.height) == List.filled(3, 175100) + List.filled(3, 175300)
+  expect made.tags.size == 60 and made.spare_plots == 0
+}
+
+test "the seed changes the varieties, and nothing else" {
+  request = trial.read(terrace)
+  first = make(request)
+  second = make(Trial { ..request, seed: 8 })
+  expect first.plots.map(plot => plot.site) == second.plots.map(plot => plot.site)
+  expect first.plots.map(plot => plot.variety) != second.plots.map(plot => plot.variety)
+}
+
+// Adds up the angles that the sides subtend, which is a full turn from inside.
+fn is_in_field(request: Trial, place: Position) -> Bool {
+  var turned = 0.0
+  for i, corner in request.field {
+    from = corner.position() - place
+    to = request.field[(i + 1) % request.field.size].position() - place
+    turned += from.cross(to).atan2(from.dot(to))
+  }
+
+  turned.abs() > 3.0
+}
+
+fn peg_position(request: Trial, peg: staking.Peg) -> Position {
+  from = request.field[peg.from_corner - 1].position()
+  side = request.field[peg.to_corner - 1].position() - from
+  from + side.scale(F64(peg.distance) / 100.0 / side.length())
+}
+
+// This works in the researcher's own coordinates, from the distances alone.
+test "staked with a tape, the plots are where they're drawn, in the field and out of the shade" (
+  hill: Hill,
+) {
+  request = hill.trial()
+  made = make(request) catch layout.TooSmall(_) { return }
+  start = peg_position(request, made.baseline.start)
+  line = peg_position(request, made.baseline.end) - start
+  tape = Frame { origin: start, along: line.scale(1.0 / line.length()) }
+
+  for plot in made.plots {
+    rect = plot.site.rect
+    stake = made.baseline.stake(rect)
+    staked = tape.to_survey(geometry.Point { x: stake.along, y: stake.offset })
+    drawn = made.frame.to_survey(geometry.Point { x: rect.left, y: rect.bottom })
+    expect (staked - drawn).length() < 0.05
+
+    // Turning the field rounds it to the centimeter, so the edge is tried 1 cm in.
+    for i in 0..121 {
+      place = made.frame.to_survey(geometry.Point {
+        x: rect.left + 1 + (rect.right - rect.left - 2) * (i % 11) / 10,
+        y: rect.bottom + 1 + (rect.top - rect.bottom - 2) * (i / 11) / 10,
+      })
+
+      expect is_in_field(request, place)
+      expect request.shade_trees.all(tree => (tree.position() - place).length() >= tree.radius)
+    }
+  }
+}
+
+test "the walk reaches each measured tree once, and never turns back within a row" (hill: Hill) {
+  made = make(hill.trial()) catch layout.TooSmall(_) { return }
+  route = made.tags.map(tag => tag.at)
+  measured = made.plots.flat_map(plot => made.pattern.measured_trees(plot.site.rect))
+  expect Set.of(route) == Set.of(measured) and Set.of(route).size == route.size
+  expect route.map(at => at.y).is_sorted()
+  for row in route.chunks_by(at => at.y) {
+    xs = row.map(at => at.x)
+    expect xs.is_sorted() or xs.reversed().is_sorted()
+  }
+}
