@@ -1,36 +1,48 @@
-// coffee-trial TRIAL
+// coffee-trial TRIAL [--out FILE]
 //
-// Exits with 1 if the blocks don't fit, and 2 if the trial can't be read.
+// Exits with 1 if the blocks don't fit, 2 for a mistake in the command or the trial, and 3 if the
+// drawing can't be written.
 import cli
 import io
 import json
 import system
 import ./layout
 import ./plan
+import ./sheet
 import ./trial
 
-// Plans a randomized coffee variety trial on a sloping field.
+// Plans a randomized coffee variety trial on a sloping field, and draws it as an SVG.
 data Options {
   trial: cli.File,  // the JSON file that describes the field and the trial
+  out: cli.File?,   // save the drawing here instead of printing it
 }
 
-Options is cli.Cli { trial as "TRIAL" }
+Options is cli.Cli { trial as "TRIAL", out as "-o --out FILE" }
 
 fn report(exit_code: u8, message: Str) -> u8 {
   io.report(exit_code, "coffee-trial: {system.unquoted_line(message)}")
 }
 
 fn main() -> u8 {
+  // Nothing is saved or printed unless the whole trial fits.
+  claim before io.save_or_print(_, _) { plan.make returned _ }
+
   options = cli.read<Options>("coffee-trial") catch e { return cli.report(e) }
-  made = plan.make(trial.read(io.read(options.trial.path()))) catch e {
+  source = io.read(options.trial.path()) catch e { return report(2, "{e}") }
+  if options.out is some(out) {
+    is_input = io.is_same_file(options.trial.path(), out.path()) catch e { return report(3, "{e}") }
+    if is_input { return report(2, "--out would overwrite the trial") }
+  }
+
+  made = plan.make(trial.read(source)) catch e {
     return match e {
       layout.TooSmall(room) => report(1, room.message())
-      io.Error(reason) => report(2, "{reason}")
       json.Error(reason) => report(2, "{reason}")
       trial.Mistake(mistake) => report(2, mistake.message())
     }
   }
 
-  Console.print("{made.plots.size} plots, {made.tags.size} tags")
+  drawing = sheet.draw(made)
+  io.save_or_print(options.out?.path(), add => add(drawing)) catch e { return report(3, "{e}") }
   0
 }

@@ -1,0 +1,85 @@
+// Draws the field and every tree in it, with the rows level and uphill at the top.
+import ./blocks { Plot }
+import ./plan { Plan }
+import ./svg { Canvas, Place, place }
+import ./view { View, border_tree_radius }
+
+const tints = 8  // in style.html
+const label_size = 2.4
+
+pub fn draw(plan: Plan, view: View) -> Canvas {
+  var canvas = Canvas {}
+  corners = plan.ground.fence.map(side => view.at(side.from))
+  canvas.polygon("field", corners)
+  for tree in plan.ground.shade {
+    draw_shade_tree(edit canvas, view.at(tree.center), view.length(tree.radius))
+  }
+
+  for at, plot in plan.plots { draw_plot(edit canvas, plan, view, at + 1, plot) }
+  draw_fence(edit canvas, corners)
+  draw_walk(edit canvas, plan.tags.map(tag => view.at(tag.at)), view.tag_radius)
+  canvas
+}
+
+pub fn block_name(block: Int) -> Text { "B{block + 1}" }
+pub fn block_class(block: Int) -> Text { "plot tint{block % tints}" }
+
+pub fn draw_shade_tree(edit canvas: Canvas, center: Place, radius: F64) {
+  canvas.circle("shade", center, radius)
+  canvas.circle("trunk", center, 0.9)
+}
+
+fn draw_plot(edit canvas: Canvas, plan: Plan, view: View, number: Int, plot: Plot) {
+  corner = view.top_left(plot.site.rect)
+  size = view.size_of(plot.site.rect)
+  canvas.box(block_class(plot.block), corner, size)
+  for tree in plan.pattern.border_trees(plot.site.rect) {
+    canvas.circle("border-tree", view.at(tree), border_tree_radius)
+  }
+
+  // A name is never cut short, since two varieties may differ only in their last digits.
+  variety = plan.trial.varieties[plot.variety]
+  labels: List<Text> = ["P{number} · {block_name(plot.block)} · {variety}", "P{number} · {variety}"]
+  label =
+    labels.first_where(label => svg.text_width(label, label_size) <= size.x - 1.0) else "P{number}"
+  canvas.text("middle bold", corner + place(size.x / 2.0, 1.7), label_size, label)
+}
+
+// Each corner's number sits just outside the field.
+fn draw_fence(edit canvas: Canvas, corners: [Place]) {
+  canvas.polygon("fence", corners)
+  count = corners.size
+  var twice_area = 0.0
+  for at, corner in corners {
+    twice_area += (corner - corners[0]).cross(corners[(at + 1) % count] - corners[0])
+  }
+
+  for at, corner in corners {
+    heading = unit(
+      unit(corner - corners[(at + count - 1) % count]) + unit(corners[(at + 1) % count] - corner)
+    )
+    outward = place(heading.y, -heading.x).scale(if twice_area > 0.0 { 1.0 } else { -1.0 })
+    canvas.circle("corner", corner, 0.9)
+    canvas.text("middle bold", corner + outward.scale(4.5), 3.0, "C{at + 1}")
+  }
+}
+
+// Rounding can put two close corners on one point, which has no direction.
+fn unit(v: Place) -> Place {
+  if v.length() > 0.0 { v.scale(1.0 / v.length()) } else { v }
+}
+
+pub fn draw_walk(edit canvas: Canvas, route: [Place], tag_radius: F64) {
+  canvas.polyline("walk", route)
+  for at in 1..route.size {
+    leg = route[at] - route[at - 1]
+    if at == 1 or leg.length() > 5.0 * tag_radius or leg.y != 0.0 {
+      canvas.arrowhead("walk-arrow", route[at] - leg.scale(0.5), unit(leg), 1.5)
+    }
+  }
+
+  for at, tree in route {
+    canvas.circle("measured-tree", tree, tag_radius)
+    canvas.text("middle", tree, 2.2, "{at + 1}")
+  }
+}

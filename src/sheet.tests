@@ -1,0 +1,65 @@
+import ./samples { Hill, terrace }
+import ./trial
+import ./layout
+
+// Returns the lines of the first inset, which is the map.
+fn map_lines(drawing: Str) -> List<Str> {
+  lines = drawing.lines()
+  start = lines.find_where(line => line.starts_with("<svg x=")) else panic("there's no map")
+  length = lines[start..].find("</svg>") else panic("the map has no end")
+  copy lines[start..start + length]
+}
+
+fn attribute(line: Str, name: Str) -> F64 {
+  rest = line.cut_text(" {name}='").1 else panic("no such attribute")
+  rest.cut('\'').0.to_float() else panic("not a number")
+}
+
+fn centers(lines: [Str], class: Str) -> List<svg.Place> {
+  lines
+    .filter(line => line.starts_with("<circle class='{class}'"))
+    .map(line => place(attribute(line, "cx"), attribute(line, "cy")))
+}
+
+test "the terrace is drawn at 1:250, where 2 m is 8 mm" {
+  lines = map_lines(draw(plan.make(trial.read(terrace))))
+  corner = centers(lines, "corner")[0]
+  measured = centers(lines, "measured-tree")
+  expect centers(lines, "corner")[2] - corner == place(168.0, -64.0)
+  expect measured[0] - corner == place(12.0, -12.0) and measured[1] - corner == place(20.0, -12.0)
+  expect measured.size == 60 and centers(lines, "border-tree").size == 108
+}
+
+test "each drawn plot has its label and all its trees, and the tags count up" (hill: Hill) {
+  made = plan.make(hill.trial()) catch layout.TooSmall(_) { return }
+  lines = map_lines(draw(made))
+  (rows, columns, border) = hill.plot
+  measured = centers(lines, "measured-tree")
+  trees = measured + centers(lines, "border-tree")
+  boxes = lines.filter(line => line.starts_with("<rect class='plot"))
+  labels = lines.filter(line => line.contains(">P"))
+  expect boxes.size == hill.blocks * hill.varieties and labels.size == boxes.size
+
+  for at, box in boxes {
+    (x, y) = (attribute(box, "x"), attribute(box, "y"))
+    (right, bottom) = (x + attribute(box, "width"), y + attribute(box, "height"))
+    expect measured.count(tree => x < tree.x < right and y < tree.y < bottom) == rows * columns
+    expect trees.count(tree => x < tree.x < right and y < tree.y < bottom)
+      == (rows + 2 * border) * (columns + 2 * border)
+    expect x < attribute(labels[at], "x") < right and y < attribute(labels[at], "y") < bottom
+    expect labels[at].ends_with(">P{at + 1}</text>")
+      or labels[at].ends_with(" V{made.plots[at].variety}</text>")
+  }
+
+  var tag = 0
+  for at, line in lines {
+    if not line.starts_with("<circle class='measured-tree'") { continue }
+    tag += 1
+    expect lines[at + 1].ends_with(">{tag}</text>")
+  }
+}
+
+test "a name can't break the file" {
+  drawing = draw(plan.make(trial.read(terrace.replace("Geisha", `<b>&\u0001`))))
+  expect drawing.contains("&lt;b&gt;&amp;\u{fffd}") and not drawing.contains("<b>")
+}
