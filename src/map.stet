@@ -1,13 +1,15 @@
 // Draws the field and every tree in it, with the rows level and uphill at the top.
 import ./blocks { Plot }
+import ./geometry { Point }
 import ./plan { Plan }
-import ./svg { Canvas, Place, place }
+import ./staking { Baseline, meters }
+import ./svg { Canvas, Panel, Place, place }
 import ./view { View, border_tree_radius }
 
 const tints = 8  // in style.html
 const label_size = 2.4
 
-pub fn draw(plan: Plan, view: View) -> Canvas {
+pub fn draw(plan: Plan, view: View) -> Panel {
   var canvas = Canvas {}
   corners = plan.ground.fence.map(side => view.at(side.from))
   canvas.polygon("field", corners)
@@ -17,8 +19,10 @@ pub fn draw(plan: Plan, view: View) -> Canvas {
 
   for at, plot in plan.plots { draw_plot(edit canvas, plan, view, at + 1, plot) }
   draw_fence(edit canvas, corners)
+  draw_baseline(edit canvas, view, plan.baseline)
+  for plot in plan.plots { draw_plot_stake(edit canvas, view, plan.baseline, plot) }
   draw_walk(edit canvas, plan.tags.map(tag => view.at(tag.at)), view.tag_radius)
-  canvas
+  Panel { canvas, size: view.size() }
 }
 
 pub fn block_name(block: Int) -> Text { "B{block + 1}" }
@@ -43,6 +47,37 @@ fn draw_plot(edit canvas: Canvas, plan: Plan, view: View, number: Int, plot: Plo
   label =
     labels.first_where(label => svg.text_width(label, label_size) <= size.x - 1.0) else "P{number}"
   canvas.text("middle bold", corner + place(size.x / 2.0, 1.7), label_size, label)
+}
+
+fn draw_baseline(edit canvas: Canvas, view: View, baseline: Baseline) {
+  (start, end) = (view.at(baseline.start.at), view.at(baseline.end.at))
+  canvas.line("baseline", start, end)
+  draw_peg(edit canvas, "A", start, place(-11.5, 0.0))
+  draw_peg(edit canvas, "Z", end, place(11.5, 0.0))
+}
+
+fn draw_peg(edit canvas: Canvas, name: Str, at: Place, to_label: Place) {
+  canvas.line("measure", at, at + to_label)
+  canvas.circle("survey", at, 1.0)
+  canvas.circle("survey", at + to_label, 2.8)
+  canvas.text("middle bold paper", at + to_label, 3.4, name)
+}
+
+// Where the distances don't fit inside the plot, the table still has them.
+fn draw_plot_stake(edit canvas: Canvas, view: View, baseline: Baseline, plot: Plot) {
+  rect = plot.site.rect
+  at = view.at(Point { x: rect.left, y: rect.bottom })
+  draw_stake(edit canvas, at)
+
+  stake = baseline.stake(rect)
+  label = "{meters(stake.along)} along, {stake.offset_text()}"
+  if svg.text_width(label, 2.2) <= view.size_of(rect).x - 2.0 {
+    canvas.text("survey", at + place(1.5, -1.6), 2.2, label)
+  }
+}
+
+pub fn draw_stake(edit canvas: Canvas, at: Place) {
+  canvas.box("survey", at - place(0.8, 0.8), place(1.6, 1.6))
 }
 
 // Each corner's number sits just outside the field.

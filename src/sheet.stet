@@ -1,14 +1,28 @@
 // Lays out the printed sheet.
 import ./map
 import ./plan { Plan }
-import ./svg { Canvas, place }
+import ./schedule
+import ./svg { Canvas, Panel, place }
 import ./view { View }
 
 const margin = 10.0
+const gap = 6.0
 
 pub fn draw(plan: Plan) -> Text {
-  view = View.for_plan(plan)
-  var canvas = Canvas {}
-  canvas.inset(place(margin, margin), view.size(), map.draw(plan, view))
-  canvas.document(plan.trial.title, view.size() + place(2.0 * margin, 2.0 * margin))
+  field = map.draw(plan, View.for_plan(plan))
+  stack(plan.trial.title, [field, schedule.draw(plan, field.size.x)])
+}
+
+// Centers the panels one above another.
+fn stack(title: Str, panels: [Panel]) -> Text {
+  var width = 0.0
+  for panel in panels { width = max(width, panel.size.x) }
+
+  var canvas = Canvas {}, top = margin
+  for panel in panels {
+    canvas.inset(place(margin + (width - panel.size.x) / 2.0, top), panel)
+    top += panel.size.y + gap
+  }
+
+  canvas.document(title, place(width + 2.0 * margin, top - gap + margin))
 }

@@ -30,6 +30,16 @@ test "the terrace is drawn at 1:250, where 2 m is 8 mm" {
   expect measured.size == 60 and centers(lines, "border-tree").size == 108
 }
 
+test "each stake's distances are written beside it" {
+  lines = map_lines(draw(plan.make(trial.read(terrace))))
+  corner = centers(lines, "corner")[0]
+  label =
+    lines.first_where(line => line.contains(">14.00 along, 8.00 left<")) else panic("no label")
+  expect (
+    place(attribute(label, "x"), attribute(label, "y")) - corner - place(56.0, -32.0)
+  ).length() < 2.0
+}
+
 test "each drawn plot has its label and all its trees, and the tags count up" (hill: Hill) {
   made = plan.make(hill.trial()) catch layout.TooSmall(_) { return }
   lines = map_lines(draw(made))

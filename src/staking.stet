@@ -2,6 +2,7 @@
 // distance along it and off it for each plot. Distances are level, and in centimeters.
 import ./geometry { Point, Segment }
 import ./ground { Ground, Rect }
+import ./trial { Meters }
 
 // A tape can't be stretched closer than this to the center of a shade tree.
 const trunk_radius = 50
@@ -14,6 +15,14 @@ pub data Baseline { start: Peg, end: Peg }
 
 // The place of a plot's bottom left corner. `offset` is positive to the left, seen from the start.
 pub data Stake { along: Int, offset: Int }
+
+pub fn meters(centimeters: Int) -> Text { Meters.units(centimeters).text() }
+
+// The sides are named as a worker sees them, looking along the baseline from its start.
+pub fn Stake.offset_text(self) -> Text {
+  side = if @offset > 0 { " left" } else if @offset < 0 { " right" } else { " off" }
+  meters(@offset.abs()) + side
+}
 
 pub fn Baseline.length(self) -> Int { @end.at.x - @start.at.x }
 

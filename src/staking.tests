@@ -28,3 +28,6 @@ test "the baseline doesn't leave the field if it needn't" {
   field = ground_of([(0, 0), (3000, 0)] + notch + [(0, 1200)], [])
   expect choose_baseline(field, three_strips()).start.at.y == 0
 }
+
+expect Stake { along: 0, offset: 5 }.offset_text() == "0.05 left"
+expect Stake { along: 0, offset: -1250 }.offset_text() == "12.50 right"

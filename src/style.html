@@ -24,4 +24,8 @@ text { font-family: Helvetica, Arial, "Liberation Sans", "Noto Sans Ethiopic", s
 .measured-tree { fill: #fff; stroke: #1f4d2b; stroke-width: 0.35 }
 .walk { fill: none; stroke: #1f4d2b; stroke-width: 0.25; stroke-dasharray: 0.8 0.6 }
 .walk-arrow { fill: #1f4d2b }
+.survey { fill: #b3261e }
+.baseline { stroke: #b3261e; stroke-width: 0.55 }
+.measure { stroke: #b3261e; stroke-width: 0.18 }
+.stripe { fill: #f3f0e8 }
 </style>

@@ -11,6 +11,9 @@ pub fn place(x: F64, y: F64) -> Place { Vec2 { x, y } }
 
 pub data Canvas { shapes: Html = "" }
 
+// A part of the sheet, drawn from its own top left corner.
+pub data Panel { canvas: Canvas, size: Place }
+
 pub fn Canvas.line(edit self, class: Str, from: Place, to: Place) {
   @shapes.add(
     "<line class='{class}' x1='{mm(from.x)}' y1='{mm(from.y)}' x2='{mm(to.x)}' y2='{mm(to.y)}'/>\n"
@@ -52,11 +55,12 @@ pub fn Canvas.text(edit self, class: Str, at: Place, size: F64, text: Str) {
   )
 }
 
-// Draws another canvas with its origin at `corner`, and cuts off what's outside `size`.
-pub fn Canvas.inset(edit self, corner: Place, size: Place, inner: Canvas) {
+// Whatever is outside the panel's size is cut off.
+pub fn Canvas.inset(edit self, corner: Place, panel: Panel) {
+  size = panel.size
   @shapes.add("""
     <svg x='{mm(corner.x)}' y='{mm(corner.y)}' width='{mm(size.x)}' height='{mm(size.y)}'>
-    {inner.shapes}</svg>\n
+    {panel.canvas.shapes}</svg>\n
     """)
 }
 
