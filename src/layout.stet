@@ -74,13 +74,14 @@ fn middle_of_part(low: Int, high: Int, index: Int) -> Int {
   low + (high - low) * (2 * index + 1) / (2 * slope_samples)
 }
 
-// Lists the best frame first. Each has y pointing uphill, or on flat ground northward.
+// Lists the best frame first. Each has y pointing uphill, or on flat ground northward. The
+// tolerance keeps rounding from turning the map over when rows run straight up the slope.
 fn frames_to_try(trial: Trial, uphill: Position?) -> List<Frame> {
   north: Position = Vec2 { x: 0.0, y: 1.0 }
   up = uphill else north
   var frames = row_directions(trial, uphill).map(direction => Frame {
     origin: trial.field[0].position(),
-    along: if direction.cross(up) < 0.0 { direction.scale(-1.0) } else { direction },
+    along: if direction.cross(up) < -1e-6 { direction.scale(-1.0) } else { direction },
   })
 
   if uphill is not none { frames.sort_by(frame => degrees_between(frame.across(), up)) }

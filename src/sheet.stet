@@ -1,4 +1,5 @@
 // Lays out the printed sheet.
+import ./heading
 import ./map
 import ./plan { Plan }
 import ./schedule
@@ -9,8 +10,9 @@ const margin = 10.0
 const gap = 6.0
 
 pub fn draw(plan: Plan) -> Text {
-  field = map.draw(plan, View.for_plan(plan))
-  stack(plan.trial.title, [field, schedule.draw(plan, field.size.x)])
+  view = View.for_plan(plan)
+  top = heading.draw(plan, view, view.size().x)
+  stack(plan.trial.title, [top, map.draw(plan, view), schedule.draw(plan, top.size.x)])
 }
 
 // Centers the panels one above another.

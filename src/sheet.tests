@@ -2,10 +2,10 @@ import ./samples { Hill, terrace }
 import ./trial
 import ./layout
 
-// Returns the lines of the first inset, which is the map.
+// Returns the lines of the inset that holds the map.
 fn map_lines(drawing: Str) -> List<Str> {
   lines = drawing.lines()
-  start = lines.find_where(line => line.starts_with("<svg x=")) else panic("there's no map")
+  start = lines.find_where(line => line.contains("class='field'")) else panic("there's no map")
   length = lines[start..].find("</svg>") else panic("the map has no end")
   copy lines[start..start + length]
 }
