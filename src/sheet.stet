@@ -1,4 +1,5 @@
 // Lays out the printed sheet.
+import ./guide
 import ./heading
 import ./map
 import ./plan { Plan }
@@ -11,8 +12,9 @@ const gap = 6.0
 
 pub fn draw(plan: Plan) -> Text {
   view = View.for_plan(plan)
-  top = heading.draw(plan, view, view.size().x)
-  stack(plan.trial.title, [top, map.draw(plan, view), schedule.draw(plan, top.size.x)])
+  notes = guide.draw(plan, view)
+  top = heading.draw(plan, view, max(view.size().x, notes.size.x))
+  stack(plan.trial.title, [top, map.draw(plan, view), notes, schedule.draw(plan, top.size.x)])
 }
 
 // Centers the panels one above another.

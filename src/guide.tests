@@ -1,0 +1,20 @@
+import ./samples { terrace }
+import ./trial
+
+test "the steps give the terrace's own distances" {
+  closer = terrace.replace(`"between_rows": 2`, `"between_rows": 1.5`)
+  text = steps(plan.make(trial.read(closer))).join(" ")
+  expect text.contains("Put peg A on the fence, 16.00 m from corner C4 toward C1.")
+  expect text.contains("Put peg Z on the fence, 0.00 m from corner C2 toward C3.")
+  expect text.contains("The pegs should be 42.00 m apart.")
+  expect text.contains("runs 14.00 m ahead and 6.00 m to the left.")
+  expect text.contains("Both diagonals should be 15.23 m.")
+  expect text.contains("The first tree is 1.00 m ahead and 0.75 m left of the stake.")
+  expect text.contains("Trees are 2.00 m apart, in rows 1.50 m apart.")
+}
+
+test "each block's range of heights is given" {
+  two_varieties = terrace.replace(`, "Dessu"`, "").replace(`"blocks": 2`, `"blocks": 3`)
+  expect block_texts(plan.make(trial.read(two_varieties)))
+    == ["B1: 1751.00 to 1751.00 m", "B2: 1751.00 to 1753.00 m", "B3: 1753.00 to 1753.00 m"]
+}
