@@ -3,6 +3,7 @@ import unicode/wrapping
 import ./geometry { Point, Segment }
 import ./map
 import ./plan { Plan }
+import ./relief
 import ./staking { Peg, meters }
 import ./svg { Canvas, Panel, Place, place }
 import ./view { View, border_tree_radius }
@@ -118,6 +119,8 @@ table Symbol | meaning: Str {
   stake      | "Plot stake"
   baseline   | "Baseline, from peg A to Z"
   shade      | "Shade tree, and its clearing"
+  contour    | "Contour, in meters"
+  spot       | "Spot height"
 }
 
 fn draw_key() -> Panel {
@@ -130,6 +133,8 @@ fn draw_key() -> Panel {
       :walk => canvas.line("walk", at - half, at + half)
       :stake => map.draw_stake(edit canvas, at)
       :baseline => canvas.line("baseline", at - half, at + half)
+      :contour => canvas.line("contour", at - half, at + half)
+      :spot => relief.draw_spot(edit canvas, at)
       :shade => map.draw_shade_tree(edit canvas, at, 2.5)
     }
 

@@ -2,6 +2,7 @@
 import ./blocks { Plot }
 import ./geometry { Point }
 import ./plan { Plan }
+import ./relief
 import ./staking { Baseline, meters }
 import ./svg { Canvas, Panel, Place, place }
 import ./view { View, border_tree_radius }
@@ -13,6 +14,7 @@ pub fn draw(plan: Plan, view: View) -> Panel {
   var canvas = Canvas {}
   corners = plan.ground.fence.map(side => view.at(side.from))
   canvas.polygon("field", corners)
+  relief.draw(edit canvas, plan, view)
   for tree in plan.ground.shade {
     draw_shade_tree(edit canvas, view.at(tree.center), view.length(tree.radius))
   }

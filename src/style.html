@@ -28,4 +28,7 @@ text { font-family: Helvetica, Arial, "Liberation Sans", "Noto Sans Ethiopic", s
 .baseline { stroke: #b3261e; stroke-width: 0.55 }
 .measure { stroke: #b3261e; stroke-width: 0.18 }
 .stripe { fill: #f3f0e8 }
+.contour { fill: none; stroke: #b08850; stroke-width: 0.2; stroke-linecap: round }
+.spot { stroke: #80591f; stroke-width: 0.25 }
+.height { fill: #80591f; font-style: italic; stroke: #faf6ea; stroke-width: 1; stroke-linejoin: round; paint-order: stroke }
 </style>

@@ -20,6 +20,11 @@ pub fn Canvas.line(edit self, class: Str, from: Place, to: Place) {
   )
 }
 
+pub fn Canvas.lines(edit self, class: Str, lines: [(Place, Place)]) {
+  path = lines.map(((from, to)) => "M{point_list([from, to])}").join("")
+  @shapes.add("<path class='{class}' d='{path}'/>\n")
+}
+
 pub fn Canvas.box(edit self, class: Str, corner: Place, size: Place) {
   @shapes.add("""
     <rect class='{class}' x='{mm(corner.x)}' y='{mm(corner.y)}' width='{mm(size.x)}' height='{mm(size.y)}'/>\n
