@@ -49,14 +49,20 @@ fn Segment.straddles_line_of(self, other: Segment) -> Bool {
   other.turn_to(@from).sign() * other.turn_to(@to).sign() < 0
 }
 
+// Segments that only touch don't cross.
+pub fn Segment.crosses(self, other: Segment) -> Bool {
+  @straddles_line_of(other) and other.straddles_line_of(self)
+}
+
 // Returns the positions of two sides that cross or touch anywhere but at a corner that joins them.
 pub fn find_crossing(outline: [Segment]) -> (Int, Int)? {
   for i, side in outline {
     for j, other in outline {
       if i == j { continue }
-      crosses = side.straddles_line_of(other) and other.straddles_line_of(side)
       is_next = j == (i + 1) % outline.size
-      if crosses or (not is_next and side.has(other.from)) { return (min(i, j), max(i, j)) }
+      if side.crosses(other) or (not is_next and side.has(other.from)) {
+        return (min(i, j), max(i, j))
+      }
     }
   }
 

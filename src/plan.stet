@@ -65,7 +65,7 @@ pub fn make(trial: Trial) -> Plan {
     ground: fitted.ground,
     pattern,
     plots,
-    tags: walk.tag_trees(rects, pattern),
+    tags: walk.tag_trees(rects, pattern, fitted.ground.fence),
     baseline: staking.choose_baseline(fitted.ground, rects),
     spare_plots: fitted.plots.size - rects.size,
     degrees_off_contour: fitted.degrees_off_contour,

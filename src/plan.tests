@@ -69,9 +69,24 @@ test "the walk reaches each measured tree once, and never turns back within a ro
   route = made.tags.map(tag => tag.at)
   measured = made.plots.flat_map(plot => made.pattern.measured_trees(plot.site.rect))
   expect Set.of(route) == Set.of(measured) and Set.of(route).size == route.size
-  expect route.map(at => at.y).is_sorted()
-  for row in route.chunks_by(at => at.y) {
-    xs = row.map(at => at.x)
-    expect xs.is_sorted() or xs.reversed().is_sorted()
+
+  // Only a bay in the fence can make the worker leave a row for later.
+  fence = made.ground.fence
+  turns = List.filled_by(fence.size, i => fence[i].turn_to(fence[(i + 1) % fence.size].to))
+  if turns.all(turn => turn >= 0) or turns.all(turn => turn <= 0) {
+    expect route.map(at => at.y).is_sorted()
+  }
+
+  for at in 2..route.size {
+    (first, second, third) = (route[at - 2], route[at - 1], route[at])
+    legs = [
+      geometry.Segment { from: first, to: second },
+      geometry.Segment { from: second, to: third },
+    ]
+    if first.y == second.y
+        and second.y == third.y
+        and not fence.any(side => legs.any(leg => side.crosses(leg))) {
+      expect (first.x < second.x) == (second.x < third.x)
+    }
   }
 }

@@ -1,16 +1,32 @@
+import ./samples { ground_of }
+
 // Returns the walk through plots of two trees a row, with a tree at each whole x and y.
-fn route(corners: [(Int, Int)], rows: Int) -> List<(Int, Int)> {
+fn walk_of(corners: [(Int, Int)], rows: Int, fence: [Segment] = []) -> List<(Int, Int)> {
   pattern = Pattern { rows, trees_per_row: 2, border: 0, in_row: 1, between_rows: 1 }
   plots =
     corners.map(((left, bottom)) => Rect { left, bottom, right: left + 2, top: bottom + rows })
-  tag_trees(plots, pattern).map(tag => (tag.at.x, tag.at.y))
+  tag_trees(plots, pattern, fence).map(tag => (tag.at.x, tag.at.y))
 }
 
 test "the worker goes out along one row and back along the next" {
-  expect route([(5, 0), (0, 0)], 2)
+  expect walk_of([(5, 0), (0, 0)], 2)
     == [(0, 0), (1, 0), (5, 0), (6, 0), (6, 1), (5, 1), (1, 1), (0, 1)]
 }
 
 test "the worker keeps going the same way if the next row starts ahead" {
-  expect route([(0, 0), (4, 1), (2, 2)], 1) == [(0, 0), (1, 0), (4, 1), (5, 1), (3, 2), (2, 2)]
+  expect walk_of([(0, 0), (4, 1), (2, 2)], 1) == [(0, 0), (1, 0), (4, 1), (5, 1), (3, 2), (2, 2)]
+}
+
+test "the worker finishes one side of a gully, and goes around its head to the other" {
+  gully = [(4, -1), (4, 5), (7, 5), (7, -1)]
+  field = ground_of([(-1, -1)] + gully + [(12, -1), (12, 12), (-1, 12)], [])
+  order = walk_of([(0, 0), (9, 0), (0, 2), (9, 2), (0, 8), (9, 8)], 1, field.fence)
+  expect order[..6] == [(0, 0), (1, 0), (1, 2), (0, 2), (0, 8), (1, 8)]
+  expect order[6..] == [(9, 8), (10, 8), (10, 0), (9, 0), (9, 2), (10, 2)]
+}
+
+test "with no row in sight, the worker still reaches them all" {
+  field = ground_of([(-1, -1), (4, -1), (5, 9), (7, -1), (12, -1), (12, 12), (-1, 12)], [])
+  expect walk_of([(0, 0), (9, 0)], 2, field.fence)
+    == [(0, 0), (1, 0), (1, 1), (0, 1), (9, 0), (10, 0), (10, 1), (9, 1)]
 }
