@@ -9,6 +9,7 @@ import ./view { View, border_tree_radius }
 
 const tints = 8  // in style.html
 const label_size = 2.4
+const smallest_label_size = 1.8
 
 pub fn draw(plan: Plan, view: View) -> Panel {
   var canvas = Canvas {}
@@ -43,12 +44,19 @@ fn draw_plot(edit canvas: Canvas, plan: Plan, view: View, number: Int, plot: Plo
     canvas.circle("border-tree", view.at(tree), border_tree_radius)
   }
 
-  // A name is never cut short, since two varieties may differ only in their last digits.
-  variety = plan.trial.varieties[plot.variety]
-  labels: List<Text> = ["P{number} · {block_name(plot.block)} · {variety}", "P{number} · {variety}"]
-  label =
-    labels.first_where(label => svg.text_width(label, label_size) <= size.x - 1.0) else "P{number}"
-  canvas.text("middle bold", corner + place(size.x / 2.0, 1.7), label_size, label)
+  (label, text_size) =
+    plot_label(number, plot.block, plan.trial.varieties[plot.variety], size.x - 1.0)
+  canvas.text("middle bold", corner + place(size.x / 2.0, 1.7), text_size, label)
+}
+
+// Returns the fullest label that fits, and its size. A name is left to the table rather than cut
+// short, since two varieties may differ only in their last digits.
+fn plot_label(number: Int, block: Int, variety: Str, width: F64) -> (Text, F64) {
+  with_block = "P{number} · {block_name(block)}"
+  labels: List<Text> = ["{with_block} · {variety}", "P{number} · {variety}", with_block]
+  label = labels.first_where(label => svg.text_width(label, smallest_label_size) <= width)
+    else "P{number}"
+  (label, min(label_size, width / svg.text_width(label, 1.0)))
 }
 
 fn draw_baseline(edit canvas: Canvas, view: View, baseline: Baseline) {

@@ -34,15 +34,15 @@ pub fn draw(edit canvas: Canvas, plan: Plan, view: View) {
     [plan.baseline.start, plan.baseline.end].map(peg => around(view.at(peg.at), place(15.0, 3.0)))
   )
 
-  traced = contours.trace_over(plan.ground, at => plan.terrain.height_at(plan.frame.to_survey(at)))
-  for contour in traced { draw_contour(edit canvas, edit taken, view, contour) }
   for spot in plan.terrain.spots {
     at = view.at(plan.frame.to_plan(spot.position))
     text = meters(geometry.centimeters(spot.height)).without_trailing_zeros()
-    if draw_label(edit canvas, edit taken, at + place(1.5, 0.0), text) {
-      draw_spot(edit canvas, at)
-    }
+    draw_spot(edit canvas, at)
+    _ = draw_label(edit canvas, edit taken, at + place(1.5, 0.0), text)
   }
+
+  traced = contours.trace_over(plan.ground, at => plan.terrain.height_at(plan.frame.to_survey(at)))
+  for contour in traced { draw_contour(edit canvas, edit taken, view, contour) }
 }
 
 pub fn draw_spot(edit canvas: Canvas, at: Place) {

@@ -57,8 +57,9 @@ test "each drawn plot has its label and all its trees, and the tags count up" (h
     expect trees.count(tree => x < tree.x < right and y < tree.y < bottom)
       == (rows + 2 * border) * (columns + 2 * border)
     expect x < attribute(labels[at], "x") < right and y < attribute(labels[at], "y") < bottom
-    expect labels[at].ends_with(">P{at + 1}</text>")
-      or labels[at].ends_with(" V{made.plots[at].variety}</text>")
+    (block, variety) = (made.plots[at].block + 1, made.plots[at].variety)
+    endings: List<Text> = [" · B{block} · V{variety}", " · V{variety}", " · B{block}", ""]
+    expect endings.any(ending => labels[at].ends_with(">P{at + 1}{ending}</text>"))
   }
 
   var tag = 0
