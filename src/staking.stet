@@ -6,6 +6,7 @@ import ./trial { Meters }
 
 // A tape can't be stretched closer than this to the center of a shade tree.
 const trunk_radius = 50
+const obstruction_penalty = 3.0
 
 // The peg is `distance` along the fence from one corner toward the next. Corners count from 1.
 pub data Peg { at: Point, from_corner: Int, to_corner: Int, distance: Int }
@@ -30,12 +31,13 @@ pub fn Baseline.stake(self, plot: Rect) -> Stake {
   Stake { along: plot.left - @start.at.x, offset: plot.bottom - @start.at.y }
 }
 
-// Runs the baseline along the foot of a strip of plots. It prefers a line that can be walked, and
-// then one that's long beside its offsets, since a slip at a peg then moves the stakes least.
+// Prefers a line that's long beside its offsets, since a slip at a peg then moves the stakes least.
+// One that meets a trunk or leaves the field has to be much better to be chosen.
 pub fn choose_baseline(ground: Ground, plots: [Rect]) -> Baseline {
   require not plots.is_empty()
 
-  levels = Set.of(plots.map(plot => plot.bottom)).keys().sorted()
+  depth = plots[0].top - plots[0].bottom
+  levels = levels_to_try(plots, depth)
   scored = levels.map(y => {
     pegs = pegs_at(ground, y)
     line = Baseline { start: pegs[0], end: pegs[pegs.size - 1] }
@@ -43,11 +45,25 @@ pub fn choose_baseline(ground: Ground, plots: [Rect]) -> Baseline {
       (tree.center.y - y).abs() < trunk_radius and line.start.at.x < tree.center.x < line.end.at.x
     })
 
-    farthest = max(y - levels[0], levels[levels.size - 1] - y)
-    (line, (meets_trunk or pegs.size > 2, F64(farthest) / F64(line.length())))
+    reach = max(y - levels[0], levels[levels.size - 1] - y) + depth
+    penalty = if meets_trunk or pegs.size > 2 { obstruction_penalty } else { 1.0 }
+    (line, penalty * F64(reach) / F64(line.length()))
   })
 
   (scored.min_by(((_, score)) => score) else panic("there's a plot")).0
+}
+
+// The foot of each strip, and lines through the empty ground between strips, from the lowest.
+fn levels_to_try(plots: [Rect], depth: Int) -> List<Int> {
+  feet = Set.of(plots.map(plot => plot.bottom)).keys().sorted()
+  var levels = List<Int>()
+  for at in 1..feet.size {
+    between = (feet[at] - feet[at - 1]) / depth
+    levels.append(List.filled_by(between, step => feet[at - 1] + step * depth))
+  }
+
+  levels.push(feet[feet.size - 1])
+  levels
 }
 
 // Returns the places where the fence crosses a level line, from the left.

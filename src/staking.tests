@@ -31,3 +31,17 @@ test "the baseline doesn't leave the field if it needn't" {
 
 expect Stake { along: 0, offset: 5 }.offset_text() == "0.05 left"
 expect Stake { along: 0, offset: -1250 }.offset_text() == "12.50 right"
+
+test "plots at the two tips of a field get a long baseline between them" {
+  field = ground_of([(0, -3000), (3000, 0), (0, 3000), (-3000, 0)], [])
+  baseline = choose_baseline(field, [plot_at(-150, -2800), plot_at(-150, 2400)])
+  expect baseline.start.at.y == 0 and baseline.length() == 6000
+}
+
+test "a far better line isn't given up for a trunk" {
+  field = ground_of(
+    [(0, -3000), (3000, 0), (0, 3000), (-3000, 0)],
+    List.filled_by(12, i => (0, i * 400 - 2400, 10)),
+  )
+  expect choose_baseline(field, [plot_at(-150, -2800), plot_at(-150, 2400)]).length() == 6000
+}
