@@ -1,0 +1,77 @@
+#!/usr/bin/env python3
+# Fills a field a kilometer across with as many blocks as the program offers, and checks the spec's
+# rules on the SVG itself, as read by an independent XML parser.
+import collections
+import json
+import math
+import os
+import random
+import re
+import subprocess
+import xml.etree.ElementTree as xml
+
+SVG = "{http://www.w3.org/2000/svg}"
+random.seed(1)
+
+
+def scattered(count):
+    return [{"east": random.uniform(-500, 500), "north": random.uniform(-500, 500)} for _ in range(count)]
+
+
+def run(blocks):
+    with open("trial.json", "w") as file:
+        json.dump({**trial, "blocks": blocks}, file)
+    return subprocess.run([os.environ["PROGRAM"], "trial.json"], capture_output=True, text=True)
+
+
+def numbers(element, *names):
+    return [float(element.get(name)) for name in names]
+
+
+trial = {
+    "title": "ጅማ <R&D>",
+    "field": [
+        {"east": 500 * math.cos(i * math.tau / 200), "north": 500 * math.sin(i * math.tau / 200)}
+        for i in range(200)
+    ],
+    "spot_heights": [
+        {**spot, "height": 1500 + spot["north"] / 10 + 9 * math.sin(spot["east"] / 90)}
+        for spot in scattered(1000)
+    ],
+    "shade_trees": [{**tree, "radius": 2} for tree in scattered(500)],
+    "spacing": {"in_row": 2, "between_rows": 2},
+    "varieties": [f"V{i}" for i in range(100)],
+    "seed": 1,
+}
+
+refusal = run(1000)
+assert refusal.returncode == 1 and refusal.stdout == "", refusal.stderr
+blocks = int(re.search(r"could fit (\d+) blocks", refusal.stderr)[1])
+assert blocks >= 60, blocks  # The bare circle's area is that of 70.
+drawn = run(blocks)
+assert drawn.returncode == 0, drawn.stderr
+
+sheet = xml.fromstring(drawn.stdout)
+assert sheet.find(SVG + "title").text == trial["title"]
+_, field, _, table = sheet.findall(SVG + "svg")
+
+cells = [text.text for text in table.findall(SVG + "text") if "bold" not in text.get("class")]
+rows = [cells[at : at + 7] for at in range(0, len(cells), 7)]
+pairs = collections.Counter((row[1], row[2]) for row in rows)
+assert pairs == {(f"B{block + 1}", name): 1 for block in range(blocks) for name in trial["varieties"]}
+
+tags = []
+for row in rows:
+    runs = [[int(end) for end in part.split("–")] for part in row[6].split(", ")]
+    plot_tags = [tag for ends in runs for tag in range(ends[0], ends[-1] + 1)]
+    assert len(plot_tags) == 10, row
+    tags += plot_tags
+assert sorted(tags) == list(range(1, len(rows) * 10 + 1))
+
+shade = [numbers(shape, "cx", "cy", "r") for shape in field if shape.get("class") == "shade"]
+plots = [numbers(shape, "x", "y", "width", "height") for shape in field if shape.get("class").startswith("plot")]
+assert len(shade) == 500 and len(plots) == len(rows)
+for x, y, width, height in plots:
+    for tree_x, tree_y, radius in shade:
+        gap = math.hypot(max(0, x - tree_x, tree_x - x - width), max(0, y - tree_y, tree_y - y - height))
+        assert gap >= radius - 0.02  # The file rounds to 0.01 mm.

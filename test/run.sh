@@ -1,0 +1,16 @@
+#!/bin/sh
+# Runs the built program, $PROGRAM, on README.md's example.
+set -e
+example="$(dirname "$0")/../examples/hillside.json"
+
+"$PROGRAM" "$example" --out plan.svg
+"$PROGRAM" "$example" | cmp - plan.svg
+[ "$(grep -c "class='cell'.*>Wush Wush<" plan.svg)" = 4 ]
+grep -q '>240</text>' plan.svg
+
+sed 's/"blocks": 4/"blocks": 9/' "$example" > crowded.json
+code=0
+"$PROGRAM" crowded.json --out crowded.svg 2> err || code=$?
+[ "$code" = 1 ]
+[ ! -e crowded.svg ]
+grep -q 'could fit 5 blocks of the 9 requested' err
