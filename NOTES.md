@@ -19,3 +19,24 @@
 6. Every measured tree has one tag, and the tags count up from 1 as I walk the rows.
 7. If I stake the printed distances, the trees stand where they're drawn, and the same file always
    gives me the same plan.
+
+## Other rules that a user would notice
+- A plot's ground reaches half a spacing beyond its outer trees. It may touch the fence, a shade
+  tree's circle or the next plot. There are no alleys.
+- Each plot has its own border trees, of its own variety.
+- Positions are rounded to the centimeter.
+- A plot's height is that of its center. Beyond the spot heights, the nearby slope is taken to
+  continue, so the spots should cover the field.
+- Rule 4 means the least sum of the blocks' ranges of height. Plots that suit no block stay empty.
+- Rows are straight. They're tried along the field's main contour, every 5° from it, and along and
+  square to the 8 longest sides. On flat ground, the longest side comes first.
+- The map has the rows level and uphill at the top, so a `row_bearing` may be shown reversed.
+- Blocks are numbered from the lowest. Plots are numbered by strips from the bottom, left to right.
+- The walk follows each row through all its plots, so a plot's tags needn't be consecutive. It goes
+  around a bay in the fence where it can.
+- The sheet is as large as it takes for the tags to be legible, and isn't cut into pages.
+- A variety's name that doesn't fit in its plot is left to the table. Ethiopic names need a viewer
+  with a font for them.
+- Names that differ only in case or spacing count as one variety, listed twice, and are refused.
+- So are unknown names in the file, a fence that crosses or touches itself, and any position over
+  10 km from the first corner. The first corner may be repeated at the end.
