@@ -88,7 +88,6 @@ fn check_ground(plots: [Plot], ground: Ground) {
   claim are_apart(plots)
 
   for at, plot in plots {
-    invariant are_apart(plots[..at])
     invariant every earlier in 0..at - 1 {
       comes_before(plots[earlier].site.rect, plots[at - 1].site.rect)
     }

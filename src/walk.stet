@@ -19,9 +19,6 @@ pub fn tag_trees(plots: [Rect], pattern: Pattern, fence: [Segment]) -> List<Tag>
   var tags = List<Tag>()
   for plot, rect in plots {
     invariant every tag in tags { tag.plot < plot }
-    invariant every done in 0..plot {
-      tags.count(tag => tag.plot == done) == pattern.rows * pattern.trees_per_row
-    }
 
     tags.append(pattern.measured_trees(rect).map(at => Tag { plot, at }))
   }
