@@ -37,6 +37,7 @@
 - The sheet is as large as it takes for the tags to be legible, and isn't cut into pages.
 - A variety's name that doesn't fit in its plot is left to the table. Ethiopic names need a viewer
   with a font for them.
-- Names that differ only in case or spacing count as one variety, listed twice, and are refused.
+- Names that differ only in case, spacing or invisible characters count as one variety, listed
+  twice, and are refused.
 - So are unknown names in the file, a fence that crosses or touches itself, and any position over
   10 km from the first corner. The first corner may be repeated at the end.

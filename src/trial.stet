@@ -18,7 +18,7 @@ pub type Gap = Meters where 0.1 <= it <= 100
 pub type TreeCount = Int where 1 <= it <= 10_000
 pub type BorderRows = Int where 0 <= it <= 10_000
 pub type BlockCount = Int where it >= 1
-pub type Name = Text where not unicode.trim(it).is_empty(), "can't be blank"
+pub type Name = Text where not visible_part(it).is_empty(), "can't be blank"
 
 pub data Corner { east: Coordinate, north: Coordinate }
 pub data SpotHeight { east: Coordinate, north: Coordinate, height: Height }
@@ -106,8 +106,19 @@ fn check_varieties(varieties: [Name]) {
   if varieties.is_empty() { fail Mistake.no_varieties }
   var seen = Set<Text>()
   for name in varieties {
-    key = unicode.name_key(name)
+    key = unicode.name_key(visible_part(name))
     if seen.has(key) { fail Mistake.repeated_variety(name) }
     seen.add(key)
   }
+}
+
+// Leaves out spaces and invisible characters, which a worker can't tell apart on the sheet.
+fn visible_part(name: Str) -> Text {
+  var visible = ""
+  for c in name.chars {
+    is_blank = c.is_space() or c.is_unsafe_to_print() or unicode.is_default_ignorable(c)
+    if not is_blank { visible.push_char(c) }
+  }
+
+  visible
 }
