@@ -54,6 +54,15 @@ pub fn Segment.crosses(self, other: Segment) -> Bool {
   @straddles_line_of(other) and other.straddles_line_of(self)
 }
 
+// Whether the outline bars the way from one end to the other. It may pass through the segment at a
+// corner, so the way is tried a hair to the left and a hair to the right. Either will do.
+pub fn Segment.is_barred_by(self, outline: [Segment]) -> Bool {
+  [1, -1].all(hand => outline.any(side => {
+    (@turn_to(side.from).sign() == hand) != (@turn_to(side.to).sign() == hand)
+      and @straddles_line_of(side)
+  }))
+}
+
 // Returns the positions of two sides that cross or touch anywhere but at a corner that joins them.
 pub fn find_crossing(outline: [Segment]) -> (Int, Int)? {
   for i, side in outline {

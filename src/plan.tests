@@ -85,7 +85,7 @@ test "the walk reaches each measured tree once, and never turns back within a ro
     ]
     if first.y == second.y
         and second.y == third.y
-        and not fence.any(side => legs.any(leg => side.crosses(leg))) {
+        and not legs.any(leg => leg.is_barred_by(fence)) {
       expect (first.x < second.x) == (second.x < third.x)
     }
   }

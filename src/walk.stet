@@ -64,5 +64,5 @@ fn Stretch.nearer_end(self, worker: Point) -> Point {
 }
 
 fn is_open(from: Point, to: Point, fence: [Segment]) -> Bool {
-  not fence.any(side => side.crosses(Segment { from, to }))
+  not Segment { from, to }.is_barred_by(fence)
 }

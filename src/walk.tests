@@ -30,3 +30,20 @@ test "with no row in sight, the worker still reaches them all" {
   expect walk_of([(0, 0), (9, 0)], 2, field.fence)
     == [(0, 0), (1, 0), (1, 1), (0, 1), (9, 0), (10, 0), (10, 1), (9, 1)]
 }
+
+test "a corner that's exactly on the worker's way doesn't open a gully" {
+  (near, far) = (each(-1..5), each(-1..5))
+  plots = [(0, 0), (9, 0), (0, 2), (9, 2), (0, 8), (9, 8)]
+  (before, after) = ([(-1, -2), (4, -2)], [(7, -2), (12, -2), (12, 12), (-1, 12)])
+  plain = ground_of(before + [(4, 5), (7, 5)] + after, [])
+  surveyed = ground_of(before + [(4, near), (4, 5), (7, 5), (7, far)] + after, [])
+  expect walk_of(plots, 1, surveyed.fence) == walk_of(plots, 1, plain.fence)
+}
+
+test "a row goes on past a gully that only reaches it" {
+  head = List.filled_by(each(1, 2), i => (5 + i, 0))
+  side = each(-1, 1)
+  outline = [(-1, -3), (4, -3)] + head + [(7, -3), (12, -3), (12, 3), (-1, 3)]
+  field = ground_of(outline.map(((x, y)) => (x, y * side)), [])
+  expect walk_of([(0, 0), (9, 0), (0, 1)], 1, field.fence)[..4] == [(0, 0), (1, 0), (9, 0), (10, 0)]
+}
