@@ -1,5 +1,7 @@
 import ./geometry { Point }
 import ./ground { Circle, Ground }
+import ./layout
+import ./plan { Plan }
 import ./trial { Corner, PlotSize, ShadeTree, Spacing, SpotHeight, Trial }
 
 // Corners are (x, y), and shade trees are (x, y, radius).
@@ -32,6 +34,7 @@ type Reach = Int where 15 <= it <= 45
 type Offset = Int where -30 <= it <= 30
 type Few = Int where 1 <= it <= 4
 type Border = Int where 0 <= it <= 1
+type Bearing = Int where 0 <= it <= 360
 type Gap = Int where 150 <= it <= 300
 
 // A generated trial: an uneven, seven-cornered field with shade trees, at UTM coordinates.
@@ -41,6 +44,7 @@ pub data Hill {
   shade: [(Offset, Offset, Few); 3],
   is_clockwise: Bool,
   gaps: (Gap, Gap),
+  bearing: Bearing?,
   plot: (Few, Few, Border),
   varieties: Few,
   blocks: Few,
@@ -72,9 +76,18 @@ pub fn Hill.trial(self) -> Trial {
       in_row: trial.Meters.units(@gaps.0),
       between_rows: trial.Meters.units(@gaps.1),
     },
+    row_bearing: @bearing.map(degrees => F64(degrees)),
     plot: PlotSize { rows: @plot.0, trees_per_row: @plot.1, border: @plot.2 },
     varieties: List.filled_by(@varieties, i => "V{i}"),
     blocks: @blocks,
     seed: @seed,
+  }
+}
+
+// Plans the trial, or else as many blocks of it as are offered. Returns none if that's none.
+pub fn plan_what_fits(request: Trial) -> Plan? {
+  plan.make(request) catch layout.TooSmall(room) {
+    if room.blocks == 0 { return none }
+    plan.make(Trial { ..request, blocks: room.blocks })
   }
 }

@@ -1,4 +1,5 @@
-import ./samples { Hill, terrace }
+import ./printed
+import ./samples { Hill, plan_what_fits, terrace }
 import ./trial
 import ./layout
 
@@ -73,4 +74,50 @@ test "each drawn plot has its label and all its trees, and the tags count up" (h
 test "a name can't break the file" {
   drawing = draw(plan.make(trial.read(terrace.replace("Geisha", `<b>&\u0001`))))
   expect drawing.contains("&lt;b&gt;&amp;\u{fffd}") and not drawing.contains("<b>")
+}
+
+test "each row of the table agrees with the plot that has its number on the map" (hill: Hill) {
+  made = plan_what_fits(hill.trial()) else return
+  sheet = printed.read(draw(made))
+  tags = sheet.tags()
+  expect sheet.rows.map(row => copy row.plot) == List.filled_by(sheet.boxes().size, i => "P{i + 1}")
+
+  for at, row in sheet.rows {
+    box = sheet.box(row.plot)
+    expect row.tags == tags.filter(((tree, _)) => box.holds(tree)).map(((_, tag)) => tag).sorted()
+    expect row.variety == made.trial.varieties[made.plots[at].variety]
+
+    // A plot of 30 mm has room for everything, and a narrower one may leave some to the table.
+    full = "{row.plot} · {row.block} · {row.variety}"
+    shorter: List<Text> = ["{row.plot} · {row.variety}", "{row.plot} · {row.block}", row.plot]
+    label = sheet.label(row.plot).text
+    expect label == full or (box.size.x < 30.0 and shorter.has(label))
+
+    distances = sheet.map.filter(shape => shape.text.contains(" along, ") and box.holds(shape.at))
+    expect distances.size == 1 or (box.size.x < 30.0 and distances.is_empty())
+    for written in distances {
+      (along, offset) = written.text.cut_text(" along, ")
+      expect along.to_float() == row.along and printed.offset_of(offset else "") == row.offset
+    }
+
+    // The plot has the tint that the notes give its block.
+    key = sheet.notes.find_where(shape => shape.text.starts_with("{row.block}: "))
+    expect key is some(index) and sheet.notes[index - 1].class == box.class
+  }
+}
+
+test "the table has each variety once in each block, and each tag once" (hill: Hill) {
+  made = plan_what_fits(hill.trial()) else return
+  rows = printed.read(draw(made)).rows
+  expect rows.size == made.trial.blocks * hill.varieties
+  for block in 1..=made.trial.blocks {
+    for name in made.trial.varieties {
+      expect rows.count(row => row.block == "B{block}" and row.variety == name) == 1
+    }
+  }
+
+  per_plot = hill.plot.0 * hill.plot.1
+  expect rows.all(row => row.tags.size == per_plot)
+  expect rows.flat_map(row => copy row.tags).sorted()
+    == List.filled_by(rows.size * per_plot, i => i + 1)
 }
