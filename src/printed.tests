@@ -101,6 +101,21 @@ fn tags_of(run: Str) -> List<Int> {
   List.filled_by(to - from + 1, i => from + i)
 }
 
+// Returns the numbers that stand for the `#`s where the texts, read in order, have this phrase.
+pub fn numbers_in(shapes: [Shape], phrase: Str) -> List<F64> {
+  whole = shapes.filter(shape => shape.kind == "text").map(shape => copy shape.text).join(" ")
+  parts = phrase.split('#').list()
+  var rest = whole.cut_text(parts[0]).1 else panic("the sheet lacks a phrase")
+  var numbers = List<F64>()
+  for part in parts[1..] {
+    (digits, after) = rest.cut_text(part)
+    numbers.push(number(digits))
+    rest = after else panic("the sheet lacks a phrase")
+  }
+
+  numbers
+}
+
 pub fn Shape.holds(self, place: Place) -> Bool {
   @at.x < place.x < @at.x + @size.x and @at.y < place.y < @at.y + @size.y
 }

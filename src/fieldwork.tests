@@ -1,0 +1,174 @@
+// Plants a field from its printed sheet and the researcher's survey, without the plan's numbers.
+import vectors { Vec2 }
+import ./printed { Place, Row, Sheet, numbers_in }
+import ./samples { Hill, plan_what_fits }
+import ./sheet
+import ./terrain { Position }
+import ./trial { SpotHeight, Trial }
+
+// In meters. The corners and the pegs' distances are each rounded to the centimeter.
+const tolerance = 0.05
+
+fn sheet_for(request: Trial) -> Sheet? { printed.read(sheet.draw(try plan_what_fits(request))) }
+
+fn is_near(a: Position, b: Position) -> Bool { (a - b).length() < tolerance }
+
+fn left_of(direction: Position) -> Position { Vec2 { x: -direction.y, y: direction.x } }
+
+fn unit(v: Position) -> Position { v.scale(1.0 / v.length()) }
+
+// Finds a place on the ground from the map's corners and its printed scale.
+data MapReader { paper_origin: Place, origin: Position, meters_per_mm: F64, rightward: Position }
+
+// The printed bearing is too coarse to measure by, so the map is turned until its farthest corner
+// fits.
+fn MapReader.new(page: Sheet, request: Trial) -> MapReader {
+  corners = page.circles("corner").map(corner => corner.at)
+  far = corners.find_max_by(corner => (corner - corners[0]).length()) else panic("no corners")
+  origin = request.field[0].position()
+  (drawn, real) = (unit(corners[far] - corners[0]), unit(request.field[far].position() - origin))
+  MapReader {
+    paper_origin: corners[0],
+    origin,
+    meters_per_mm: numbers_in(page.heading, " 1:# when printed")[0] / 1000.0,
+    rightward: real.scale(drawn.x) + left_of(real).scale(drawn.y),
+  }
+}
+
+fn MapReader.direction(self, on_paper: Place) -> Position {
+  @rightward.scale(on_paper.x) - left_of(@rightward).scale(on_paper.y)
+}
+
+fn MapReader.position(self, place: Place) -> Position {
+  @origin + @direction(place - @paper_origin).scale(@meters_per_mm)
+}
+
+fn peg(page: Sheet, request: Trial, name: Str) -> Position {
+  [distance, from, to] = numbers_in(
+    page.notes,
+    "Put peg {name} on the fence, # m from corner C# toward C#.",
+  ) else panic("a peg has three numbers")
+  start = request.field[from.to_int_clamped(0, 99) - 1].position()
+  start + unit(request.field[to.to_int_clamped(0, 99) - 1].position() - start).scale(distance)
+}
+
+// A plot as it's staked. `ahead` is a unit vector, and `size` is how far it runs ahead and left.
+data Staked { stake: Position, ahead: Position, size: Vec2<F64> }
+
+fn Staked.new(page: Sheet, request: Trial, row: Row) -> Staked {
+  start = peg(page, request, "A")
+  ahead = unit(peg(page, request, "Z") - start)
+  size = numbers_in(page.notes, "a plot runs # m ahead and # m to the left.")
+  Staked {
+    stake: start + ahead.scale(row.along) + left_of(ahead).scale(row.offset),
+    ahead,
+    size: Vec2 { x: size[0], y: size[1] },
+  }
+}
+
+fn Staked.at(self, ahead: F64, left: F64) -> Position {
+  @stake + @ahead.scale(ahead) + left_of(@ahead).scale(left)
+}
+
+// Plants until the plot is full, and returns the rows.
+fn Staked.plant(self, page: Sheet) -> List<List<Position>> {
+  first = numbers_in(page.notes, "The first tree is # m ahead and # m left of the stake.")
+  gaps = numbers_in(page.notes, "Trees are # m apart, in rows # m apart.")
+  steps(first[1], gaps[1], @size.y).map(left => {
+    steps(first[0], gaps[0], @size.x).map(ahead => @at(ahead, left))
+  })
+}
+
+fn steps(first: F64, gap: F64, end: F64) -> List<F64> {
+  var distances: List<F64> = [], next = first
+  while next < end {
+    distances.push(next)
+    next += gap
+  }
+
+  distances
+}
+
+test "the map is true to the survey, at its printed scale and bearing" (hill: Hill) {
+  request = hill.trial()
+  page = sheet_for(request) else return
+  map = MapReader.new(page, request)
+  corners = page.circles("corner")
+  expect corners.size == request.field.size
+  for at, corner in corners {
+    expect is_near(map.position(corner.at), request.field[at].position())
+    expect (page.label("C{at + 1}").at - corner.at).length() < 6.0
+  }
+
+  shade = page.circles("shade")
+  expect shade.size == request.shade_trees.size
+  for at, tree in request.shade_trees {
+    expect is_near(map.position(shade[at].at), tree.position())
+    expect (shade[at].radius * map.meters_per_mm - tree.radius).abs() < 0.01
+  }
+
+  bearing = numbers_in(page.heading, "on a bearing of #°")[0].to_radians()
+  expect (map.rightward - Vec2 { x: bearing.sin(), y: bearing.cos() }).length() < 0.002
+}
+
+test "planted from the printed distances, the trees stand where they're drawn" (hill: Hill) {
+  request = hill.trial()
+  page = sheet_for(request) else return
+  map = MapReader.new(page, request)
+  (rows, columns, border) = hill.plot
+  baseline = peg(page, request, "Z") - peg(page, request, "A")
+  expect (baseline.length() - numbers_in(page.notes, "pegs should be # m apart")[0]).abs()
+    < tolerance
+
+  for row in page.rows {
+    (staked, box) = (Staked.new(page, request, row), page.box(row.plot))
+    expect is_near(staked.stake, map.position(box.at + Vec2 { x: 0.0, y: box.size.y }))
+    expect (staked.size - box.size.scale(map.meters_per_mm)).length() < 0.01
+    expect (staked.size.length() - numbers_in(page.notes, "diagonals should be # m")[0]).abs()
+      < 0.01
+
+    planted = staked.plant(page)
+    drawn = page.map.filter(shape => shape.class.ends_with("-tree") and box.holds(shape.at))
+    expect planted.map(trees => trees.size) == List.filled(rows + 2 * border, columns + 2 * border)
+    expect drawn.size == planted.sum(trees => trees.size)
+    for y, trees in planted {
+      for x, tree in trees {
+        is_inner = border <= x < border + columns and border <= y < border + rows
+        found = drawn.filter(shape => is_near(map.position(shape.at), tree))
+        expect found.map(shape => copy shape.class)
+          == [if is_inner { "measured-tree" } else { "border-tree" }]
+      }
+    }
+  }
+}
+
+type Percent = Int where -40 <= it <= 40
+
+test "on an even slope, the printed heights are the ground's, and rise from block to block" (
+  hill: Hill,
+  rise: (Percent, Percent),
+) {
+  base = hill.trial()
+  origin = base.field[0].position()
+  slope = Vec2 { x: F64(rise.0), y: F64(rise.1) }.scale(0.01)
+  spot_heights = base.spot_heights.map(spot => SpotHeight {
+    ..spot,
+    height: 1750.0 + slope.dot(spot.position() - origin),
+  })
+
+  request = Trial { ..base, spot_heights }
+  page = sheet_for(request) else return
+  for row in page.rows {
+    staked = Staked.new(page, request, row)
+    center = staked.at(staked.size.x / 2.0, staked.size.y / 2.0)
+    expect (row.height - 1750.0 - slope.dot(center - origin)).abs() < tolerance
+  }
+
+  var below = 0.0
+  for block in 1..=page.rows.size / hill.varieties {
+    heights = page.rows.filter(row => row.block == "B{block}").map(row => row.height)
+    range = numbers_in(page.notes, "B{block}: # to # m")
+    expect heights.min() == range[0] and heights.max() == range[1] and below <= range[0]
+    below = range[1]
+  }
+}
