@@ -9,6 +9,9 @@
   needn't touch.
 - **Is "how many it could fit" the true maximum?** It's the most that the program's search finds,
   with plots in straight, parallel strips. A free arrangement might hold more.
+- **How close must a stake be?** The spec gives no tolerance. Corners and pegs are rounded to the
+  centimeter, and a short baseline magnifies that by up to 2 cm × offset ÷ baseline. So on a field
+  20 m wide and 300 m up the slope, the farthest stakes can be 7 cm or more from where they're drawn.
 
 ## Rules that must always hold
 1. Every variety appears exactly once in every block.

@@ -1,10 +1,10 @@
 // Plants a field from its printed sheet and the researcher's survey, without the plan's numbers.
 import vectors { Vec2 }
 import ./printed { Place, Row, Sheet, numbers_in }
-import ./samples { Hill, plan_what_fits }
+import ./samples { Hill, plan_what_fits, terrace }
 import ./sheet
 import ./terrain { Position }
-import ./trial { SpotHeight, Trial }
+import ./trial { Corner, SpotHeight, Trial }
 
 // In meters. The corners and the pegs' distances are each rounded to the centimeter.
 const tolerance = 0.05
@@ -139,6 +139,35 @@ test "planted from the printed distances, the trees stand where they're drawn" (
           == [if is_inner { "measured-tree" } else { "border-tree" }]
       }
     }
+  }
+}
+
+type Degrees = Int where 0 <= it < 360
+type Skew = Int where -999 <= it <= 999  // millimeters
+
+// The baseline can't be longer than the field is wide, so it magnifies the pegs' rounding.
+test "on a long, narrow field, a stake's error grows only with its offset" (
+  turn: Degrees,
+  skews: [Skew; 4],
+) {
+  base = trial.read(terrace)
+  up = Vec2 { x: F64(turn).to_radians().sin(), y: F64(turn).to_radians().cos() }
+  field = List.filled_by(4, i => {
+    (across, along) = [(0.0, 0.0), (20.0, 0.0), (20.0, 300.0), (0.0, 300.0)][i]
+    skew = F64(skews[i]) / 1000.0
+    at = base.field[0].position() + up.scale(along + skew) + left_of(up).scale(across + skew)
+    Corner { east: at.x, north: at.y }
+  })
+
+  request = Trial { ..base, field, row_bearing: F64((turn + 90) % 360), blocks: 99 }
+  page = sheet_for(request) else panic("a block fits")
+  map = MapReader.new(page, request)
+  baseline = numbers_in(page.notes, "pegs should be # m apart")[0]
+  for row in page.rows {
+    box = page.box(row.plot)
+    drawn = map.position(box.at + Vec2 { x: 0.0, y: box.size.y })
+    error = (Staked.new(page, request, row).stake - drawn).length()
+    expect error < tolerance + 0.02 * row.offset.abs() / baseline
   }
 }
 
