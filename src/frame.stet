@@ -28,6 +28,15 @@ pub fn Frame.bearing(self) -> F64 {
 }
 
 pub fn Frame.ground(self, trial: Trial) -> Ground {
+  // No corner or shade tree of the survey is left out or changed, apart from being turned.
+  claim geometry.is_closed(result.fence) and result.fence.size == trial.field.size
+  claim every at, corner in trial.field { result.fence[at].from == @to_plan(corner.position()) }
+  claim result.shade.size == trial.shade_trees.size
+  claim every at, tree in trial.shade_trees {
+    result.shade[at].center == @to_plan(tree.position())
+      and result.shade[at].radius == geometry.centimeters(tree.radius)
+  }
+
   Ground {
     fence: geometry.sides(trial.field.map(corner => @to_plan(corner.position()))),
     shade: trial.shade_trees.map(tree => {

@@ -10,8 +10,18 @@ pub fn centimeters(length: F64) -> Int {
   (length * 100.0).round().to_int() else panic("lengths are checked as the trial is read")
 }
 
+// Each side ends where the next starts, and the last where the first does.
+pub spec fn is_closed(outline: [Segment]) -> Bool {
+  every i in 0..outline.size {
+    outline[i].to == outline[if i + 1 < outline.size { i + 1 } else { 0 }].from
+  }
+}
+
 // Returns a polygon's sides. Side i starts at corner i.
 pub fn sides(corners: [Point]) -> List<Segment> {
+  claim is_closed(result)
+  claim result.size == corners.size and every i, corner in corners { result[i].from == corner }
+
   List.filled_by(corners.size, i => Segment {
     from: corners[i],
     to: corners[(i + 1) % corners.size],

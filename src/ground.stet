@@ -1,6 +1,8 @@
 // The ground that may be planted, and the exact test of whether a plot is on it.
 import ./geometry { Point, Segment }
 
+part proofs/ground
+
 // A plot may touch an obstacle or another plot, so its own edges don't count as inside it.
 pub data Rect { left: Int, bottom: Int, right: Int, top: Int }
 pub data Circle { center: Point, radius: Int }
@@ -10,6 +12,47 @@ pub fn Rect.center(self) -> Point { Point { x: (@left + @right) / 2, y: (@bottom
 
 pub spec fn Rect.covers(self, x: Int, y: Int) -> Bool {
   @left <= x <= @right and @bottom <= y <= @top
+}
+
+pub spec fn Rect.surrounds(self, x: Int, y: Int) -> Bool {
+  @left < x < @right and @bottom < y < @top
+}
+
+// Whether the point that's `part` / `whole` of the way along a side is inside the plot. It needn't
+// be a whole centimeter, so this sees a corner that's clipped by a hair.
+pub spec fn enters_at(side: Segment, plot: Rect, part: Int, whole: Int) -> Bool {
+  x = side.from.x * whole + (side.to.x - side.from.x) * part
+  y = side.from.y * whole + (side.to.y - side.from.y) * part
+  0 <= part <= whole
+    and whole > 0
+    and plot.left * whole < x < plot.right * whole
+    and plot.bottom * whole < y < plot.top * whole
+}
+
+pub spec fn passes_right_of(side: Segment, x: Int, y: Int) -> Bool {
+  (low, high) = if side.from.y < side.to.y { (side.from, side.to) } else { (side.to, side.from) }
+  low.y <= y < high.y and (x - low.x) * (high.y - low.y) < (high.x - low.x) * (y - low.y)
+}
+
+// A point is in the field if the fence passes to its right an odd number of times.
+pub spec fn is_in_field(fence: [Segment], x: Int, y: Int) -> Bool {
+  fence.count(side => passes_right_of(side, x, y)) % 2 == 1
+}
+
+// What it means that a plot is uninterrupted: no shade reaches it, no part of the fence enters it,
+// and all of it is in the field. This uses none of the code that tests for it.
+pub spec fn Ground.leaves_whole(self, plot: Rect) -> Bool {
+  (every tree in @shade {
+    every x: Int, y: Int {
+      if plot.covers(x, y) { not tree.shades(x, y) }
+    }
+  })
+    and (every side in @fence {
+      every part: Int, whole: Int { not enters_at(side, plot, part, whole) }
+    })
+    and (every point: Point {
+      if plot.surrounds(point.x, point.y) { is_in_field(@fence, point.x, point.y) }
+    })
 }
 
 pub spec fn Circle.shades(self, x: Int, y: Int) -> Bool {
@@ -44,6 +87,8 @@ proof fn farther_squares_larger(gap: Int, offset: Int) {
 
 // A side misses a plot if it's wholly beyond one edge, or has all four corners on one hand.
 fn cuts_through(side: Segment, plot: Rect) -> Bool {
+  claim result == not misses(side, plot)
+
   if max(side.from.x, side.to.x) <= plot.left or min(side.from.x, side.to.x) >= plot.right {
     return false
   }
@@ -51,6 +96,9 @@ fn cuts_through(side: Segment, plot: Rect) -> Bool {
   if max(side.from.y, side.to.y) <= plot.bottom or min(side.from.y, side.to.y) >= plot.top {
     return false
   }
+
+  // Rounding can put two close corners on one point, which has no hands.
+  if side.from == side.to { return true }
 
   turns = [
     side.turn_to(Point { x: plot.left, y: plot.bottom }),
@@ -63,6 +111,8 @@ fn cuts_through(side: Segment, plot: Rect) -> Bool {
 
 // Counts the sides to the point's right. A point on the fence may go either way.
 pub fn Ground.encloses(self, point: Point) -> Bool {
+  claim result == is_in_field(@fence, point.x, point.y)
+
   crossings = @fence.count(side => {
     side.spans(point.y) and side.turn_to(point).sign() == (side.to.y - side.from.y).sign()
   })
@@ -79,9 +129,27 @@ pub fn Ground.is_clear(self, plot: Rect) -> Bool {
     }
   }
 
-  @encloses(plot.center())
-    and not @fence.any(side => cuts_through(side, plot))
-    and not @shade.any(tree => tree.interrupts(plot))
+  claim if result and geometry.is_closed(@fence) { @leaves_whole(plot) }
+
+  center = plot.center()
+  if not @encloses(center) or @fence.any(side => cuts_through(side, plot)) { return false }
+
+  prove every side in @fence { misses(side, plot) }
+  prove every side in @fence {
+    every part: Int, whole: Int { not enters_at(side, plot, part, whole) }
+  } by {
+    never_enters(side, plot, part, whole)
+  }
+
+  prove every point: Point {
+    if geometry.is_closed(@fence) and plot.surrounds(point.x, point.y) {
+      is_in_field(@fence, point.x, point.y)
+    }
+  } by {
+    all_in_or_all_out(@fence, plot, center, point)
+  }
+
+  not @shade.any(tree => tree.interrupts(plot))
 }
 
 // Returns the smallest rectangle that holds the field.

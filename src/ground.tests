@@ -1,3 +1,4 @@
+import vectors { Vec2 }
 import ./samples { ground_of }
 
 const square: List<(Int, Int)> = [(0, 0), (100, 0), (100, 100), (0, 100)]
@@ -39,4 +40,53 @@ test "in a diamond, a plot is clear just when all its corners are in it" (x: Nea
 
   expect field.is_clear(plot_at(x, y)) == is_inside
   expect field.bounds() == Rect { left: 0, bottom: 0, right: 100, top: 100 }
+}
+
+// Cuts the outline back to each of the plot's edges in turn, and returns the area that's left.
+fn area_in_field(corners: [(Int, Int)], plot: Rect) -> F64 {
+  var outline = corners.map(((x, y)) => Vec2 { x: F64(x), y: F64(y) })
+  edges = [(1, 0, plot.left), (-1, 0, -plot.right), (0, 1, plot.bottom), (0, -1, -plot.top)]
+  for (x, y, edge) in edges {
+    inward = Vec2 { x: F64(x), y: F64(y) }
+    var kept = List<Vec2<F64>>()
+    for at, from in outline {
+      to = outline[(at + 1) % outline.size]
+      (start, end) = (from.dot(inward) - F64(edge), to.dot(inward) - F64(edge))
+      if start >= 0.0 { kept.push(from) }
+      if (start >= 0.0) != (end >= 0.0) { kept.push(from.mix(to, start / (start - end))) }
+    }
+
+    outline = kept
+  }
+
+  var twice_area = 0.0
+  for at, from in outline { twice_area += from.cross(outline[(at + 1) % outline.size]) }
+  twice_area.abs() / 2.0
+}
+
+type Short = Int where 1 <= it <= 6
+type Extent = Int where 2 <= it <= 4
+
+// The field is tiny, so that the fence often just touches a plot's edge or corner.
+test "in a jagged field, a plot is clear just when all its area is in the field" (
+  reaches: [Short; 8],
+  width: Extent,
+  depth: Extent,
+  is_clockwise: Bool,
+) {
+  rays = [(1, 0), (1, 1), (0, 1), (-1, 1), (-1, 0), (-1, -1), (0, -1), (1, -1)]
+  var corners = List.filled_by(8, i => (rays[i].0 * reaches[i], rays[i].1 * reaches[i]))
+  if is_clockwise { corners.reverse() }
+  field = ground_of(corners, [])
+  for left in -8..=6 {
+    for bottom in -8..=6 {
+      plot = Rect { left, bottom, right: left + width, top: bottom + depth }
+      expect field.is_clear(plot) == (area_in_field(corners, plot) > F64(width * depth) - 1e-6)
+    }
+  }
+}
+
+test "a side with no length interrupts a plot that it's in" {
+  dot = Segment { from: Point { x: 20, y: 10 }, to: Point { x: 20, y: 10 } }
+  expect cuts_through(dot, plot_at(0, 0)) and not cuts_through(dot, plot_at(20, 0))
 }

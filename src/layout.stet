@@ -31,6 +31,10 @@ pub fn TooSmall.message(self) -> Text {
 // Takes the direction nearest to the contour in which the blocks fit. The directions don't depend
 // on how many blocks are asked for, so a request for `TooSmall.blocks` succeeds.
 pub fn fit(trial: Trial, terrain: Terrain) -> Layout {
+  claim if succeeds {
+    result.ground == result.frame.ground(trial) and geometry.is_closed(result.ground.fence)
+  }
+
   footprint = Pattern.for_trial(trial).footprint()
   uphill = terrain.uphill(places_in_field(trial))
   var most_plots = 0

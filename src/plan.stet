@@ -36,10 +36,13 @@ pub fn make(trial: Trial) -> Plan {
     }
   }
 
+  // The plan's ground is the trial's own field and shade trees.
+  claim if succeeds { result.ground == result.frame.ground(trial) }
+
   // No plot is interrupted, and no two overlap. These hold because `check_ground` runs on each
   // call.
   claim if succeeds {
-    every plot in result.plots { result.ground.is_clear(plot.site.rect) }
+    every plot in result.plots { result.ground.leaves_whole(plot.site.rect) }
   }
 
   claim if succeeds { are_apart(result.plots) }
@@ -84,7 +87,8 @@ spec fn are_apart(plots: [Plot]) -> Bool {
 // The packing proposes plots by its own arithmetic, and this decides. It takes the plots in strips
 // from the bottom, each from the left.
 fn check_ground(plots: [Plot], ground: Ground) {
-  claim every plot in plots { ground.is_clear(plot.site.rect) }
+  proved require geometry.is_closed(ground.fence)
+  claim every plot in plots { ground.leaves_whole(plot.site.rect) }
   claim are_apart(plots)
 
   for at, plot in plots {

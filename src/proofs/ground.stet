@@ -1,0 +1,171 @@
+// Why a plot that passes the test for the fence is wholly in the field.
+part of ground
+
+// `turn_to`, for a point that's given in units of 1 / `scale` cm.
+spec fn turn(side: Segment, x: Int, y: Int, scale: Int) -> Int {
+  (side.to.x - side.from.x) * (y - side.from.y * scale)
+    - (side.to.y - side.from.y) * (x - side.from.x * scale)
+}
+
+// No corner of the plot is on the other hand of the side's line. A hand is 1 or -1.
+spec fn is_on_hand(plot: Rect, side: Segment, hand: Int) -> Bool {
+  side.from != side.to
+    and hand * turn(side, plot.left, plot.bottom, 1) >= 0
+    and hand * turn(side, plot.right, plot.bottom, 1) >= 0
+    and hand * turn(side, plot.right, plot.top, 1) >= 0
+    and hand * turn(side, plot.left, plot.top, 1) >= 0
+}
+
+spec fn misses(side: Segment, plot: Rect) -> Bool {
+  max(side.from.x, side.to.x) <= plot.left
+    or min(side.from.x, side.to.x) >= plot.right
+    or max(side.from.y, side.to.y) <= plot.bottom
+    or min(side.from.y, side.to.y) >= plot.top
+    or is_on_hand(plot, side, 1)
+    or is_on_hand(plot, side, -1)
+}
+
+proof fn product_sign(a: Int, b: Int) {
+  claim if b > 0 { (a * b > 0) == (a > 0) and (a * b < 0) == (a < 0) }
+}
+
+// If the corners keep to one hand, all that's between them is strictly on that hand.
+proof fn inside_keeps_hand(side: Segment, plot: Rect, x: Int, y: Int, scale: Int) {
+  require scale > 0, plot.left * scale < x < plot.right * scale
+  require plot.bottom * scale < y < plot.top * scale
+  claim if is_on_hand(plot, side, 1) { turn(side, x, y, scale) > 0 }
+  claim if is_on_hand(plot, side, -1) { turn(side, x, y, scale) < 0 }
+
+  (dx, dy) = (side.to.x - side.from.x, side.to.y - side.from.y)
+  past_corner(side, plot.left, plot.bottom, x, y, scale)
+  past_corner(side, plot.right, plot.bottom, x, y, scale)
+  past_corner(side, plot.right, plot.top, x, y, scale)
+  past_corner(side, plot.left, plot.top, x, y, scale)
+  product_sign(dx, y - plot.bottom * scale)
+  product_sign(dx, plot.top * scale - y)
+  product_sign(dy, x - plot.left * scale)
+  product_sign(dy, plot.right * scale - x)
+}
+
+proof fn past_corner(side: Segment, corner_x: Int, corner_y: Int, x: Int, y: Int, scale: Int) {
+  require scale > 0
+
+  spec at_corner = turn(side, corner_x, corner_y, 1)
+  spec gain = (side.to.x - side.from.x) * (y - corner_y * scale)
+    - (side.to.y - side.from.y) * (x - corner_x * scale)
+  claim if at_corner >= 0 { turn(side, x, y, scale) >= gain }
+  claim if at_corner <= 0 { turn(side, x, y, scale) <= gain }
+
+  prove turn(side, x, y, scale) == at_corner * scale + gain
+  product_sign(at_corner, scale)
+}
+
+proof fn stays_between(from: Int, to: Int, part: Int, whole: Int) {
+  require 0 <= part <= whole
+  claim min(from, to) * whole <= from * whole + (to - from) * part <= max(from, to) * whole
+}
+
+proof fn never_enters(side: Segment, plot: Rect, part: Int, whole: Int) {
+  require misses(side, plot)
+  claim not enters_at(side, plot, part, whole)
+
+  if enters_at(side, plot, part, whole) {
+    x = side.from.x * whole + (side.to.x - side.from.x) * part
+    y = side.from.y * whole + (side.to.y - side.from.y) * part
+    stays_between(side.from.x, side.to.x, part, whole)
+    stays_between(side.from.y, side.to.y, part, whole)
+    prove max(side.from.x, side.to.x) > plot.left and min(side.from.x, side.to.x) < plot.right
+    prove max(side.from.y, side.to.y) > plot.bottom and min(side.from.y, side.to.y) < plot.top
+    prove turn(side, x, y, whole) == 0
+    inside_keeps_hand(side, plot, x, y, whole)
+  }
+}
+
+// Where a level ray from inside the plot meets a side that misses it doesn't depend on its start.
+spec fn is_to_the_right(side: Segment, plot: Rect) -> Bool {
+  min(side.from.x, side.to.x) >= plot.right
+    or (side.from.y < side.to.y and is_on_hand(plot, side, 1))
+    or (side.from.y > side.to.y and is_on_hand(plot, side, -1))
+}
+
+proof fn ray_meets(side: Segment, plot: Rect, x: Int, y: Int) {
+  require misses(side, plot), plot.surrounds(x, y)
+  claim passes_right_of(side, x, y)
+    == ((side.from.y <= y) != (side.to.y <= y) and is_to_the_right(side, plot))
+
+  inside_keeps_hand(side, plot, x, y, 1)
+  if side.from.y <= y < side.to.y {
+    stays_between(side.from.x, side.to.x, y - side.from.y, side.to.y - side.from.y)
+    product_sign(x - max(side.from.x, side.to.x), side.to.y - side.from.y)
+    product_sign(x - min(side.from.x, side.to.x), side.to.y - side.from.y)
+  } else if side.to.y <= y < side.from.y {
+    stays_between(side.to.x, side.from.x, y - side.to.y, side.from.y - side.to.y)
+    product_sign(x - max(side.from.x, side.to.x), side.from.y - side.to.y)
+    product_sign(x - min(side.from.x, side.to.x), side.from.y - side.to.y)
+  }
+}
+
+// An end that's level with the plot is to its right just when the side is.
+proof fn end_is_beside(side: Segment, plot: Rect, end: Point, x: Int) {
+  require misses(side, plot), plot.surrounds(x, end.y), end == side.from or end == side.to
+  claim if side.from.y != side.to.y { (end.x >= plot.right) == is_to_the_right(side, plot) }
+  claim if side.from.y == side.to.y { (side.from.x >= plot.right) == (side.to.x >= plot.right) }
+
+  inside_keeps_hand(side, plot, x, end.y, 1)
+  inside_keeps_hand(side, plot, plot.right - 1, end.y, 1)
+  prove turn(side, x, end.y, 1) == (side.to.y - side.from.y) * (end.x - x)
+  prove turn(side, plot.right - 1, end.y, 1) == (side.to.y - side.from.y) * (end.x - plot.right + 1)
+}
+
+// A corner of the field that's to the right of the plot, and between the rays from a and b.
+spec fn is_between_rays(corner: Point, plot: Rect, a: Point, b: Point) -> Bool {
+  corner.x >= plot.right and (corner.y <= a.y) != (corner.y <= b.y)
+}
+
+// A side meets just one of the two rays if just one of its ends is between them.
+proof fn side_between_rays(side: Segment, plot: Rect, a: Point, b: Point) {
+  require misses(side, plot), plot.surrounds(a.x, a.y), plot.surrounds(b.x, b.y)
+  claim (passes_right_of(side, a.x, a.y) != passes_right_of(side, b.x, b.y))
+    == (is_between_rays(side.from, plot, a, b) != is_between_rays(side.to, plot, a, b))
+
+  ray_meets(side, plot, a.x, a.y)
+  ray_meets(side, plot, b.x, b.y)
+  if plot.bottom < side.from.y < plot.top { end_is_beside(side, plot, side.from, a.x) }
+  if plot.bottom < side.to.y < plot.top { end_is_beside(side, plot, side.to, a.x) }
+}
+
+// So does a chain of sides. A closed fence has one corner for both ends, so the rays agree.
+proof fn chain_between_rays(fence: [Segment], count: Int, plot: Rect, a: Point, b: Point) {
+  require 1 <= count <= fence.size, geometry.is_closed(fence)
+  require every side in fence { misses(side, plot) }
+  require plot.surrounds(a.x, a.y), plot.surrounds(b.x, b.y)
+  claim (is_in_field(fence[..count], a.x, a.y) != is_in_field(fence[..count], b.x, b.y))
+    == (is_between_rays(fence[0].from, plot, a, b)
+      != is_between_rays(fence[count - 1].to, plot, a, b))
+  decreases count
+
+  side_between_rays(fence[count - 1], plot, a, b)
+  one_more_side(fence, count, a.x, a.y)
+  one_more_side(fence, count, b.x, b.y)
+  if count > 1 {
+    chain_between_rays(fence, count - 1, plot, a, b)
+    prove fence[count - 2].to == fence[count - 1].from
+  }
+}
+
+proof fn one_more_side(fence: [Segment], count: Int, x: Int, y: Int) {
+  require 1 <= count <= fence.size
+  claim is_in_field(fence[..count], x, y)
+    == (is_in_field(fence[..count - 1], x, y) != passes_right_of(fence[count - 1], x, y))
+}
+
+proof fn all_in_or_all_out(fence: [Segment], plot: Rect, a: Point, b: Point) {
+  require geometry.is_closed(fence), every side in fence { misses(side, plot) }
+  require plot.surrounds(a.x, a.y), plot.surrounds(b.x, b.y)
+  claim is_in_field(fence, a.x, a.y) == is_in_field(fence, b.x, b.y)
+
+  if fence.size > 0 {
+    chain_between_rays(fence, fence.size, plot, a, b)
+    prove fence[..fence.size] == fence
+  }
+}
