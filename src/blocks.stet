@@ -14,6 +14,9 @@ pub fn gather(take sites: List<Site>, count: Int, size: Int) -> List<List<Site>>
   require count >= 0 and size >= 1 and count * size <= sites.size
   claim result.size == count
   claim every block in result { block.size == size }
+  claim every block in result {
+    every site in block { (old sites).has(site) }
+  }
 
   // Blocks never gain by interleaving, so each is a run of the sorted sites. The sort is stable,
   // which keeps neighbors together on flat ground.
@@ -63,11 +66,16 @@ pub spec fn is_complete(plots: [Plot], blocks: Int, varieties: Int) -> Bool {
 pub fn randomize(blocks: [List<Site>], varieties: Size, seed: Int) -> List<Plot> {
   require every sites in blocks { sites.size == varieties }
   claim is_complete(result, blocks.size, varieties)
+  claim every plot in result {
+    0 <= plot.block < blocks.size and blocks[plot.block].has(plot.site)
+  }
 
   var rng = random.new(seed), plots = List<Plot>()
   for block, sites in blocks {
     invariant is_complete(plots, block, varieties)
-    invariant every plot in plots { plot.block < block }
+    invariant every plot in plots {
+      0 <= plot.block < block and blocks[plot.block].has(plot.site)
+    }
 
     plots.append(draw_block(edit rng, block, sites))
   }
@@ -78,7 +86,7 @@ pub fn randomize(blocks: [List<Site>], varieties: Size, seed: Int) -> List<Plot>
 // Variety i gets the i-th site of a shuffled list, which is as fair as shuffling the varieties.
 fn draw_block(edit rng: Rng, block: Int, take sites: List<Site>) -> List<Plot> {
   claim result.size == (old sites).size
-  claim every plot in result { plot.block == block }
+  claim every plot in result { plot.block == block and (old sites).has(plot.site) }
   claim every variety in 0..result.size { result.count(plot => plot.variety == variety) == 1 }
 
   rng.shuffle(edit sites)

@@ -35,6 +35,10 @@ pub fn fit(trial: Trial, terrain: Terrain) -> Layout {
     result.ground == result.frame.ground(trial) and geometry.is_closed(result.ground.fence)
   }
 
+  claim if succeeds {
+    every plot in result.plots { Pattern.for_trial(trial).footprint().is_size_of(plot) }
+  }
+
   footprint = Pattern.for_trial(trial).footprint()
   uphill = terrain.uphill(places_in_field(trial))
   var most_plots = 0

@@ -8,17 +8,23 @@ const steps_per_strip = 40
 pub type Length = Int where it >= 1
 pub data Footprint { width: Length, depth: Length }
 
+pub spec fn Footprint.is_size_of(self, plot: Rect) -> Bool {
+  plot.right - plot.left == @width and plot.top - plot.bottom == @depth
+}
+
 data Span { left: Int, right: Int }
 
 // A stretch of a strip, with plots side by side from `left`.
 data Run { left: Int, bottom: Int, plots: Int }
 
-pub type Packing { footprint: Footprint, runs: List<Run> }
+pub type Packing { pub readonly footprint: Footprint, runs: List<Run> }
 
 pub fn Packing.plot_count(self) -> Int { @runs.sum(run => run.plots) }
 
 // Lists the plots strip by strip from the bottom, and each strip from the left.
 pub fn Packing.plots(self) -> List<Rect> {
+  claim every plot in result { @footprint.is_size_of(plot) }
+
   @runs.flat_map(run => List.filled_by(run.plots, i => @footprint.at(run.left, run.bottom, i)))
 }
 
@@ -30,6 +36,8 @@ fn Footprint.at(self, run_left: Int, bottom: Int, index: Int) -> Rect {
 // Chooses the strips that hold the most plots. A gap between strips lets the next one clear a shade
 // tree. Of equally good choices, it takes the lowest.
 pub fn pack(ground: Ground, footprint: Footprint) -> Packing {
+  claim result.footprint == footprint
+
   bounds = ground.bounds()
   steps = (bounds.top - bounds.bottom) * steps_per_strip / footprint.depth + 1
   bottoms = List.filled_by(steps, step => bounds.bottom + step * footprint.depth / steps_per_strip)

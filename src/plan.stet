@@ -29,6 +29,11 @@ pub fn make(trial: Trial) -> Plan {
     blocks.is_complete(result.plots, trial.blocks, trial.varieties.size)
   }
 
+  // Every plot is of one size, with one spacing of ground for each tree, border included.
+  claim if succeeds {
+    every plot in result.plots { has_size_for(trial, plot.site.rect) }
+  }
+
   // Every plot has the number of measured trees that was asked for.
   claim if succeeds {
     every plot in 0..result.plots.size {
@@ -73,6 +78,12 @@ pub fn make(trial: Trial) -> Plan {
     spare_plots: fitted.plots.size - rects.size,
     degrees_off_contour: fitted.degrees_off_contour,
   }
+}
+
+spec fn has_size_for(trial: Trial, rect: Rect) -> Bool {
+  (plot, spacing) = (trial.plot, trial.spacing)
+  rect.right - rect.left == (plot.trees_per_row + 2 * plot.border) * spacing.in_row.units
+    and rect.top - rect.bottom == (plot.rows + 2 * plot.border) * spacing.between_rows.units
 }
 
 spec fn are_apart(plots: [Plot]) -> Bool {
