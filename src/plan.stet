@@ -1,7 +1,7 @@
 // Puts the steps together, from a trial to the plan that's drawn.
 import ./blocks { Plot, Site }
 import ./frame { Frame }
-import ./geometry
+import ./geometry { Point }
 import ./ground { Ground, Rect }
 import ./layout
 import ./planting { Pattern }
@@ -38,6 +38,27 @@ pub fn make(trial: Trial) -> Plan {
   claim if succeeds {
     every plot in 0..result.plots.size {
       result.tags.count(tag => tag.plot == plot) == trial.plot.rows * trial.plot.trees_per_row
+    }
+  }
+
+  // A tag is on one of its own plot's measured trees, each of those has a tag, and no tree has two.
+  claim if succeeds { result.pattern == Pattern.for_trial(trial) }
+  claim if succeeds {
+    every tag: Tag { result.tags.has(tag) == result.is_measured(tag) }
+  }
+
+  claim if succeeds { result.tags.all_distinct(tag => tag.at) }
+
+  // No tag is on a border tree's ground, or on another plot's.
+  claim if succeeds {
+    every tag in result.tags {
+      every at, plot in result.plots {
+        if at == tag.plot {
+          is_inside_border(trial, plot.site.rect, tag.at)
+        } else {
+          not plot.site.rect.covers(tag.at.x, tag.at.y)
+        }
+      }
     }
   }
 
@@ -84,6 +105,17 @@ spec fn has_size_for(trial: Trial, rect: Rect) -> Bool {
   (plot, spacing) = (trial.plot, trial.spacing)
   rect.right - rect.left == (plot.trees_per_row + 2 * plot.border) * spacing.in_row.units
     and rect.top - rect.bottom == (plot.rows + 2 * plot.border) * spacing.between_rows.units
+}
+
+spec fn Plan.is_measured(self, tag: Tag) -> Bool {
+  0 <= tag.plot < @plots.size and @pattern.is_measured_tree(@plots[tag.plot].site.rect, tag.at)
+}
+
+spec fn is_inside_border(trial: Trial, rect: Rect, tree: Point) -> Bool {
+  width = trial.plot.border * trial.spacing.in_row.units
+  depth = trial.plot.border * trial.spacing.between_rows.units
+  rect.left + width < tree.x < rect.right - width
+    and rect.bottom + depth < tree.y < rect.top - depth
 }
 
 spec fn are_apart(plots: [Plot]) -> Bool {

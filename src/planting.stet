@@ -4,6 +4,8 @@ import ./ground { Rect }
 import ./packing { Footprint, Length }
 import ./trial { BorderRows, TreeCount, Trial }
 
+part proofs/planting
+
 // `rows` and `trees_per_row` count measured trees only. The spacings are in centimeters.
 pub data Pattern {
   rows: TreeCount,
@@ -38,20 +40,56 @@ pub fn Pattern.position(self, plot: Rect, column: Int, row: Int) -> Point {
   }
 }
 
+// Whether this far from a plot's edge is the middle of one of `count` cells, after `first` others.
+pub spec fn is_in_cells(offset: Int, spacing: Int, first: Int, count: Int) -> Bool {
+  spacing >= 1
+    and offset.floor_mod(spacing) == spacing / 2
+    and first * spacing <= offset < (first + count) * spacing
+}
+
+// A measured tree stands in the middle of a cell that's inside the border.
+pub spec fn Pattern.is_measured_tree(self, plot: Rect, tree: Point) -> Bool {
+  is_in_cells(tree.x - plot.left, @in_row, @border, @trees_per_row)
+    and is_in_cells(tree.y - plot.bottom, @between_rows, @border, @rows)
+}
+
 pub fn Pattern.measured_trees(self, plot: Rect) -> List<Point> {
   claim result.size == @rows * @trees_per_row
+  claim result.all_distinct(tree => tree)
+  claim every tree in result { @is_measured_tree(plot, tree) }
+  claim every tree: Point {
+    if @is_measured_tree(plot, tree) { result.has(tree) }
+  }
 
-  List.filled_by(@rows * @trees_per_row, i => {
+  trees = List.filled_by(@rows * @trees_per_row, i => {
     @position(plot, @border + i % @trees_per_row, @border + i / @trees_per_row)
   })
+
+  prove every i, tree in trees { @is_tree_number(plot, i, tree) }
+  prove every i, tree in trees { @is_measured_tree(plot, tree) and @index_of(plot, tree) == i } by {
+    numbered_tree_is_measured(self, plot, i, tree)
+  }
+
+  prove every tree: Point {
+    if @is_measured_tree(plot, tree) { trees.has(tree) }
+  } by {
+    measured_tree_is_numbered(self, plot, tree)
+    prove trees[@index_of(plot, tree)] == tree
+  }
+
+  trees
 }
 
 pub fn Pattern.border_trees(self, plot: Rect) -> List<Point> {
+  claim every tree in result { not @is_measured_tree(plot, tree) }
+
   var trees = List<Point>()
   for row in 0..@all_rows() {
     for column in 0..@all_columns() {
       is_measured =
         @border <= row < @border + @rows and @border <= column < @border + @trees_per_row
+      proof middle_of_cell(column, @in_row, @border, @trees_per_row)
+      proof middle_of_cell(row, @between_rows, @border, @rows)
       if not is_measured { trees.push(@position(plot, column, row)) }
     }
   }

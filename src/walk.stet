@@ -6,6 +6,10 @@ import ./planting { Pattern }
 // `plot` is a position in the list of plots. A tag's number is its own position, plus 1.
 pub data Tag { plot: Int, at: Point }
 
+pub spec fn is_on_measured_tree(tag: Tag, plots: [Rect], pattern: Pattern) -> Bool {
+  0 <= tag.plot < plots.size and pattern.is_measured_tree(plots[tag.plot], tag.at)
+}
+
 // The measured trees of one row, from the left, as far as it stays inside the fence.
 data Stretch { trees: List<Point> }
 
@@ -16,9 +20,19 @@ pub fn tag_trees(plots: [Rect], pattern: Pattern, fence: [Segment]) -> List<Tag>
     result.count(tag => tag.plot == plot) == pattern.rows * pattern.trees_per_row
   }
 
+  claim result.all_distinct(tag => tag)
+  claim every tag in result { is_on_measured_tree(tag, plots, pattern) }
+  claim every tag: Tag {
+    if is_on_measured_tree(tag, plots, pattern) { result.has(tag) }
+  }
+
   var tags = List<Tag>()
   for plot, rect in plots {
-    invariant every tag in tags { tag.plot < plot }
+    invariant every tag in tags { tag.plot < plot and is_on_measured_tree(tag, plots, pattern) }
+    invariant tags.all_distinct(tag => tag)
+    invariant every tag: Tag {
+      if tag.plot < plot and is_on_measured_tree(tag, plots, pattern) { tags.has(tag) }
+    }
 
     tags.append(pattern.measured_trees(rect).map(at => Tag { plot, at }))
   }
