@@ -8,6 +8,17 @@ pub data Site { rect: Rect, height: Int }
 // `block` counts from 0 at the lowest, and `variety` is a position in the trial's list.
 pub data Plot { site: Site, block: Int, variety: Int }
 
+// No block has a site that's above one in a later block.
+pub spec fn rise_by_block(blocks: [List<Site>]) -> Bool {
+  every later in 0..blocks.size {
+    every earlier in 0..later {
+      every low in blocks[earlier] {
+        every high in blocks[later] { low.height <= high.height }
+      }
+    }
+  }
+}
+
 // Picks `count` blocks of `size` sites each, lowest first, so that the blocks' ranges of height add
 // up to the least possible. The sites that suit no block are left out.
 pub fn gather(take sites: List<Site>, count: Int, size: Int) -> List<List<Site>> {
@@ -18,6 +29,8 @@ pub fn gather(take sites: List<Site>, count: Int, size: Int) -> List<List<Site>>
     every site in block { (old sites).has(site) }
   }
 
+  claim rise_by_block(result)
+
   // Blocks never gain by interleaving, so each is a run of the sorted sites. The sort is stable,
   // which keeps neighbors together on flat ground.
   sites.sort_by_int(site => site.height)
@@ -27,6 +40,12 @@ pub fn gather(take sites: List<Site>, count: Int, size: Int) -> List<List<Site>>
 
 // Returns where each run starts. Run r starts at r * size, plus the heights skipped before it.
 fn level_runs(heights: [Int], count: Int, size: Int) -> List<Int> {
+  proved require count >= 0 and size >= 1 and count * size <= heights.size
+  claim result.size == count
+  claim every later in 0..count {
+    every earlier in 0..later { result[earlier] + size <= result[later] }
+  }
+
   spare = heights.size - count * size
 
   // After each round, least[s] is the least total range of the runs so far, with at most s skipped.
@@ -46,6 +65,12 @@ fn level_runs(heights: [Int], count: Int, size: Int) -> List<Int> {
 
   var starts = List.filled(count, 0), skipped = spare
   for run in reverse 0..count {
+    invariant starts.size == count
+    invariant every later in run..count { run * size + skipped <= starts[later] }
+    invariant every later in run..count {
+      every earlier in run..later { starts[earlier] + size <= starts[later] }
+    }
+
     while not improves[run][skipped] { skipped -= 1 }
     starts[run] = run * size + skipped
   }

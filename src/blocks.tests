@@ -39,6 +39,42 @@ test "no other choice of two blocks is more level" (drawn: [Low; 7], size: Block
   expect Set.of(found[0] + found[1]).size == 2 * size
 }
 
+// Tries every way to make `count` blocks, where `free` has a bit for each height that may be used.
+fn least_by_trying(heights: [Int], free: Int, count: Int, size: Int) -> Int? {
+  if count == 0 { return 0 }
+  if free == 0 { return none }
+  first = free & -free
+  var least = least_by_trying(heights, free - first, count, size), chosen = free
+  while chosen > 0 {
+    if (chosen & first) != 0
+        and u64(chosen).count_ones() == size
+        and least_by_trying(heights, free - chosen, count - 1, size) is some(rest) {
+      var block = List<Int>()
+      for at, height in heights {
+        if ((chosen >> at) & 1) == 1 { block.push(height) }
+      }
+
+      least = min(least else Int.max_value(), rest + range_of(block))
+    }
+
+    chosen = (chosen - 1) & free
+  }
+
+  least
+}
+
+type Wider = Int where 1 <= it <= 4
+
+test "no other choice of any number of blocks is more level" (drawn: [Low; 10], size: Wider) {
+  heights = drawn.map(height => Int(height))
+  for count in 1..=10 / size {
+    found = gather(sites_at(heights), count, size)
+    expect found.sum(block => range_of(block.map(site => site.height)))
+      == least_by_trying(heights, 1023, count, size)
+    expect Set.of(found.flat_map(block => copy block)).size == count * size
+  }
+}
+
 test "over many seeds, every order is as likely in one block whatever the other drew" {
   sites = gather(sites_at([1, 2, 3, 4, 5, 6]), 2, 3)
   var times_drawn = Map<List<Int>, Int>()

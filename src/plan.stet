@@ -29,6 +29,22 @@ pub fn make(trial: Trial) -> Plan {
     blocks.is_complete(result.plots, trial.blocks, trial.varieties.size)
   }
 
+  // A plot's height is the terrain's at its center, and no plot is above one in a later block.
+  claim if succeeds { identical(result.terrain, trial.terrain()) }
+  claim if succeeds {
+    every plot in result.plots {
+      plot.site == site_at(plot.site.rect, result.frame, result.terrain)
+    }
+  }
+
+  claim if succeeds {
+    every low in result.plots {
+      every high in result.plots {
+        if low.block < high.block { low.site.height <= high.site.height }
+      }
+    }
+  }
+
   // Every plot is of one size, with one spacing of ground for each tree, border included.
   claim if succeeds {
     every plot in result.plots { has_size_for(trial, plot.site.rect) }
@@ -75,11 +91,7 @@ pub fn make(trial: Trial) -> Plan {
 
   terrain = trial.terrain()
   fitted = layout.fit(trial, terrain)
-  sites = fitted.plots.map(rect => {
-    height = terrain.height_at(fitted.frame.to_survey(rect.center()))
-    Site { rect, height: geometry.centimeters(height) }
-  })
-
+  sites = fitted.plots.map(rect => site_at(rect, fitted.frame, terrain))
   groups = blocks.gather(sites, trial.blocks, trial.varieties.size)
   var plots = blocks.randomize(groups, trial.varieties.size, trial.seed)
   plots.sort_by(plot => (plot.site.rect.bottom, plot.site.rect.left))
@@ -99,6 +111,10 @@ pub fn make(trial: Trial) -> Plan {
     spare_plots: fitted.plots.size - rects.size,
     degrees_off_contour: fitted.degrees_off_contour,
   }
+}
+
+fn site_at(rect: Rect, frame: Frame, terrain: Terrain) -> Site {
+  Site { rect, height: geometry.centimeters(terrain.height_at(frame.to_survey(rect.center()))) }
 }
 
 spec fn has_size_for(trial: Trial, rect: Rect) -> Bool {
