@@ -3,7 +3,7 @@ import ./blocks { Plot, Site }
 import ./frame { Frame }
 import ./geometry { Point }
 import ./ground { Ground, Rect }
-import ./layout
+import ./layout { Layout }
 import ./planting { Pattern }
 import ./staking { Baseline }
 import ./terrain { Terrain }
@@ -43,6 +43,11 @@ pub fn make(trial: Trial) -> Plan {
         if low.block < high.block { low.site.height <= high.site.height }
       }
     }
+  }
+
+  // The plots are among those that were fitted, and no other grouping of those is more level.
+  claim if succeeds and layout.fit(trial, result.terrain) returns fitted {
+    is_most_level(result.plots, sites_of(fitted, result.terrain), trial)
   }
 
   // Every plot is of one size, with one spacing of ground for each tree, border included.
@@ -91,11 +96,17 @@ pub fn make(trial: Trial) -> Plan {
 
   terrain = trial.terrain()
   fitted = layout.fit(trial, terrain)
-  sites = fitted.plots.map(rect => site_at(rect, fitted.frame, terrain))
+  sites = sites_of(fitted, terrain)
+  spec all_sites = sites
   groups = blocks.gather(sites, trial.blocks, trial.varieties.size)
   var plots = blocks.randomize(groups, trial.varieties.size, trial.seed)
   plots.sort_by(plot => (plot.site.rect.bottom, plot.site.rect.left))
   check_ground(plots, fitted.ground)
+
+  // Naming these facts saves the prover a long search.
+  prove every plot in plots { all_sites.has(plot.site) }
+  prove every site in all_sites { has_size_for(trial, site.rect) }
+  proof blocks.keeps_range(plots, groups, trial.blocks)
 
   pattern = Pattern.for_trial(trial)
   rects = plots.map(plot => plot.site.rect)
@@ -113,8 +124,25 @@ pub fn make(trial: Trial) -> Plan {
   }
 }
 
+fn sites_of(fitted: Layout, terrain: Terrain) -> List<Site> {
+  claim result.size == fitted.plots.size
+  claim every at, site in result {
+    site.rect == fitted.plots[at] and site == site_at(site.rect, fitted.frame, terrain)
+  }
+
+  fitted.plots.map(rect => site_at(rect, fitted.frame, terrain))
+}
+
 fn site_at(rect: Rect, frame: Frame, terrain: Terrain) -> Site {
   Site { rect, height: geometry.centimeters(terrain.height_at(frame.to_survey(rect.center()))) }
+}
+
+spec fn is_most_level(plots: [Plot], sites: [Site], trial: Trial) -> Bool {
+  (every plot in plots { sites.has(plot.site) }) and every rival: List<Plot> {
+    if blocks.is_grouping(rival, sites, trial.blocks, trial.varieties.size) {
+      blocks.total_range(plots, trial.blocks) <= blocks.total_range(rival, trial.blocks)
+    }
+  }
 }
 
 spec fn has_size_for(trial: Trial, rect: Rect) -> Bool {
