@@ -6,7 +6,7 @@ import ./ground { Ground, Rect }
 import ./packing
 import ./planting { Pattern }
 import ./terrain { Position, Terrain }
-import ./trial { Trial }
+import ./trial { BlockCount, Trial }
 
 const degrees_between_tries = 5
 const sides_tried = 8     // the longest ones
@@ -28,9 +28,47 @@ pub fn TooSmall.message(self) -> Text {
   "could fit {blocks} of the {@blocks_wanted} requested: there's room for {plots}, and each block needs {@varieties}"
 }
 
+// The most plots that the search fits in any direction. Only claims use this.
+pub fn capacity(trial: Trial, terrain: Terrain) -> Int {
+  spec frames = frames_to_try(trial, terrain.uphill(places_in_field(trial)))
+  claim result >= 0 and every frame in frames { plots_in(trial, frame) <= result }
+  claim result == 0 or any frame in frames { plots_in(trial, frame) == result }
+
+  var most = 0
+  for frame in frames_to_try(trial, terrain.uphill(places_in_field(trial))) {
+    most = max(most, plots_in(trial, frame))
+  }
+
+  most
+}
+
+fn plots_in(trial: Trial, frame: Frame) -> Int {
+  packing.pack(frame.ground(trial), Pattern.for_trial(trial).footprint()).plot_count()
+}
+
+pub proof fn capacity_ignores_blocks(trial: Trial, terrain: Terrain, blocks: BlockCount) {
+  require trial.field.size >= 3
+  claim capacity(Trial { ..trial, blocks }, terrain) == capacity(trial, terrain)
+}
+
+// A refusal gives the field's capacity, and the whole blocks in that.
+pub spec fn TooSmall.is_true_of(self, trial: Trial, capacity: Int) -> Bool {
+  @plots == capacity
+    and @varieties == trial.varieties.size
+    and @blocks * @varieties <= @plots < (@blocks + 1) * @varieties
+    and @blocks_wanted == trial.blocks
+    and @blocks < @blocks_wanted
+}
+
 // Takes the direction nearest to the contour in which the blocks fit. The directions don't depend
 // on how many blocks are asked for, so a request for `TooSmall.blocks` succeeds.
 pub fn fit(trial: Trial, terrain: Terrain) -> Layout {
+  claim if capacity(trial, terrain) returns most {
+    fails == (most < trial.blocks * trial.varieties.size)
+      and if fails TooSmall(room) { room.is_true_of(trial, most) }
+  }
+
+  claim if succeeds { result.plots.size >= trial.blocks * trial.varieties.size }
   claim if succeeds {
     result.ground == result.frame.ground(trial) and geometry.is_closed(result.ground.fence)
   }
@@ -42,9 +80,15 @@ pub fn fit(trial: Trial, terrain: Terrain) -> Layout {
   footprint = Pattern.for_trial(trial).footprint()
   uphill = terrain.uphill(places_in_field(trial))
   var most_plots = 0
-  for frame in frames_to_try(trial, uphill) {
+  frames = frames_to_try(trial, uphill)
+  for at, frame in frames {
+    invariant 0 <= most_plots < trial.blocks * trial.varieties.size or (at == 0 and most_plots == 0)
+    invariant every tried in frames[..at] { plots_in(trial, tried) <= most_plots }
+    invariant most_plots == 0 or any tried in frames[..at] { plots_in(trial, tried) == most_plots }
+
     ground = frame.ground(trial)
     packed = packing.pack(ground, footprint)
+    prove packed.plot_count() == plots_in(trial, frame)
     if packed.plot_count() / trial.varieties.size >= trial.blocks {
       degrees_off_contour = uphill.map(up => degrees_between(frame.across(), up))
       return Layout { frame, ground, plots: packed.plots(), degrees_off_contour }

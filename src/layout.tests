@@ -61,12 +61,37 @@ test "a field that's too small says what it holds" {
 test "the number of blocks that's offered fits, and one more doesn't" (hill: samples.Hill) {
   request = hill.trial()
   _ = layout_of(Trial { ..request, blocks: 9999 }) catch TooSmall(most) {
+    expect most.plots == capacity(request, request.terrain())
     if most.blocks > 0 {
       layout = layout_of(Trial { ..request, blocks: most.blocks })
       expect layout.plots.size >= most.blocks * request.varieties.size
     }
 
     expect layout_of(Trial { ..request, blocks: most.blocks + 1 }) fails TooSmall { .. }
+    return
+  }
+
+  expect false
+}
+
+type Degrees = Int where 0 <= it < 360
+type Count = Int where 1 <= it <= 5
+
+// The claims only say that the offer is the best of the search. This says what that should be.
+test "a bare rectangle at any angle is offered all the plots that it has the area for" (
+  turn: Degrees,
+  across: Count,
+  up: Count,
+) {
+  // The plots are 14 m by 8 m, and 5 cm more allows for rounding.
+  (width, depth) = (14.0 * F64(across) + 0.05, 8.0 * F64(up) + 0.05)
+  (cos, sin) = (F64(turn).to_radians().cos(), F64(turn).to_radians().sin())
+  field = [(0.0, 0.0), (width, 0.0), (width, depth), (0.0, depth)].map(((x, y)) => {
+    Corner { east: x * cos - y * sin, north: x * sin + y * cos }
+  })
+
+  _ = layout_of(Trial { ..tilted(0.0, 0.2, 99), field }) catch TooSmall(room) {
+    expect room.plots == across * up and room.blocks == across * up / 3
     return
   }
 

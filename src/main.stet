@@ -27,6 +27,13 @@ fn main() -> u8 {
   // Nothing is saved or printed unless the whole trial fits.
   claim before io.save_or_print(_, _) { plan.make returned _ }
 
+  // The sheet is drawn from the very plan that was made, of the very trial that was read.
+  claim before plan.make(request) { last trial.read returned read and identical(read, request) }
+  claim before sheet.draw(drawn) { last plan.make returned made and identical(made, drawn) }
+
+  // Exit code 1 always means that the blocks don't fit, and nothing else does.
+  claim (result == 1) == (plan.make failed layout.TooSmall)
+
   options = cli.read<Options>("coffee-trial") catch e { return cli.report(e) }
   source = io.read(options.trial.path()) catch e { return report(2, "{e}") }
   if options.out is some(out) {

@@ -1,6 +1,7 @@
 // These tests run the real main on a simulated machine.
 import server/scenarios { CommandResult, read_file, run_command, write_file }
-import ./samples { terrace }
+import ./samples { Hill, terrace }
+import ./trial { Trial }
 
 fn with_trial(source: Str, scene: fn()) {
   scenarios.run(main, autostart: false, files: [("trial.json", source)], scene)
@@ -42,5 +43,25 @@ test "a field that's too small says how many blocks it could fit" with scenarios
     write_file("plan.svg", "an earlier plan")
     expect run_command("trial.json -o plan.svg") == refusal(1, message)
     expect read_file("plan.svg") == "an earlier plan"
+  })
+}
+
+test "the number in a refusal can be asked for, and one more can't" (hill: Hill) with scenarios {
+  request = hill.trial()
+  with_trial(json.encode(Trial { ..request, blocks: 9999 }), () => {
+    refused = run_command("trial.json")
+    expect refused.exit_code == 1 and refused.stdout == ""
+    offer = (refused.stderr.cut_text("could fit ").1 else "").cut(' ').0.replace(",", "").to_int()
+      else panic("there's no offer")
+
+    write_file("trial.json", json.encode(Trial { ..request, blocks: offer + 1 }))
+    one_more = refused.stderr.replace(" 9999 requested", " {offer + 1} requested")
+    expect run_command("trial.json") == CommandResult { exit_code: 1, stderr: one_more }
+    if offer == 0 { return }
+
+    write_file("trial.json", json.encode(Trial { ..request, blocks: offer }))
+    drawn = run_command("trial.json")
+    expect drawn.exit_code == 0 and drawn.stdout.contains(">B{offer}: ")
+    expect not drawn.stdout.contains(">B{offer + 1}: ")
   })
 }

@@ -15,7 +15,7 @@ pub spec fn Footprint.is_size_of(self, plot: Rect) -> Bool {
 data Span { left: Int, right: Int }
 
 // A stretch of a strip, with plots side by side from `left`.
-data Run { left: Int, bottom: Int, plots: Int }
+data Run { left: Int, bottom: Int, plots: Size }
 
 pub type Packing { pub readonly footprint: Footprint, runs: List<Run> }
 
@@ -23,9 +23,17 @@ pub fn Packing.plot_count(self) -> Int { @runs.sum(run => run.plots) }
 
 // Lists the plots strip by strip from the bottom, and each strip from the left.
 pub fn Packing.plots(self) -> List<Rect> {
+  claim result.size == @plot_count()
   claim every plot in result { @footprint.is_size_of(plot) }
 
-  @runs.flat_map(run => List.filled_by(run.plots, i => @footprint.at(run.left, run.bottom, i)))
+  var plots = List<Rect>()
+  for at, run in @runs {
+    invariant plots.size == @runs[..at].sum(done => done.plots)
+
+    plots.append(List.filled_by(run.plots, i => @footprint.at(run.left, run.bottom, i)))
+  }
+
+  plots
 }
 
 fn Footprint.at(self, run_left: Int, bottom: Int, index: Int) -> Rect {

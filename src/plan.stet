@@ -7,7 +7,7 @@ import ./layout { Layout }
 import ./planting { Pattern }
 import ./staking { Baseline }
 import ./terrain { Terrain }
-import ./trial { Trial }
+import ./trial { BlockCount, Trial }
 import ./walk { Tag }
 
 pub data Plan {
@@ -24,6 +24,13 @@ pub data Plan {
 }
 
 pub fn make(trial: Trial) -> Plan {
+  // A trial whose spot heights cover an area is refused just when the search can't fit its plots,
+  // and the refusal says how many it can.
+  claim if trial.terrain() returns terrain and layout.capacity(trial, terrain) returns most {
+    fails == (most < trial.blocks * trial.varieties.size)
+      and if fails { fails layout.TooSmall(room) and room.is_true_of(trial, most) }
+  }
+
   // Every variety appears exactly once in every block.
   claim if succeeds {
     blocks.is_complete(result.plots, trial.blocks, trial.varieties.size)
@@ -110,6 +117,16 @@ pub fn make(trial: Trial) -> Plan {
 
   pattern = Pattern.for_trial(trial)
   rects = plots.map(plot => plot.site.rect)
+  tags = walk.tag_trees(rects, pattern, fitted.ground.fence)
+
+  // A tag is strictly inside its plot, and plots are apart, so tags on one tree are of one plot.
+  prove every tag in tags { rects[tag.plot].surrounds(tag.at.x, tag.at.y) }
+  prove every a in tags {
+    every b in tags {
+      if a.at == b.at { a.plot == b.plot }
+    }
+  }
+
   Plan {
     trial,
     terrain,
@@ -117,10 +134,35 @@ pub fn make(trial: Trial) -> Plan {
     ground: fitted.ground,
     pattern,
     plots,
-    tags: walk.tag_trees(rects, pattern, fitted.ground.fence),
+    tags,
     baseline: staking.choose_baseline(fitted.ground, rects),
     spare_plots: fitted.plots.size - rects.size,
     degrees_off_contour: fitted.degrees_off_contour,
+  }
+}
+
+// After a refusal, asking for the blocks that were offered, or fewer, isn't refused. Asking for
+// more never gives a plan. That the second call doesn't panic is only tested.
+pub proof fn offer_is_kept(trial: Trial, terrain: Terrain, blocks: BlockCount) {
+  spec again = Trial { ..trial, blocks }
+
+  require trial.field.size >= 3, trial.terrain() returns found and identical(found, terrain)
+  require layout.capacity(trial, terrain) returns _ and layout.capacity(again, terrain) returns _
+
+  claim if make(trial) fails layout.TooSmall(room) and make(again) fails _ { blocks > room.blocks }
+  claim if make(trial) fails layout.TooSmall(room) and make(again) returns _ {
+    blocks <= room.blocks
+  }
+
+  prove again.terrain() returns same and identical(same, terrain)
+  layout.capacity_ignores_blocks(trial, terrain, blocks)
+  if make(trial) fails layout.TooSmall(room) {
+    varieties = trial.varieties.size
+    if blocks <= room.blocks {
+      mul_monotonic(blocks, room.blocks, varieties)
+    } else {
+      mul_monotonic(room.blocks + 1, blocks, varieties)
+    }
   }
 }
 
