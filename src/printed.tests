@@ -4,7 +4,15 @@ import vectors { Vec2 }
 pub type Place = Vec2<F64>  // millimeters on paper, with y down
 
 // One element. `at` is a circle's center, a box's top left corner, or where a text starts.
-pub data Shape { kind: Text, class: Text, at: Place, size: Place, radius: F64, text: Text }
+pub data Shape {
+  kind: Text,
+  class: Text,
+  at: Place,
+  size: Place,
+  radius: F64,
+  points: List<Place>,
+  text: Text,
+}
 
 // A line of the table. Lengths are in meters, and `offset` is positive to the left.
 pub data Row {
@@ -45,6 +53,9 @@ fn shape_of(line: Str) -> Shape {
     at: Vec2 { x: length(line, x), y: length(line, y) },
     size: Vec2 { x: length(line, "width"), y: length(line, "height") },
     radius: length(line, "r"),
+    points: (attribute(line, "points") else "").words().map(pair => {
+      Vec2 { x: number(pair.cut(',').0), y: number(pair.cut(',').1 else "") }
+    }),
     text: (line.cut('>').1 else "").cut('<').0,
   }
 }

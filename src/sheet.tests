@@ -121,3 +121,17 @@ test "the table has each variety once in each block, and each tag once" (hill: H
   expect rows.flat_map(row => copy row.tags).sorted()
     == List.filled_by(rows.size * per_plot, i => i + 1)
 }
+
+test "the dashed line passes the tags in order, and skips no tree along a row" (hill: Hill) {
+  sheet = printed.read(draw(plan_what_fits(hill.trial()) else return))
+  route = sheet.tags().sorted_by(((_, tag)) => tag).map(((tree, _)) => tree)
+  expect sheet.map.filter(shape => shape.class == "walk").map(line => copy line.points) == [route]
+
+  for at in 1..route.size {
+    (from, to) = (route[at - 1], route[at])
+    if from.y != to.y { continue }
+    expect not route[at + 1..].any(tree => {
+      tree.y == from.y and min(from.x, to.x) < tree.x < max(from.x, to.x)
+    })
+  }
+}

@@ -17,7 +17,12 @@ pub data Baseline { start: Peg, end: Peg }
 // The place of a plot's bottom left corner. `offset` is positive to the left, seen from the start.
 pub data Stake { along: Int, offset: Int }
 
-pub fn meters(centimeters: Int) -> Text { Meters.units(centimeters).text() }
+pub fn meters(centimeters: Int) -> Text {
+  // A printed length reads back as the same whole centimeters.
+  claim Meters.read(result) is some(length) and length.units == centimeters
+
+  Meters.units(centimeters).text()
+}
 
 // The sides are named as a worker sees them, looking along the baseline from its start.
 pub fn Stake.offset_text(self) -> Text {
