@@ -78,6 +78,8 @@ pub fn gather(take sites: List<Site>, count: Int, size: Int) -> List<List<Site>>
   }
 
   claim rise_by_block(result)
+
+  // No other grouping is more level. proofs/blocks.stet says why.
   claim every rival: List<Plot> {
     if is_grouping(rival, old sites, count, size) {
       result.sum(block => range_of_heights(block)) <= total_range(rival, count)
@@ -92,12 +94,10 @@ pub fn gather(take sites: List<Site>, count: Int, size: Int) -> List<List<Site>>
   runs = List.filled_by(count, block => List.filled_by(size, i => sites[starts[block] + i]))
 
   spec least = least_range(heights, size, count, sites.size - count * size)
-  prove are_heights_of(heights, sites)
   prove every at, run in runs {
     range_of_heights(run) <= run_range(heights, starts[at], size)
   }
 
-  prove runs.sum(run => range_of_heights(run)) <= least
   prove every rival: List<Plot> {
     if is_grouping(rival, old sites, count, size) { least <= total_range(rival, count) }
   } by {

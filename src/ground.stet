@@ -134,7 +134,6 @@ pub fn Ground.is_clear(self, plot: Rect) -> Bool {
   center = plot.center()
   if not @encloses(center) or @fence.any(side => cuts_through(side, plot)) { return false }
 
-  prove every side in @fence { misses(side, plot) }
   prove every side in @fence {
     every part: Int, whole: Int { not enters_at(side, plot, part, whole) }
   } by {

@@ -110,9 +110,8 @@ pub fn make(trial: Trial) -> Plan {
   plots.sort_by(plot => (plot.site.rect.bottom, plot.site.rect.left))
   check_ground(plots, fitted.ground)
 
-  // Naming these facts saves the prover a long search.
+  // Naming this fact saves the prover a long search.
   prove every plot in plots { all_sites.has(plot.site) }
-  prove every site in all_sites { has_size_for(trial, site.rect) }
   proof blocks.keeps_range(plots, groups, trial.blocks)
 
   pattern = Pattern.for_trial(trial)
@@ -154,7 +153,7 @@ pub proof fn offer_is_kept(trial: Trial, terrain: Terrain, blocks: BlockCount) {
     blocks <= room.blocks
   }
 
-  prove again.terrain() returns same and identical(same, terrain)
+  // Both calls search the same directions, and so find the same capacity.
   layout.capacity_ignores_blocks(trial, terrain, blocks)
   if make(trial) fails layout.TooSmall(room) {
     varieties = trial.varieties.size

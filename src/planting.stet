@@ -66,15 +66,11 @@ pub fn Pattern.measured_trees(self, plot: Rect) -> List<Point> {
   })
 
   prove every i, tree in trees { @is_tree_number(plot, i, tree) }
-  prove every i, tree in trees { @is_measured_tree(plot, tree) and @index_of(plot, tree) == i } by {
-    numbered_tree_is_measured(self, plot, i, tree)
-  }
 
   prove every tree: Point {
     if @is_measured_tree(plot, tree) { trees.has(tree) }
   } by {
     measured_tree_is_numbered(self, plot, tree)
-    prove trees[@index_of(plot, tree)] == tree
   }
 
   trees
@@ -88,8 +84,6 @@ pub fn Pattern.border_trees(self, plot: Rect) -> List<Point> {
     for column in 0..@all_columns() {
       is_measured =
         @border <= row < @border + @rows and @border <= column < @border + @trees_per_row
-      proof middle_of_cell(column, @in_row, @border, @trees_per_row)
-      proof middle_of_cell(row, @between_rows, @border, @rows)
       if not is_measured { trees.push(@position(plot, column, row)) }
     }
   }

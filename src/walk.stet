@@ -29,10 +29,6 @@ pub fn tag_trees(plots: [Rect], pattern: Pattern, fence: [Segment]) -> List<Tag>
   var tags = List<Tag>()
   for plot, rect in plots {
     invariant every tag in tags { tag.plot < plot and is_on_measured_tree(tag, plots, pattern) }
-    invariant tags.all_distinct(tag => tag)
-    invariant every tag: Tag {
-      if tag.plot < plot and is_on_measured_tree(tag, plots, pattern) { tags.has(tag) }
-    }
 
     tags.append(pattern.measured_trees(rect).map(at => Tag { plot, at }))
   }

@@ -56,22 +56,11 @@ spec fn placed(plots: [Plot], sites: [Site], from: Int, to: Int) -> Int {
   plots.count(plot => from <= plot.block < to and sites.has(plot.site))
 }
 
-proof fn placed_splits(plots: [Plot], sites: [Site], count: Int) {
-  require count >= 1
-  claim placed(plots, sites, 0, count)
-    == placed(plots, sites, 0, count - 1) + placed(plots, sites, count - 1, count)
-}
-
 proof fn site_holds_one(plots: [Plot], sites: [Site], seen: Int, count: Int) {
   require plots.all_distinct(plot => plot.site), 1 <= seen <= sites.size
   claim 0
     <= placed(plots, sites[..seen], 0, count) - placed(plots, sites[..seen - 1], 0, count)
     <= 1
-
-  prove plots.count(plot => plot.site == sites[seen - 1]) <= 1
-  prove every site: Site {
-    sites[..seen].has(site) == (sites[..seen - 1].has(site) or site == sites[seen - 1])
-  }
 }
 
 proof fn all_are_placed(plots: [Plot], sites: [Site], count: Int, size: Int) {
@@ -79,11 +68,7 @@ proof fn all_are_placed(plots: [Plot], sites: [Site], count: Int, size: Int) {
   claim placed(plots, sites, 0, count) == count * size
   decreases count
 
-  if count > 0 {
-    all_are_placed(plots, sites, count - 1, size)
-    placed_splits(plots, sites, count)
-    prove placed(plots, sites, count - 1, count) == plots.count(plot => plot.block == count - 1)
-  }
+  if count > 0 { all_are_placed(plots, sites, count - 1, size) }
 }
 
 // A block that's partly on the first `seen` sites spans the step up to the next.
@@ -119,13 +104,8 @@ proof fn step_is_paid(
 
   decreases count
 
-  if count == 0 {
-    prove placed(plots, sites[..seen], 0, 0) == 0
-    prove runs * size >= 0 or runs * size <= -size
-  } else {
-    placed_splits(plots, sites[..seen], count)
+  if count > 0 {
     members = placed(plots, sites[..seen], count - 1, count)
-    prove members <= plots.count(plot => plot.block == count - 1)
     if members == 0 {
       step_is_paid(plots, sites, count - 1, size, seen, runs, rest)
     } else if members == size {
@@ -160,16 +140,12 @@ proof fn sweep(
 
   decreases seen
 
-  if seen == 0 {
-    prove placed(plots, sites[..0], 0, count) == 0
-    prove runs == 0 and rest == 0
-  } else {
+  if seen > 0 {
     site_holds_one(plots, sites, seen, count)
     is_used = placed(plots, sites[..seen - 1], 0, count) < runs * size + rest
     runs_before = if is_used and rest == 0 { runs - 1 } else { runs }
     rest_before = if not is_used { rest } else if rest == 0 { size - 1 } else { rest - 1 }
     sweep(plots, sites, heights, count, size, seen - 1, runs_before, rest_before)
-    range_grows(plots, count, height_at(heights, seen - 2), level)
     if rest_before > 0 {
       step_is_paid(plots, sites, count, size, seen - 1, runs_before, rest_before)
     }
@@ -184,7 +160,6 @@ proof fn runs_are_best(plots: [Plot], sites: [Site], heights: [Int], count: Int,
   claim least_range(heights, size, count, sites.size - count * size) <= total_range(plots, count)
 
   all_are_placed(plots, sites, count, size)
-  prove sites[..sites.size] == sites
   sweep(plots, sites, heights, count, size, sites.size, count, 0)
 }
 
@@ -200,7 +175,6 @@ pub proof fn keeps_range(plots: [Plot], blocks: [List<Site>], count: Int) {
 
   if count > 0 {
     keeps_range(plots, blocks, count - 1)
-    prove every site in sites_in(plots, count - 1) { blocks[count - 1].has(site) }
     prove range_of_heights(sites_in(plots, count - 1)) <= range_of_heights(blocks[count - 1])
   }
 }

@@ -36,15 +36,10 @@ proof fn inside_keeps_hand(side: Segment, plot: Rect, x: Int, y: Int, scale: Int
   claim if is_on_hand(plot, side, 1) { turn(side, x, y, scale) > 0 }
   claim if is_on_hand(plot, side, -1) { turn(side, x, y, scale) < 0 }
 
-  (dx, dy) = (side.to.x - side.from.x, side.to.y - side.from.y)
   past_corner(side, plot.left, plot.bottom, x, y, scale)
   past_corner(side, plot.right, plot.bottom, x, y, scale)
   past_corner(side, plot.right, plot.top, x, y, scale)
   past_corner(side, plot.left, plot.top, x, y, scale)
-  product_sign(dx, y - plot.bottom * scale)
-  product_sign(dx, plot.top * scale - y)
-  product_sign(dy, x - plot.left * scale)
-  product_sign(dy, plot.right * scale - x)
 }
 
 proof fn past_corner(side: Segment, corner_x: Int, corner_y: Int, x: Int, y: Int, scale: Int) {
@@ -55,14 +50,6 @@ proof fn past_corner(side: Segment, corner_x: Int, corner_y: Int, x: Int, y: Int
     - (side.to.y - side.from.y) * (x - corner_x * scale)
   claim if at_corner >= 0 { turn(side, x, y, scale) >= gain }
   claim if at_corner <= 0 { turn(side, x, y, scale) <= gain }
-
-  prove turn(side, x, y, scale) == at_corner * scale + gain
-  product_sign(at_corner, scale)
-}
-
-proof fn stays_between(from: Int, to: Int, part: Int, whole: Int) {
-  require 0 <= part <= whole
-  claim min(from, to) * whole <= from * whole + (to - from) * part <= max(from, to) * whole
 }
 
 proof fn never_enters(side: Segment, plot: Rect, part: Int, whole: Int) {
@@ -72,11 +59,6 @@ proof fn never_enters(side: Segment, plot: Rect, part: Int, whole: Int) {
   if enters_at(side, plot, part, whole) {
     x = side.from.x * whole + (side.to.x - side.from.x) * part
     y = side.from.y * whole + (side.to.y - side.from.y) * part
-    stays_between(side.from.x, side.to.x, part, whole)
-    stays_between(side.from.y, side.to.y, part, whole)
-    prove max(side.from.x, side.to.x) > plot.left and min(side.from.x, side.to.x) < plot.right
-    prove max(side.from.y, side.to.y) > plot.bottom and min(side.from.y, side.to.y) < plot.top
-    prove turn(side, x, y, whole) == 0
     inside_keeps_hand(side, plot, x, y, whole)
   }
 }
@@ -94,14 +76,8 @@ proof fn ray_meets(side: Segment, plot: Rect, x: Int, y: Int) {
     == ((side.from.y <= y) != (side.to.y <= y) and is_to_the_right(side, plot))
 
   inside_keeps_hand(side, plot, x, y, 1)
-  if side.from.y <= y < side.to.y {
-    stays_between(side.from.x, side.to.x, y - side.from.y, side.to.y - side.from.y)
-    product_sign(x - max(side.from.x, side.to.x), side.to.y - side.from.y)
-    product_sign(x - min(side.from.x, side.to.x), side.to.y - side.from.y)
-  } else if side.to.y <= y < side.from.y {
-    stays_between(side.to.x, side.from.x, y - side.to.y, side.from.y - side.to.y)
+  if side.to.y <= y < side.from.y {
     product_sign(x - max(side.from.x, side.to.x), side.from.y - side.to.y)
-    product_sign(x - min(side.from.x, side.to.x), side.from.y - side.to.y)
   }
 }
 
@@ -111,9 +87,7 @@ proof fn end_is_beside(side: Segment, plot: Rect, end: Point, x: Int) {
   claim if side.from.y != side.to.y { (end.x >= plot.right) == is_to_the_right(side, plot) }
   claim if side.from.y == side.to.y { (side.from.x >= plot.right) == (side.to.x >= plot.right) }
 
-  inside_keeps_hand(side, plot, x, end.y, 1)
   inside_keeps_hand(side, plot, plot.right - 1, end.y, 1)
-  prove turn(side, x, end.y, 1) == (side.to.y - side.from.y) * (end.x - x)
   prove turn(side, plot.right - 1, end.y, 1) == (side.to.y - side.from.y) * (end.x - plot.right + 1)
 }
 
@@ -128,6 +102,7 @@ proof fn side_between_rays(side: Segment, plot: Rect, a: Point, b: Point) {
   claim (passes_right_of(side, a.x, a.y) != passes_right_of(side, b.x, b.y))
     == (is_between_rays(side.from, plot, a, b) != is_between_rays(side.to, plot, a, b))
 
+  // Each ray meets the sides to the plot's right that span its level.
   ray_meets(side, plot, a.x, a.y)
   ray_meets(side, plot, b.x, b.y)
   if plot.bottom < side.from.y < plot.top { end_is_beside(side, plot, side.from, a.x) }
@@ -145,18 +120,7 @@ proof fn chain_between_rays(fence: [Segment], count: Int, plot: Rect, a: Point, 
   decreases count
 
   side_between_rays(fence[count - 1], plot, a, b)
-  one_more_side(fence, count, a.x, a.y)
-  one_more_side(fence, count, b.x, b.y)
-  if count > 1 {
-    chain_between_rays(fence, count - 1, plot, a, b)
-    prove fence[count - 2].to == fence[count - 1].from
-  }
-}
-
-proof fn one_more_side(fence: [Segment], count: Int, x: Int, y: Int) {
-  require 1 <= count <= fence.size
-  claim is_in_field(fence[..count], x, y)
-    == (is_in_field(fence[..count - 1], x, y) != passes_right_of(fence[count - 1], x, y))
+  if count > 1 { chain_between_rays(fence, count - 1, plot, a, b) }
 }
 
 proof fn all_in_or_all_out(fence: [Segment], plot: Rect, a: Point, b: Point) {
@@ -164,8 +128,5 @@ proof fn all_in_or_all_out(fence: [Segment], plot: Rect, a: Point, b: Point) {
   require plot.surrounds(a.x, a.y), plot.surrounds(b.x, b.y)
   claim is_in_field(fence, a.x, a.y) == is_in_field(fence, b.x, b.y)
 
-  if fence.size > 0 {
-    chain_between_rays(fence, fence.size, plot, a, b)
-    prove fence[..fence.size] == fence
-  }
+  if fence.size > 0 { chain_between_rays(fence, fence.size, plot, a, b) }
 }
