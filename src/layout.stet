@@ -69,6 +69,7 @@ pub fn fit(trial: Trial, terrain: Terrain) -> Layout {
   }
 
   claim if succeeds { result.plots.size >= trial.blocks * trial.varieties.size }
+  claim if succeeds { result.plots.size == plots_in(trial, result.frame) }
   claim if succeeds {
     result.ground == result.frame.ground(trial) and geometry.is_closed(result.ground.fence)
   }

@@ -31,6 +31,9 @@ pub fn make(trial: Trial) -> Plan {
       and if fails { fails layout.TooSmall(room) and room.is_true_of(trial, most) }
   }
 
+  // The sheet takes its names from the plan's copy of the trial.
+  claim if succeeds { identical(result.trial, trial) }
+
   // Every variety appears exactly once in every block.
   claim if succeeds {
     blocks.is_complete(result.plots, trial.blocks, trial.varieties.size)
