@@ -111,6 +111,47 @@ test "the map is true to the survey, at its printed scale and bearing" (hill: Hi
   expect (map.rightward - Vec2 { x: bearing.sin(), y: bearing.cos() }).length() < 0.002
 }
 
+test "the pegs and stakes are marked on the map where the tape puts them" (hill: Hill) {
+  request = hill.trial()
+  page = sheet_for(request) else return
+  map = MapReader.new(page, request)
+  for name in ["A", "Z"] {
+    label = page.label(name).at
+    dots = page.circles("survey").filter(dot => dot.radius < 2.0)
+    dot = dots.min_by(dot => (dot.at - label).length()) else panic("there are no pegs")
+    expect is_near(map.position(dot.at), peg(page, request, name))
+  }
+
+  marks = page.map.filter(shape => shape.kind == "rect" and shape.class == "survey")
+  expect marks.size == page.rows.size
+  for row in page.rows {
+    stake = Staked.new(page, request, row).stake
+    expect marks.any(mark => is_near(map.position(mark.at + mark.size.scale(0.5)), stake))
+  }
+}
+
+test "the scale bar, the north arrow and the sample plot agree with the map" (hill: Hill) {
+  request = hill.trial()
+  page = sheet_for(request) else return
+  map = MapReader.new(page, request)
+  ticks = page.heading.filter(shape => shape.class == "middle")
+  expect ticks.size == 5
+  for tick in ticks {
+    length = (tick.at.x - ticks[0].at.x) * map.meters_per_mm
+    expect tick.text.to_float() is some(printed) and (printed - length).abs() < tolerance
+  }
+
+  dial = page.heading.first_where(shape => shape.kind == "circle") else panic("there's no dial")
+  arrow = page.heading.first_where(shape => shape.kind == "polygon") else panic("there's no arrow")
+  expect (map.direction(unit(arrow.points[0] - dial.at)) - Vec2 { x: 0.0, y: 1.0 }).length() < 0.01
+
+  // The width is written above the sample, and the depth beside it.
+  dimensions =
+    page.notes.filter(shape => shape.kind == "text" and shape.class.starts_with("survey"))
+  expect numbers_in(dimensions.sorted_by(text => text.at.x), "# m # m")
+    == numbers_in(page.notes, "a plot runs # m ahead and # m to the left.")
+}
+
 test "planted from the printed distances, the trees stand where they're drawn" (hill: Hill) {
   request = hill.trial()
   page = sheet_for(request) else return
