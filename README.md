@@ -32,17 +32,33 @@ meters. Positions are `east` and `north` of any origin, so UTM will do, but degr
 | `title` | Optional. Heads the sheet. |
 
 ## How far it's checked
-**Proved,** of the plan that's handed to the drawing code:
-- Every variety appears exactly once in every requested block.
-- Every plot gets the requested number of tags. That each is on a different tree, inside the border,
-  is only tested.
-- The test for shade never passes a plot that reaches into a shade tree's circle, on the plan's
-  centimeter grid. Turning the survey onto that grid is only tested.
-- The drawing is saved or printed only after a whole plan was made.
+**Proved,** of the plan that's handed to the drawing code, for every run that doesn't crash:
+- Every variety in the list appears exactly once in every requested block.
+- All plots are the size that the trial asks for, and have the requested number of measured trees.
+- Each measured tree has exactly one tag. No tag is on a border tree, or in another plot.
+- No plot is higher than one in a later block, and no other grouping of the fitted plots has a
+  smaller sum of ranges of height. That goes by the estimated heights, which are only tested.
+- The test for obstacles never passes a plot that reaches into a shade tree's circle, that any part
+  of the fence enters, or that lies outside the field. That's on the plan's centimeter grid. Every
+  corner and shade tree is on the grid, but turning and rounding them onto it is only tested.
+- A valid trial is refused just when the search fits too few plots in every direction that it tries,
+  and only then is the exit code 1. The blocks offered are the most that it fits. Asking for that
+  many isn't refused, and asking for more never gives a plan. How good the search is, and the
+  refusal's wording, are only tested.
+- The sheet is drawn from the plan that was made from the trial that was read, and nothing is saved
+  or printed without a whole plan.
 
-**Checked on every run,** before anything is drawn: each plot passes the tests for shade and for the
-fence, and no two plots overlap.
+Of the sheet itself, it's only proved that writing a length in meters loses no centimeter.
 
-**Only tested:** the test for the fence, the estimated heights, that the blocks are as level as the
-fitted plots allow, that the shuffle is fair, that the number of blocks offered does fit, the
-walking order, the staking distances, and the drawing itself.
+**Checked on every run,** before anything is drawn: each plot passes the test for obstacles, and no
+two plots overlap. The packing isn't proved, so a slip in it would stop the program here.
+
+**Only tested:**
+- The printed sheet. On generated fields, tests read the SVG back and match each row of the table
+  with its plot on the map. They also stake and plant from the printed words alone, and each tree
+  has to be within 5 cm of where it's drawn. A long, narrow field is less exact (see NOTES.md).
+- That the search finds as many plots as a slow one does, and fills a bare rectangle at any angle.
+- That the test for the fence rejects no good plot, and that a valid trial doesn't crash.
+- The estimated heights, the shuffle's fairness, the walking order, and the checks on the trial
+  file, such as that no two varieties have one name.
+- That the same file gives the same plan. Two trials' tables are pinned against later changes.
