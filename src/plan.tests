@@ -8,6 +8,12 @@ test "each strip of the terrace is a block" {
   expect made.tags.size == 60 and made.spare_plots == 0
 }
 
+test "heights at the foot and the top of a wall don't put a plot in a distant block" {
+  made = make(samples.even_slope(0.1, [(21.0, 17.7, -0.5), (21.0, 18.0, 0.5)]))
+  expect made.plots.size == 36
+  for at, plot in made.plots { expect (plot.block - at / 6).abs() <= 1 }
+}
+
 test "the seed changes the varieties, and nothing else" {
   request = trial.read(terrace)
   first = make(request)

@@ -30,6 +30,21 @@ pub const terrace = """
   }
   """
 
+// A field of 84 m by 48 m, for six blocks of six plots. It rises evenly to the north, and has nine
+// spot heights on a grid. Each of `bumps` is one more, as (east, north, height above the slope).
+pub fn even_slope(rise: F64, bumps: [(F64, F64, F64)]) -> Trial {
+  grid = List.filled_by(9, i => (F64(i % 3 * 42), F64(i / 3 * 24), 0.0))
+  Trial {
+    ..trial.read(terrace),
+    field: [0, 2, 8, 6].map(i => Corner { east: grid[i].0, north: grid[i].1 }),
+    spot_heights: (grid + bumps).map(((east, north, bump)) => {
+      SpotHeight { east, north, height: 1750.0 + rise * north + bump }
+    }),
+    varieties: List.filled_by(6, i => "V{i}"),
+    blocks: 6,
+  }
+}
+
 type Reach = Int where 15 <= it <= 45
 type Offset = Int where -30 <= it <= 30
 type Few = Int where 1 <= it <= 4
