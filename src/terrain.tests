@@ -49,3 +49,31 @@ test "two close spots and a distant one give a finite height" {
   terrain = Terrain.through(spots) else panic("they cover an area")
   expect (terrain.height_at(Vec2 { x: 0.5, y: 0.5 }) - 0.5).abs() < 0.001
 }
+
+type Inside = Int where 10 <= it <= 70
+type Apart = Int where -300 <= it <= 300  // centimeters
+type Bump = Int where -100 <= it <= 100   // centimeters
+
+// The extra spots come in pairs, as at a wall, a ditch, or a place that was measured twice.
+test "however close the spots are, no estimate is over twice as far from an even slope as they are" (
+  rise: (Percent, Percent),
+  pairs: [((Inside, Inside), (Apart, Apart), (Bump, Bump)); 3],
+) {
+  slope = at(rise.0, rise.1).scale(0.01)
+  var bumps = grid().map(position => (position, 0.0))
+  for (place, apart, heights) in pairs {
+    first = at(place.0, place.1)
+    bumps.push((first, F64(heights.0) / 100.0))
+    bumps.push((first + at(apart.0, apart.1).scale(0.01), F64(heights.1) / 100.0))
+  }
+
+  spots = bumps.map(((position, bump)) => Spot { position, height: slope.dot(position) + bump })
+  terrain = Terrain.through(spots) else panic("a grid covers an area")
+  largest = bumps.map(((_, bump)) => bump.abs()).max() else panic("there are spots")
+  for (place, _, _) in pairs {
+    for i in 0..121 {
+      position = at(place.0 + i % 11 - 5, place.1 + i / 11 - 5)
+      expect (terrain.height_at(position) - slope.dot(position)).abs() < 2.0 * largest + 0.001
+    }
+  }
+}
