@@ -28,8 +28,9 @@
   tree's circle or the next plot. There are no alleys.
 - Each plot has its own border trees, of its own variety.
 - Positions are rounded to the centimeter.
-- A plot's height is that of its center. Beyond the spot heights, the nearby slope is taken to
-  continue, so the spots should cover the field.
+- A plot's height is that of its center. A step between two close spot heights, as at a wall, isn't
+  taken for the slope around them. Beyond the spots, the slope is taken to continue, and is judged
+  from more of them the farther out it is. So the spots should cover the field.
 - Rule 4 means the least sum of the blocks' ranges of height. Plots that suit no block stay empty.
 - Rows are straight. They're tried along the field's main contour, every 5° from it, and along and
   square to the 8 longest sides. On flat ground, the longest side comes first.
