@@ -97,3 +97,12 @@ test "a bare rectangle at any angle is offered all the plots that it has the are
 
   expect false
 }
+
+fn bearing_of_one_block(request: Trial) -> F64 {
+  layout_of(Trial { ..request, blocks: 1 }).frame.bearing()
+}
+
+test "one boulder doesn't turn the rows down the hill" {
+  request = samples.even_slope(0.03, [(20.0, 18.0, -0.5), (20.3, 18.0, 0.5)])
+  expect (bearing_of_one_block(request) - 90.0).abs() < 10.0
+}
