@@ -106,3 +106,19 @@ test "one boulder doesn't turn the rows down the hill" {
   request = samples.even_slope(0.03, [(20.0, 18.0, -0.5), (20.3, 18.0, 0.5)])
   expect (bearing_of_one_block(request) - 90.0).abs() < 10.0
 }
+
+type Rise = Int where 3 <= it <= 40       // percent
+type East = Int where 500 <= it <= 7900   // centimeters
+type North = Int where 500 <= it <= 4300  // centimeters
+type Apart = Int where -100 <= it <= 100  // centimeters
+
+test "wherever a step of 1 m is on an even slope, the rows still follow the contour" (
+  rise: Rise,
+  place: (East, North),
+  apart: (Apart, Apart),
+) {
+  foot = (F64(place.0) / 100.0, F64(place.1) / 100.0, -0.5)
+  top = (F64(place.0 + apart.0) / 100.0, F64(place.1 + apart.1) / 100.0, 0.5)
+  request = samples.even_slope(F64(rise) / 100.0, [foot, top])
+  expect (bearing_of_one_block(request) - 90.0).abs() < 10.0
+}
