@@ -33,7 +33,8 @@
   from more of them the farther out it is. So the spots should cover the field.
 - Rule 4 means the least sum of the blocks' ranges of height. Plots that suit no block stay empty.
 - Rows are straight. They're tried along the field's main contour, every 5° from it, and along and
-  square to the 8 longest sides. On flat ground, the longest side comes first.
+  square to the 8 longest sides. On flat ground, the longest side comes first. A small steep
+  patch, such as a boulder, has little say in the main contour.
 - The map has the rows level and uphill at the top, so a `row_bearing` may be shown reversed.
 - Blocks are numbered from the lowest. Plots are numbered by strips from the bottom, left to right.
 - The walk follows each row through all its plots, so a plot's tags needn't be consecutive. It goes

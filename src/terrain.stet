@@ -10,6 +10,9 @@ const max_gain = 2.0
 // Spots much nearer than one of these distances weigh alike. The last takes in any survey.
 const blurs: List<F64> = List.filled_by(13, i => 0.01 * 4.0.powi(i))
 
+// In finding the way uphill, no slope counts as more than this many times the mean.
+const max_slope_ratio = 3.0
+
 pub type Position = Vec2<F64>  // x is east, and y is north.
 pub data Spot { position: Position, height: F64 }
 pub type Terrain { pub readonly spots: List<Spot> }
@@ -125,11 +128,17 @@ fn Terrain.slope_at(self, position: Position) -> Position {
 // Returns the unit vector that points most nearly up the slope at these places, or none if they're
 // flat. The two sides of a ridge agree on its line, where a mean of their slopes would cancel.
 pub fn Terrain.uphill(self, places: [Position]) -> Position? {
+  slopes = places.map(place => @slope_at(place))
+  var steepness = 0.0
+  for slope in slopes { steepness += slope.length() }
+
+  // Slopes count by their squares, so one at a wall or a boulder would outweigh the whole hill.
+  steepest = max_slope_ratio * steepness / F64(places.size)
   var scatter = Scatter {}, total = Vec2.zero<F64>()
-  for place in places {
-    slope = @slope_at(place)
-    scatter.add(slope, 1.0)
-    total += slope
+  for slope in slopes {
+    counted = if slope.length() > steepest { slope.scale(steepest / slope.length()) } else { slope }
+    scatter.add(counted, 1.0)
+    total += counted
   }
 
   flat_slope = 0.001
