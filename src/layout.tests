@@ -122,3 +122,14 @@ test "wherever a step of 1 m is on an even slope, the rows still follow the cont
   request = samples.even_slope(F64(rise) / 100.0, [foot, top])
   expect (bearing_of_one_block(request) - 90.0).abs() < 10.0
 }
+
+// A strip that runs along two sides of a square.
+fn l_shaped(east: F64, north: F64, width: F64) -> List<Corner> {
+  corners = [(0.0, 0.0), (east, 0.0), (east, width), (width, width), (width, north), (0.0, north)]
+  corners.map(((x, y)) => Corner { east: x, north: y })
+}
+
+test "a narrow, bent field on a slope isn't taken for flat" {
+  made = layout_of(Trial { ..tilted(0.2, 0.0, 2), field: l_shaped(700.0, 700.0, 10.0) })
+  expect is_near(made.degrees_off_contour, 0.0) and is_near(made.frame.bearing(), 180.0)
+}
