@@ -133,3 +133,21 @@ test "a narrow, bent field on a slope isn't taken for flat" {
   made = layout_of(Trial { ..tilted(0.2, 0.0, 2), field: l_shaped(700.0, 700.0, 10.0) })
   expect is_near(made.degrees_off_contour, 0.0) and is_near(made.frame.bearing(), 180.0)
 }
+
+type Arm = Int where 30 <= it <= 900
+type Width = Int where 4 <= it <= 20
+
+test "on an even slope, rows follow the contour however narrow the field is" (
+  uphill: Degrees,
+  arms: (Arm, Arm),
+  width: Width,
+) {
+  up = frame.direction_of_bearing(F64(uphill))
+  made = layout_of(Trial {
+    ..tilted(0.2 * up.x, 0.2 * up.y, 1),
+    field: l_shaped(F64(arms.0), F64(arms.1), F64(width)),
+    plot: trial.PlotSize { rows: 1, trees_per_row: 1, border: 0 },
+  })
+
+  expect is_near(made.degrees_off_contour, 0.0) and made.frame.across().dot(up) > 0.9999
+}
