@@ -120,7 +120,10 @@ fn places_in_field(trial: Trial) -> List<Position> {
     y: middle_of_part(bounds.bottom, bounds.top, i / slope_samples),
   })
 
-  grid.filter(point => ground.encloses(point)).map(point => north_up.to_survey(point))
+  // A narrow field can slip between all the grid's points.
+  inside = grid.filter(point => ground.encloses(point))
+  if inside.is_empty() { return trial.field.map(corner => corner.position()) }
+  inside.map(point => north_up.to_survey(point))
 }
 
 fn middle_of_part(low: Int, high: Int, index: Int) -> Int {

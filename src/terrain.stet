@@ -128,6 +128,8 @@ fn Terrain.slope_at(self, position: Position) -> Position {
 // Returns the unit vector that points most nearly up the slope at these places, or none if they're
 // flat. The two sides of a ridge agree on its line, where a mean of their slopes would cancel.
 pub fn Terrain.uphill(self, places: [Position]) -> Position? {
+  require not places.is_empty()
+
   slopes = places.map(place => @slope_at(place))
   var steepness = 0.0
   for slope in slopes { steepness += slope.length() }
