@@ -74,6 +74,12 @@ test "the number of blocks that's offered fits, and one more doesn't" (hill: sam
   expect false
 }
 
+test "a field with 15 cm to spare isn't refused because its fence is 1 cm out of true" {
+  corners = [(0.0, 0.0), (42.0, 0.01), (42.0, 16.16), (0.0, 16.16)]
+  field = corners.map(((east, north)) => Corner { east, north })
+  expect layout_of(Trial { ..tilted(0.0, 0.2, 2), field, row_bearing: 90.0 }).plots.size == 6
+}
+
 type Degrees = Int where 0 <= it < 360
 type Count = Int where 1 <= it <= 5
 
