@@ -104,6 +104,33 @@ test "a bare rectangle at any angle is offered all the plots that it has the are
   expect false
 }
 
+type Slack = Int where 0 <= it <= 300  // centimeters
+
+// The plots are laid first, in strips with a shade tree wedged between each two. The fence goes
+// tightly around them, and bulges below and above.
+test "plots that fit in strips along the contour are all found there" (
+  across: Count,
+  gaps: [Slack; 3],
+  bulges: (Slack, Slack),
+) {
+  width = 14.0 * F64(across)
+  var depth = 8.0, shade_trees = List<trial.ShadeTree>()
+  for gap in gaps {
+    radius = F64(gap) / 100.0
+    if gap > 0 {
+      shade_trees.push(trial.ShadeTree { east: 7.0, north: depth + radius, radius })
+    }
+
+    depth += 2.0 * radius + 8.0
+  }
+
+  (below, above) = (F64(-bulges.0) / 100.0, depth + F64(bulges.1) / 100.0)
+  corners = [(0.0, 0.0), (7.0, below), (width, 0.0), (width, depth), (7.0, above), (0.0, depth)]
+  field = corners.map(((east, north)) => Corner { east, north })
+  made = layout_of(Trial { ..tilted(0.0, 0.2, 4 * across), field, shade_trees, varieties: ["A"] })
+  expect is_near(made.degrees_off_contour, 0.0)
+}
+
 fn bearing_of_one_block(request: Trial) -> F64 {
   layout_of(Trial { ..request, blocks: 1 }).frame.bearing()
 }

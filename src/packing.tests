@@ -33,10 +33,10 @@ test "nothing is planted between the arms of a U" {
 }
 
 // Tries every position in one strip, from the left.
-fn count_by_sliding(ground: Ground, bottom: Int) -> Int {
+fn count_by_sliding(ground: Ground, bottom: Int, top: Int) -> Int {
   var count = 0, left = -100
   while left < 100 {
-    if ground.is_clear(Rect { left, bottom, right: left + 30, top: bottom + 20 }) {
+    if ground.is_clear(Rect { left, bottom, right: left + 30, top }) {
       count += 1
       left += 30
     } else {
@@ -49,23 +49,25 @@ fn count_by_sliding(ground: Ground, bottom: Int) -> Int {
 
 type Reach = Int where 5 <= it <= 100
 type Near = Int where -100 <= it <= 100
+type Depth = Int where 10 <= it <= 100
 
 test "a jagged, shaded field holds as many plots as a slow search finds" (
   reaches: [Reach; 8],
   shade: [(Near, Near, Size40); 3],
+  depth: Depth,
 ) {
   rays = [(1, 0), (1, 1), (0, 1), (-1, 1), (-1, 0), (-1, -1), (0, -1), (1, -1)]
   outline = List.filled_by(8, i => (rays[i].0 * reaches[i], rays[i].1 * reaches[i]))
   field = ground_of(outline, shade.map(((x, y, radius)) => (Int(x), Int(y), Int(radius))))
-  plots = pack(field, small).plots()
+  plots = pack(field, Footprint { width: 30, depth }).plots()
   for i, plot in plots {
     expect field.is_clear(plot)
     expect plots[..i].all(other => other.top <= plot.bottom or other.right <= plot.left)
   }
 
   var most_below = List.filled(201, 0)  // By height, counted from -100.
-  for top in 20..=200 {
-    with_strip = most_below[top - 20] + count_by_sliding(field, top - 120)
+  for top in depth..=200 {
+    with_strip = most_below[top - depth] + count_by_sliding(field, top - depth - 100, top - 100)
     most_below[top] = max(most_below[top - 1], with_strip)
   }
 
