@@ -4,7 +4,7 @@
 - **What counts as an obstacle?** The spec's inputs name only shade trees. An obstacle is taken to
   be a shade tree's circle, or the field's edge. A boulder can be listed as a shade tree.
 - **Which way do rows run?** The spec doesn't say. They follow the contour if the blocks fit that
-  way, and otherwise turn as little as they must. The plan says how far they turned.
+  way, and otherwise turn about as little as they must. The plan says how far they turned.
 - **Does a block have to be in one piece?** The spec groups by height alone, so a block's plots
   needn't touch.
 - **Is "how many it could fit" the true maximum?** It's the most that the program's search finds,
@@ -35,6 +35,8 @@
 - Rows are straight. They're tried along the field's main contour, every 5° from it, and along and
   square to the 8 longest sides. On flat ground, the longest side comes first. A small steep
   patch, such as a boulder, has little say in the main contour.
+- A strip is first tried at 40 places within its depth, and then at every centimeter. The rows may
+  turn up to 5° farther than they must, where that saves such a tight fit.
 - The map has the rows level and uphill at the top, so a `row_bearing` may be shown reversed.
 - Blocks are numbered from the lowest. Plots are numbered by strips from the bottom, left to right.
 - The walk follows each row through all its plots, so a plot's tags needn't be consecutive. It goes

@@ -28,7 +28,7 @@ meters. Positions are `east` and `north` of any origin, so UTM will do, but degr
 | `varieties` | Their names. |
 | `blocks` | How many times each variety is planted. |
 | `seed` | A whole number. The same file always gives the same plan. |
-| `row_bearing` | Optional. Fixes the rows' direction, in degrees clockwise from north. Otherwise they run as near to the contour as lets the blocks fit. |
+| `row_bearing` | Optional. Fixes the rows' direction, in degrees clockwise from north. Otherwise they run about as near to the contour as lets the blocks fit. |
 | `title` | Optional. Heads the sheet. |
 
 ## How far it's checked

@@ -3,7 +3,7 @@ import vectors { Vec2 }
 import ./frame { Frame }
 import ./geometry { Point }
 import ./ground { Ground, Rect }
-import ./packing
+import ./packing { Search }
 import ./planting { Pattern }
 import ./terrain { Position, Terrain }
 import ./trial { BlockCount, Trial }
@@ -14,10 +14,13 @@ const slope_samples = 32  // each way, across the field
 
 pub data Layout {
   frame: Frame,
+  search: Search,
   ground: Ground,
-  plots: List<Rect>,          // all that fit, which may be more than the trial needs
+  plots: List<Rect>,          // all that it found, which may be more than the trial needs
   degrees_off_contour: F64?,  // none on flat ground
 }
+
+data Attempt { frame: Frame, search: Search }
 
 // `blocks` and `plots` are the most that fit in any direction.
 pub data TooSmall { blocks: Int, plots: Int, blocks_wanted: Int, varieties: Int }
@@ -30,20 +33,21 @@ pub fn TooSmall.message(self) -> Text {
 
 // The most plots that the search fits in any direction. Only claims use this.
 pub fn capacity(trial: Trial, terrain: Terrain) -> Int {
-  spec frames = frames_to_try(trial, terrain.uphill(places_in_field(trial)))
-  claim result >= 0 and every frame in frames { plots_in(trial, frame) <= result }
-  claim result == 0 or any frame in frames { plots_in(trial, frame) == result }
+  spec attempts = attempts_for(trial, terrain.uphill(places_in_field(trial)))
+  claim result >= 0 and every attempt in attempts { plots_in(trial, attempt) <= result }
+  claim result == 0 or any attempt in attempts { plots_in(trial, attempt) == result }
 
   var most = 0
-  for frame in frames_to_try(trial, terrain.uphill(places_in_field(trial))) {
-    most = max(most, plots_in(trial, frame))
+  for attempt in attempts_for(trial, terrain.uphill(places_in_field(trial))) {
+    most = max(most, plots_in(trial, attempt))
   }
 
   most
 }
 
-fn plots_in(trial: Trial, frame: Frame) -> Int {
-  packing.pack(frame.ground(trial), Pattern.for_trial(trial).footprint()).plot_count()
+fn plots_in(trial: Trial, attempt: Attempt) -> Int {
+  footprint = Pattern.for_trial(trial).footprint()
+  packing.pack(attempt.frame.ground(trial), footprint, attempt.search).plot_count()
 }
 
 pub proof fn capacity_ignores_blocks(trial: Trial, terrain: Terrain, blocks: BlockCount) {
@@ -60,8 +64,8 @@ pub spec fn TooSmall.is_true_of(self, trial: Trial, capacity: Int) -> Bool {
     and @blocks < @blocks_wanted
 }
 
-// Takes the direction nearest to the contour in which the blocks fit. The directions don't depend
-// on how many blocks are asked for, so a request for `TooSmall.blocks` succeeds.
+// Takes the first attempt in which the blocks fit. The attempts don't depend on how many blocks are
+// asked for, so a request for `TooSmall.blocks` succeeds.
 pub fn fit(trial: Trial, terrain: Terrain) -> Layout {
   claim if capacity(trial, terrain) returns most {
     fails == (most < trial.blocks * trial.varieties.size)
@@ -69,7 +73,10 @@ pub fn fit(trial: Trial, terrain: Terrain) -> Layout {
   }
 
   claim if succeeds { result.plots.size >= trial.blocks * trial.varieties.size }
-  claim if succeeds { result.plots.size == plots_in(trial, result.frame) }
+  claim if succeeds {
+    result.plots.size == plots_in(trial, Attempt { frame: result.frame, search: result.search })
+  }
+
   claim if succeeds {
     result.ground == result.frame.ground(trial) and geometry.is_closed(result.ground.fence)
   }
@@ -81,18 +88,20 @@ pub fn fit(trial: Trial, terrain: Terrain) -> Layout {
   footprint = Pattern.for_trial(trial).footprint()
   uphill = terrain.uphill(places_in_field(trial))
   var most_plots = 0
-  frames = frames_to_try(trial, uphill)
-  for at, frame in frames {
+  attempts = attempts_for(trial, uphill)
+  for at, attempt in attempts {
     invariant 0 <= most_plots < trial.blocks * trial.varieties.size or (at == 0 and most_plots == 0)
-    invariant every tried in frames[..at] { plots_in(trial, tried) <= most_plots }
-    invariant most_plots == 0 or any tried in frames[..at] { plots_in(trial, tried) == most_plots }
+    invariant every tried in attempts[..at] { plots_in(trial, tried) <= most_plots }
+    invariant most_plots == 0
+      or any tried in attempts[..at] { plots_in(trial, tried) == most_plots }
 
+    Attempt { frame, search } = attempt
     ground = frame.ground(trial)
-    packed = packing.pack(ground, footprint)
-    prove packed.plot_count() == plots_in(trial, frame)
+    packed = packing.pack(ground, footprint, search)
+    prove packed.plot_count() == plots_in(trial, attempt)
     if packed.plot_count() / trial.varieties.size >= trial.blocks {
       degrees_off_contour = uphill.map(up => degrees_between(frame.across(), up))
-      return Layout { frame, ground, plots: packed.plots(), degrees_off_contour }
+      return Layout { frame, search, ground, plots: packed.plots(), degrees_off_contour }
     }
 
     most_plots = max(most_plots, packed.plot_count())
@@ -130,18 +139,28 @@ fn middle_of_part(low: Int, high: Int, index: Int) -> Int {
   low + (high - low) * (2 * index + 1) / (2 * slope_samples)
 }
 
-// Lists the best frame first. Each has y pointing uphill, or on flat ground northward. The
-// tolerance keeps rounding from turning the map over when rows run straight up the slope.
+// Lists the best attempt first. A fit that takes a thorough search is a tight one, which leaves
+// little choice of level plots, so it yields to a quick fit that turns the rows one step more.
+// Dropping the quick search would also move the plots of trials that are already planted.
+fn attempts_for(trial: Trial, uphill: Position?) -> List<Attempt> {
+  frames = frames_to_try(trial, uphill)
+  attempts = Search.all.flat_map(search => frames.map(frame => Attempt { frame, search }))
+  up = uphill else return attempts
+  attempts.sorted_by(attempt => {
+    handicap = if attempt.search is :thorough { degrees_between_tries } else { 0 }
+    degrees_between(attempt.frame.across(), up) + F64(handicap)
+  })
+}
+
+// Each frame has y pointing uphill, or on flat ground northward. The tolerance keeps rounding from
+// turning the map over when rows run straight up the slope.
 fn frames_to_try(trial: Trial, uphill: Position?) -> List<Frame> {
   north: Position = Vec2 { x: 0.0, y: 1.0 }
   up = uphill else north
-  var frames = row_directions(trial, uphill).map(direction => Frame {
+  row_directions(trial, uphill).map(direction => Frame {
     origin: trial.field[0].position(),
     along: if direction.cross(up) < -1e-6 { direction.scale(-1.0) } else { direction },
   })
-
-  if uphill is not none { frames.sort_by(frame => degrees_between(frame.across(), up)) }
-  frames
 }
 
 // The field's own sides come first, longest first, so flat ground is planted square to its fence.

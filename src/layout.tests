@@ -127,8 +127,9 @@ test "plots that fit in strips along the contour are all found there" (
   (below, above) = (F64(-bulges.0) / 100.0, depth + F64(bulges.1) / 100.0)
   corners = [(0.0, 0.0), (7.0, below), (width, 0.0), (width, depth), (7.0, above), (0.0, depth)]
   field = corners.map(((east, north)) => Corner { east, north })
-  made = layout_of(Trial { ..tilted(0.0, 0.2, 4 * across), field, shade_trees, varieties: ["A"] })
-  expect is_near(made.degrees_off_contour, 0.0)
+  request = Trial { ..tilted(0.0, 0.2, 4 * across), field, shade_trees, varieties: ["A"] }
+  expect is_near(layout_of(Trial { ..request, row_bearing: 90.0 }).degrees_off_contour, 0.0)
+  expect layout_of(request).degrees_off_contour is some(degrees) and degrees < 5.1
 }
 
 fn bearing_of_one_block(request: Trial) -> F64 {

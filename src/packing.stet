@@ -2,8 +2,11 @@
 import ./geometry { Segment }
 import ./ground { Circle, Ground, Rect }
 
-// How many positions a strip is tried at, within the depth of one plot.
-const steps_per_strip = 40
+// A quick search tries a strip at this many positions within the depth of one plot.
+const quick_steps = 40
+
+// A thorough search tries every centimeter.
+pub type Search = quick | thorough
 
 pub type Length = Int where it >= 1
 pub data Footprint { width: Length, depth: Length }
@@ -43,13 +46,18 @@ fn Footprint.at(self, run_left: Int, bottom: Int, index: Int) -> Rect {
 
 // Chooses the strips that hold the most plots. A gap between strips lets the next one clear a shade
 // tree. Of equally good choices, it takes the lowest.
-pub fn pack(ground: Ground, footprint: Footprint) -> Packing {
+pub fn pack(ground: Ground, footprint: Footprint, search: Search) -> Packing {
   claim result.footprint == footprint
+
+  steps_per_strip = match search {
+    :quick => quick_steps
+    :thorough => footprint.depth
+  }
 
   bounds = ground.bounds()
   steps = (bounds.top - bounds.bottom) * steps_per_strip / footprint.depth + 1
   bottoms = List.filled_by(steps, step => bounds.bottom + step * footprint.depth / steps_per_strip)
-  counts = bottoms.map(bottom => runs_in_strip(ground, footprint, bottom).sum(run => run.plots))
+  counts = counts_in_strips(ground, footprint, bottoms)
 
   // most[step] is the most plots that fit in strips from that step up.
   var most = List.filled(steps + steps_per_strip, 0)
@@ -68,6 +76,29 @@ pub fn pack(ground: Ground, footprint: Footprint) -> Packing {
   }
 
   Packing { footprint, runs }
+}
+
+// Returns how many plots each strip holds, given their bottoms in rising order. Each holds at least
+// as many as the ground that any of them covers, and at most as many as the ground that they all
+// do. Where those agree, the strips needn't be counted one by one.
+fn counts_in_strips(ground: Ground, footprint: Footprint, bottoms: [Int]) -> List<Int> {
+  (low, high) = (bottoms[0], bottoms[bottoms.size - 1])
+  spread = high - low
+  if 2 * spread < footprint.depth {
+    fewest = count_in_strip(ground, Footprint { ..footprint, depth: footprint.depth + spread }, low)
+    shared_part = Footprint { ..footprint, depth: footprint.depth - spread }
+    if spread == 0 or fewest == count_in_strip(ground, shared_part, high) {
+      return List.filled(bottoms.size, fewest)
+    }
+  }
+
+  half = bottoms.size / 2
+  counts_in_strips(ground, footprint, bottoms[..half])
+    + counts_in_strips(ground, footprint, bottoms[half..])
+}
+
+fn count_in_strip(ground: Ground, footprint: Footprint, bottom: Int) -> Int {
+  runs_in_strip(ground, footprint, bottom).sum(run => run.plots)
 }
 
 fn runs_in_strip(ground: Ground, footprint: Footprint, bottom: Int) -> List<Run> {

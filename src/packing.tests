@@ -14,22 +14,26 @@ type Side = Int where 1 <= it <= 200
 type Size40 = Int where 2 <= it <= 40
 
 test "a bare rectangle is filled" (width: Side, depth: Side, across: Size40, up: Size40) {
-  packing = pack(box(width, depth, []), Footprint { width: across, depth: up })
+  packing =
+    pack(box(width, depth, []), Footprint { width: across, depth: up }, each(:quick, :thorough))
   expect packing.plot_count() == (width / across) * (depth / up)
 }
 
 test "plots slide along a strip to pass a shade tree" {
-  expect corners(pack(box(100, 20, [(35, 10, 5)]), small)) == [(0, 0), (40, 0), (70, 0)]
+  expect corners(pack(box(100, 20, [(35, 10, 5)]), small, each(:quick, :thorough)))
+    == [(0, 0), (40, 0), (70, 0)]
 }
 
 test "a strip moves up to pass a shade tree" {
-  expect corners(pack(box(30, 46, [(15, 23, 3)]), small)) == [(0, 0), (0, 26)]
+  expect corners(pack(box(30, 46, [(15, 23, 3)]), small, each(:quick, :thorough)))
+    == [(0, 0), (0, 26)]
 }
 
 test "nothing is planted between the arms of a U" {
   field =
     ground_of([(0, 0), (100, 0), (100, 40), (70, 40), (70, 20), (30, 20), (30, 40), (0, 40)], [])
-  expect corners(pack(field, small)) == [(0, 0), (30, 0), (60, 0), (0, 20), (70, 20)]
+  expect corners(pack(field, small, each(:quick, :thorough)))
+    == [(0, 0), (30, 0), (60, 0), (0, 20), (70, 20)]
 }
 
 // Tries every position in one strip, from the left.
@@ -59,7 +63,7 @@ test "a jagged, shaded field holds as many plots as a slow search finds" (
   rays = [(1, 0), (1, 1), (0, 1), (-1, 1), (-1, 0), (-1, -1), (0, -1), (1, -1)]
   outline = List.filled_by(8, i => (rays[i].0 * reaches[i], rays[i].1 * reaches[i]))
   field = ground_of(outline, shade.map(((x, y, radius)) => (Int(x), Int(y), Int(radius))))
-  plots = pack(field, Footprint { width: 30, depth }).plots()
+  plots = pack(field, Footprint { width: 30, depth }, :thorough).plots()
   for i, plot in plots {
     expect field.is_clear(plot)
     expect plots[..i].all(other => other.top <= plot.bottom or other.right <= plot.left)
@@ -72,4 +76,9 @@ test "a jagged, shaded field holds as many plots as a slow search finds" (
   }
 
   expect plots.size == most_below[200]
+
+  // A quick search's steps reach every centimeter of a shallow plot.
+  quick = pack(field, Footprint { width: 30, depth }, :quick).plots()
+  expect quick.all(plot => field.is_clear(plot)) and quick.size <= plots.size
+  if depth <= 40 { expect quick.size == plots.size }
 }
