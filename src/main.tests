@@ -65,3 +65,10 @@ test "the number in a refusal can be asked for, and one more can't" (hill: Hill)
     expect not drawn.stdout.contains(">B{offer + 1}: ")
   })
 }
+
+test "an offer of a thousand blocks is written as the trial file takes it" with scenarios {
+  wide = terrace.replace(`"east": 42`, `"east": 420`).replace(`"north": 16`, `"north": 800`)
+  with_trial(wide.replace(`"blocks": 2`, `"blocks": 1001`), () => {
+    expect run_command("trial.json").stderr.contains("could fit 1000 blocks of the 1001 requested")
+  })
+}
