@@ -74,6 +74,12 @@ test "the number of blocks that's offered fits, and one more doesn't" (hill: sam
   expect false
 }
 
+test "any offer can be copied from the refusal into the trial file" (blocks: BlockCount) {
+  message = TooSmall { blocks, plots: blocks, blocks_wanted: blocks, varieties: 1 }.message()
+  offer = message.trim_prefix("could fit ").cut(' ').0
+  expect trial.read(terrace.replace(`"blocks": 2`, "\"blocks\": {offer}")).blocks == blocks
+}
+
 test "a field with 15 cm to spare isn't refused because its fence is 1 cm out of true" {
   corners = [(0.0, 0.0), (42.0, 0.01), (42.0, 16.16), (0.0, 16.16)]
   field = corners.map(((east, north)) => Corner { east, north })

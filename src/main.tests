@@ -51,7 +51,7 @@ test "the number in a refusal can be asked for, and one more can't" (hill: Hill)
   with_trial(json.encode(Trial { ..request, blocks: 9999 }), () => {
     refused = run_command("trial.json")
     expect refused.exit_code == 1 and refused.stdout == ""
-    offer = (refused.stderr.cut_text("could fit ").1 else "").cut(' ').0.replace(",", "").to_int()
+    offer = (refused.stderr.cut_text("could fit ").1 else "").cut(' ').0.to_int()
       else panic("there's no offer")
 
     write_file("trial.json", json.encode(Trial { ..request, blocks: offer + 1 }))
