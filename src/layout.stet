@@ -26,7 +26,8 @@ data Attempt { frame: Frame, search: Search }
 pub data TooSmall { blocks: Int, plots: Int, blocks_wanted: Int, varieties: Int }
 
 pub fn TooSmall.message(self) -> Text {
-  blocks = @blocks.with_noun("block", "blocks")
+  // The offer is copied into the trial file, so it can't have the commas that with_noun adds.
+  blocks = "{@blocks} " + if @blocks == 1 { "block" } else { "blocks" }
   plots = @plots.with_noun("plot", "plots")
   "could fit {blocks} of the {@blocks_wanted} requested: there's room for {plots}, and each block needs {@varieties}"
 }

@@ -74,6 +74,9 @@ test "the number of blocks that's offered fits, and one more doesn't" (hill: sam
   expect false
 }
 
+expect TooSmall { blocks: 1, plots: 1, blocks_wanted: 2, varieties: 1 }.message()
+  == "could fit 1 block of the 2 requested: there's room for 1 plot, and each block needs 1"
+
 test "any offer can be copied from the refusal into the trial file" (blocks: BlockCount) {
   message = TooSmall { blocks, plots: blocks, blocks_wanted: blocks, varieties: 1 }.message()
   offer = message.trim_prefix("could fit ").cut(' ').0
