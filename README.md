@@ -46,7 +46,9 @@ meters. Positions are `east` and `north` of any origin, so UTM will do, but degr
   many isn't refused, and asking for more never gives a plan. How good the search is, and the
   refusal's wording, are only tested.
 - The sheet is drawn from the plan that was made from the trial that was read, and nothing is saved
-  or printed without a whole plan.
+  or printed without a whole plan, apart from help and messages. Once there's a plan, the exit code
+  is 0 just when writing the output succeeded. Nothing is saved until a check has found that `--out`
+  and the trial differ. That the check is given those two files is only tested.
 
 Of the sheet itself, it's only proved that writing a length in meters loses no centimeter.
 

@@ -26,6 +26,12 @@ fn report(exit_code: u8, message: Str) -> u8 {
 fn main() -> u8 {
   // Nothing is saved or printed unless the whole trial fits.
   claim before io.save_or_print(_, _) { plan.make returned _ }
+  claim never uses files except [io.read, io.is_same_file, io.save_or_print]
+  claim never uses Stdout except [cli.read, cli.report, io.save_or_print]
+
+  // The drawing isn't saved over the trial, and a plan that wasn't written is never a success.
+  claim before io.save_or_print(target, _) { target is none or io.is_same_file returned false }
+  claim if plan.make returned _ { (result == 0) == (io.save_or_print returned _) }
 
   // The sheet is drawn from the very plan that was made, of the very trial that was read.
   claim before plan.make(request) { last trial.read returned read and identical(read, request) }
