@@ -1,6 +1,13 @@
 # Notes
 
 ## Open questions about the spec
+- **Should a survey that doesn't cover the field be refused?** It's accepted, with no warning,
+  unless its spots are within about 25 cm of one line. Three spots along the lower fence, at 1750 to
+  1752 m and 70 cm out of line, put the top plots at 1876 m. Refusing would also turn away a true,
+  even slope that was surveyed in one corner.
+- **Which matters more, level blocks or rows on the contour?** The direction is chosen first, by
+  whether the blocks fit. One that's a hair farther off may hold more plots, and so give more level
+  blocks, but isn't tried.
 - **What counts as an obstacle?** The spec's inputs name only shade trees. An obstacle is taken to
   be a shade tree's circle, or the field's edge. A boulder can be listed as a shade tree.
 - **Which way do rows run?** The spec doesn't say. They follow the contour if the blocks fit that
@@ -12,6 +19,11 @@
 - **How close must a stake be?** The spec gives no tolerance. Corners and pegs are rounded to the
   centimeter, and a short baseline magnifies that by up to 2 cm × offset ÷ baseline. So on a field
   20 m wide and 300 m up the slope, the farthest stakes can be 7 cm or more from where they're drawn.
+  At 15 m by 1 km it's 30 cm, which can put a plot's edge over the fence. A slip of the tape is
+  magnified as much, so the cure would be a second baseline, and not more digits.
+- **Must the dashed line stay in the field?** The order of the tags goes around a bay in the fence
+  while another row is in sight. When none is, the line is drawn straight across the bay, and the
+  worker has to find the way around.
 
 ## Rules that must always hold
 1. Every variety appears exactly once in every block.
@@ -39,12 +51,11 @@
   turn up to 5° farther than they must, where that saves such a tight fit.
 - The map has the rows level and uphill at the top, so a `row_bearing` may be shown reversed.
 - Blocks are numbered from the lowest. Plots are numbered by strips from the bottom, left to right.
-- The walk follows each row through all its plots, so a plot's tags needn't be consecutive. It goes
-  around a bay in the fence where it can.
+- The walk follows each row through all its plots, so a plot's tags needn't be consecutive.
 - The sheet is as large as it takes for the tags to be legible, and isn't cut into pages.
 - A variety's name that doesn't fit in its plot is left to the table. Ethiopic names need a viewer
   with a font for them.
 - Names that differ only in case, spacing or invisible characters count as one variety, listed
-  twice, and are refused.
-- So are unknown names in the file, a fence that crosses or touches itself, and any position over
-  10 km from the first corner. The first corner may be repeated at the end.
+  twice, and are refused. Letters that look alike in two alphabets count as different.
+- Also refused are unknown names in the file, a fence that crosses or touches itself, and any
+  position over 10 km from the first corner. The first corner may be repeated at the end.

@@ -59,8 +59,12 @@ two plots overlap. The packing isn't proved, so a slip in it would stop the prog
 - The printed sheet. On generated fields, tests read the SVG back and match each row of the table
   with its plot on the map. They also stake and plant from the printed words alone, and each tree
   has to be within 5 cm of where it's drawn. A long, narrow field is less exact (see NOTES.md).
-- That the search finds as many plots as a slow one does, and fills a bare rectangle at any angle.
+- That the search finds as many plots as a slow one that tries strips at every centimeter, and fills
+  a bare rectangle at any angle, given 5 cm to spare.
+- That the rows follow an even slope's contour, even in a narrow field or past a step in the ground.
 - That the test for the fence rejects no good plot, and that a valid trial doesn't crash.
-- The estimated heights, the shuffle's fairness, the walking order, and the checks on the trial
-  file, such as that no two varieties have one name.
+- The estimated heights: they pass through the spots, keep an even slope even, and among the spots
+  show a bump at no more than twice its size.
+- The shuffle's fairness, the walking order, and the checks on the trial file, such as that no two
+  varieties have one name.
 - That the same file gives the same plan. Two trials' tables are pinned against later changes.
