@@ -18,9 +18,9 @@
   with plots in straight, parallel strips. A free arrangement might hold more.
 - **How close must a stake be?** The spec gives no tolerance. Corners and pegs are rounded to the
   centimeter, and a short baseline magnifies that by up to 2 cm × offset ÷ baseline. So on a field
-  20 m wide and 300 m up the slope, the farthest stakes can be 7 cm or more from where they're drawn.
-  At 15 m by 1 km it's 30 cm, which can put a plot's edge over the fence. A slip of the tape is
-  magnified as much, so the cure would be a second baseline, and not more digits.
+  20 m wide and 300 m up the slope, the farthest stakes can be 7 cm or more from where they're
+  drawn. At 15 m by 1 km it's 30 cm, which can put a plot's edge over the fence. A slip of the tape
+  is magnified as much, so the cure would be a second baseline, and not more digits.
 - **Must the dashed line stay in the field?** The order of the tags goes around a bay in the fence
   while another row is in sight. When none is, the line is drawn straight across the bay, and the
   worker has to find the way around.

@@ -63,8 +63,8 @@ two plots overlap. The packing isn't proved, so a slip in it would stop the prog
   a bare rectangle at any angle, given 5 cm to spare.
 - That the rows follow an even slope's contour, even in a narrow field or past a step in the ground.
 - That the test for the fence rejects no good plot, and that a valid trial doesn't crash.
-- The estimated heights: they pass through the spots, keep an even slope even, and among the spots
-  show a bump at no more than twice its size.
+- The estimated heights: they pass through the spots, keep an even slope even, and, within a grid of
+  spots, show a step between two close ones at no more than twice its size.
 - The shuffle's fairness, the walking order, and the checks on the trial file, such as that no two
   varieties have one name.
 - That the same file gives the same plan. Two trials' tables are pinned against later changes.
