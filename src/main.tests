@@ -1,7 +1,7 @@
 // These tests run the real main on a simulated machine.
 import server/scenarios { CommandResult, read_file, run_command, write_file }
 import ./samples { Hill, terrace }
-import ./trial { Trial }
+import ./trial { Corner, SpotHeight, Trial }
 
 fn with_trial(source: Str, scene: fn()) {
   scenarios.run(main, autostart: false, files: [("trial.json", source)], scene)
@@ -70,5 +70,35 @@ test "an offer of a thousand blocks is written as the trial file takes it" with 
   wide = terrace.replace(`"east": 42`, `"east": 420`).replace(`"north": 16`, `"north": 800`)
   with_trial(wide.replace(`"blocks": 2`, `"blocks": 1001`), () => {
     expect run_command("trial.json").stderr.contains("could fit 1000 blocks of the 1001 requested")
+  })
+}
+
+// Five blocks of four varieties, on a field that's 60 m wide. Spots are (east, north, height).
+fn surveyed(depth: F64, spots: [(F64, F64, F64)]) -> Trial {
+  corners = [(0.0, 0.0), (60.0, 0.0), (60.0, depth), (0.0, depth)]
+  Trial {
+    ..trial.read(terrace),
+    field: corners.map(((east, north)) => Corner { east, north }),
+    spot_heights: spots.map(((east, north, height)) => SpotHeight { east, north, height }),
+    varieties: ["74110", "74112", "Dessu", "Geisha"],
+    blocks: 5,
+    seed: 1,
+  }
+}
+
+fn lower_fence() -> Trial {
+  surveyed(45.0, [(0.0, 0.0, 1750.0), (30.0, 0.7, 1752.0), (60.0, 0.0, 1750.0)])
+}
+
+fn uncovered(names: Str) -> CommandResult {
+  refusal(2, "the spot heights don't cover the field: add a height at {names}")
+}
+
+test "a survey of the lower fence alone is refused, and nothing is drawn" with scenarios {
+  with_trial(json.encode(lower_fence()), () => {
+    write_file("plan.svg", "an earlier plan")
+    expect run_command("trial.json --out plan.svg") == uncovered("C3, C4")
+    expect read_file("plan.svg") == "an earlier plan"
+    expect run_command("trial.json") == uncovered("C3, C4")
   })
 }
