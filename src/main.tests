@@ -1,6 +1,7 @@
 // These tests run the real main on a simulated machine.
 import server/scenarios { CommandResult, read_file, run_command, write_file }
 import ./samples { Hill, terrace }
+import ./surveys { Survey }
 import ./trial { Corner, SpotHeight, Trial }
 
 fn with_trial(source: Str, scene: fn()) {
@@ -101,4 +102,38 @@ test "a survey of the lower fence alone is refused, and nothing is drawn" with s
     expect read_file("plan.svg") == "an earlier plan"
     expect run_command("trial.json") == uncovered("C3, C4")
   })
+}
+
+test "just the uncovered corners are named, and a height at each is enough" (survey: Survey)
+    with scenarios {
+  request = survey.trial()
+  with_trial(json.encode(request), () => {
+    answer = run_command("trial.json")
+    _ = request.terrain() catch _ {
+      expect answer == spots_in_line()
+      return
+    }
+
+    numbers = survey.uncovered()
+    if numbers.is_empty() {
+      expect is_plan_or_offer(answer)
+      return
+    }
+
+    expect answer == uncovered(numbers.map(number => "C{number}").join(", "))
+
+    added = numbers.map(number => surveys.spot_at(survey.corners()[number - 1]))
+    mended = Trial { ..request, spot_heights: request.spot_heights + added }
+    write_file("trial.json", json.encode(mended))
+    expect is_plan_or_offer(run_command("trial.json"))
+  })
+}
+
+fn spots_in_line() -> CommandResult {
+  refusal(2, "the slope needs at least 3 spot heights that aren't in one line")
+}
+
+fn is_plan_or_offer(answer: CommandResult) -> Bool {
+  (answer.exit_code == 0 and answer.stdout.starts_with("<svg "))
+    or (answer.exit_code == 1 and answer.stderr.contains("could fit "))
 }
