@@ -200,7 +200,11 @@ test "on a long, narrow field, a stake's error grows only with its offset" (
     Corner { east: at.x, north: at.y }
   })
 
-  request = Trial { ..base, field, row_bearing: F64((turn + 90) % 360), blocks: 99 }
+  spot_heights = field.map(corner => {
+    SpotHeight { east: corner.east, north: corner.north, height: 1750.0 + corner.north / 4.0 }
+  })
+
+  request = Trial { ..base, field, spot_heights, row_bearing: F64((turn + 90) % 360), blocks: 99 }
   page = sheet_for(request) else panic("a block fits")
   map = MapReader.new(page, request)
   baseline = numbers_in(page.notes, "pegs should be # m apart")[0]

@@ -104,6 +104,62 @@ test "a survey of the lower fence alone is refused, and nothing is drawn" with s
   })
 }
 
+fn run_on(request: Trial) -> CommandResult {
+  write_file("trial.json", json.encode(request))
+  run_command("trial.json --out plan.svg")
+}
+
+fn lower_half(depth: F64) -> Trial {
+  surveyed(depth, [
+    (0.0, 0.0, 1750.0),
+    (60.0, 0.0, 1750.0),
+    (60.0, 22.5, 1754.5),
+    (0.0, 22.5, 1754.5),
+  ])
+}
+
+test "with heights at the two top corners, that survey is accepted" with scenarios {
+  top = surveyed(45.0, [(60.0, 45.0, 1759.0), (0.0, 45.0, 1759.0)])
+  mended = Trial { ..top, spot_heights: lower_fence().spot_heights + top.spot_heights }
+  with_trial("", () => { expect run_on(mended) == CommandResult {} })
+}
+
+test "a survey of half the field covers it, and one of less doesn't" with scenarios {
+  with_trial("", () => {
+    expect run_on(lower_half(45.02)) == uncovered("C3, C4")
+    expect read_file("plan.svg") is none
+    expect run_on(lower_half(45.0)) == CommandResult {}
+  })
+}
+
+test "a survey along the diagonal leaves the other two corners uncovered" with scenarios {
+  spots = [(0.0, 0.0, 1750.0), (33.0, 18.5, 1753.7), (60.0, 45.0, 1759.0), (27.0, 26.5, 1755.3)]
+  with_trial("", () => { expect run_on(surveyed(45.0, spots)) == uncovered("C2, C4") })
+}
+
+test "corners are named in the file's order, and a repeated first one once" with scenarios {
+  request = lower_fence()
+  field = [2, 1, 0, 3, 2].map(at => request.field[at])
+  with_trial("", () => {
+    expect run_on(Trial { ..request, field }) == uncovered("C1, C4")
+  })
+}
+
+test "an uncovered corner comes after the other mistakes, and before an offer" with scenarios {
+  in_line = surveyed(45.0, [(0.0, 0.0, 1750.0), (30.0, 0.0, 1752.0), (60.0, 0.0, 1750.0)])
+  triangle = surveyed(45.0, [(0.0, 0.0, 1750.0), (60.0, 0.0, 1750.0), (60.0, 30.0, 1756.0)])
+  with_trial("", () => {
+    expect run_on(in_line) == spots_in_line()
+    expect run_on(Trial { ..lower_fence(), varieties: ["A", "A"] })
+      == refusal(2, "the variety A is listed twice")
+
+    expect run_on(Trial { ..triangle, blocks: 99, row_bearing: 90.0 }) == uncovered("C4")
+    offer =
+      "could fit 5 blocks of the 99 requested: there's room for 20 plots, and each block needs 4"
+    expect run_on(Trial { ..lower_half(45.0), blocks: 99, row_bearing: 90.0 }) == refusal(1, offer)
+  })
+}
+
 test "just the uncovered corners are named, and a height at each is enough" (survey: Survey)
     with scenarios {
   request = survey.trial()

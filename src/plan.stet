@@ -7,7 +7,7 @@ import ./layout { Layout }
 import ./planting { Pattern }
 import ./staking { Baseline }
 import ./terrain { Terrain }
-import ./trial { BlockCount, Trial }
+import ./trial { BlockCount, Mistake, Trial }
 import ./walk { Tag }
 
 pub data Plan {
@@ -24,9 +24,18 @@ pub data Plan {
 }
 
 pub fn make(trial: Trial) -> Plan {
-  // A trial whose spot heights cover an area is refused just when the search can't fit its plots,
-  // and the refusal says how many it can.
-  claim if trial.terrain() returns terrain and layout.capacity(trial, terrain) returns most {
+  // A field with an uncovered corner gets no plan and no offer of blocks. The refusal has all such
+  // corners, unless the spots are in one line.
+  claim if trial.terrain() fails _ { fails Mistake.spots_in_line }
+  claim if trial.terrain() returns _ and not trial.uncovered_corners().is_empty() {
+    fails Mistake.uncovered(named) and named == trial.uncovered_corners()
+  }
+
+  // Any other trial is refused just when the search can't fit its plots, and the refusal says how
+  // many it can.
+  claim if trial.terrain() returns terrain
+      and trial.uncovered_corners().is_empty()
+      and layout.capacity(trial, terrain) returns most {
     fails == (most < trial.blocks * trial.varieties.size)
       and if fails { fails layout.TooSmall(room) and room.is_true_of(trial, most) }
   }
@@ -105,6 +114,9 @@ pub fn make(trial: Trial) -> Plan {
   claim if succeeds { are_apart(result.plots) }
 
   terrain = trial.terrain()
+  uncovered = trial.uncovered_corners()
+  if not uncovered.is_empty() { fail Mistake.uncovered(uncovered) }
+
   fitted = layout.fit(trial, terrain)
   sites = sites_of(fitted, terrain)
   spec all_sites = sites

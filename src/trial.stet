@@ -2,6 +2,7 @@
 import json { Json }
 import unicode
 import vectors { Vec2 }
+import ./coverage
 import ./geometry { Point }
 import ./terrain { Position, Spot, Terrain }
 
@@ -52,12 +53,18 @@ pub fn Trial.terrain(self) -> Terrain {
   Terrain.through(spots) else fail Mistake.spots_in_line
 }
 
+pub fn Trial.uncovered_corners(self) -> List<Int> {
+  corners = @field.map(corner => corner.position())
+  coverage.uncovered_corners(corners, @spot_heights.map(spot => spot.position()))
+}
+
 // Corners and list items are numbered from 1.
 pub type Mistake =
   | too_few_corners
   | sides_cross(Int, Int)
   | too_far(list: Text, item: Int)
   | spots_in_line
+  | uncovered(List<Int>)
   | no_varieties
   | repeated_variety(Text)
 
@@ -67,6 +74,10 @@ pub fn Mistake.message(self) -> Text {
     :sides_cross(first, second) => "the field's sides from corners {first} and {second} cross or touch; list each corner once, in order around the field"
     :too_far(list, item) => "item {item} of {list} is over 10 km from the field's first corner"
     :spots_in_line => "the slope needs at least 3 spot heights that aren't in one line"
+    :uncovered(corners) => {
+      names = corners.map(number => "C{number}").join(", ")
+      "the spot heights don't cover the field: add a height at {names}"
+    }
     :no_varieties => "the trial needs at least one variety"
     :repeated_variety(name) => "the variety {name} is listed twice"
   }
