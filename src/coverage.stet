@@ -11,6 +11,15 @@ const units_per_centimeter = 1000
 // A corner is uncovered if it's farther from the surveyed area than that area is wide.
 // Returns the corners' numbers, from 1. The spots mustn't be in one line.
 pub fn uncovered_corners(corners: [Position], spots: [Position]) -> List<Int> {
+  spec surveyed = Area.around(spots)
+  claim every at, corner in corners {
+    result.has(at + 1) == (surveyed.distance_to(corner) > surveyed.width())
+  }
+
+  // Only corners are named, each once, in their order.
+  claim every number in result { 1 <= number <= corners.size }
+  claim every i in 1..result.size { result[i - 1] < result[i] }
+
   area = Area.around(spots)
   width = area.width()
   var numbers = List<Int>()
@@ -88,6 +97,10 @@ fn dot_from(origin: Point, a: Point, b: Point) -> Int {
 
 // Half a centimeter rounds up.
 fn root_in_centimeters(squared: Int) -> Int {
+  spec below = (2 * result - 1) * units_per_centimeter / 2
+  spec above = (2 * result + 1) * units_per_centimeter / 2
+  claim (result == 0 or below * below <= squared) and squared < above * above
+
   (squared.isqrt() + units_per_centimeter / 2) / units_per_centimeter
 }
 

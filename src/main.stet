@@ -40,6 +40,9 @@ fn main() -> u8 {
   // Exit code 1 always means that the blocks don't fit, and nothing else does.
   claim (result == 1) == (plan.make failed layout.TooSmall)
 
+  // A survey that's refused is a mistake in the trial.
+  claim if (plan.make failed trial.Mistake) { result == 2 }
+
   options = cli.read<Options>("coffee-trial") catch e { return cli.report(e) }
   source = io.read(options.trial.path()) catch e { return report(2, "{e}") }
   if options.out is some(out) {
