@@ -18,9 +18,9 @@ def scattered(count):
     return [{"east": random.uniform(-500, 500), "north": random.uniform(-500, 500)} for _ in range(count)]
 
 
-def run(blocks):
+def run(blocks, **changes):
     with open("trial.json", "w") as file:
-        json.dump({**trial, "blocks": blocks}, file)
+        json.dump({**trial, "blocks": blocks, **changes}, file)
     return subprocess.run([os.environ["PROGRAM"], "trial.json"], capture_output=True, text=True)
 
 
@@ -43,6 +43,12 @@ trial = {
     "varieties": [f"V{i}" for i in range(100)],
     "seed": 1,
 }
+
+middle = [spot for spot in trial["spot_heights"] if math.hypot(spot["east"], spot["north"]) < 150]
+uncovered = run(1000, spot_heights=middle)
+assert uncovered.returncode == 2 and uncovered.stdout == "", uncovered.stderr
+names = ", ".join(f"C{i + 1}" for i in range(200))
+assert uncovered.stderr.endswith(f"add a height at {names}\n"), uncovered.stderr
 
 refusal = run(1000)
 assert refusal.returncode == 1 and refusal.stdout == "", refusal.stderr
