@@ -41,7 +41,7 @@ fn main() -> u8 {
   claim (result == 1) == (plan.make failed layout.TooSmall)
 
   // A survey that's refused is a mistake in the trial.
-  claim if (plan.make failed trial.Mistake) { result == 2 }
+  claim result == 2 or not (plan.make failed trial.Mistake)
 
   options = cli.read<Options>("coffee-trial") catch e { return cli.report(e) }
   source = io.read(options.trial.path()) catch e { return report(2, "{e}") }
