@@ -6,7 +6,8 @@ None.
 ## Rules that must always hold
 1. Every variety appears exactly once in every block.
 2. Every plot has the same number of measured trees, inside its own unmeasured border.
-3. No plot is interrupted by a shade tree or the field's edge, and no two plots share ground.
+3. No plot is interrupted by a shade tree or the field's edge, and no two plots share ground. No
+   plot shares ground with an obstacle, even one that would fit inside it or hold it whole.
 4. A block's plots are at similar heights: no other grouping of the fitted plots is more level.
 5. If my blocks don't fit, I'm told how many do, and asking for that many works.
 6. Every measured tree has one tag, and the tags count up from 1 as I walk the rows.
@@ -15,10 +16,13 @@ None.
 8. I never get a plan, or an offer of blocks, for a field with an uncovered corner. If there's no
    such corner, the check changes nothing in my answer.
 9. Once I add a height at each corner named, my survey isn't refused for this again.
+10. No two strips of plots are closer than my alley.
+11. A trial with no obstacles and no alley gets exactly the answer that it got before I could enter
+    them.
 
 ## Other rules that a user would notice
 - A plot's ground reaches half a spacing beyond its outer trees. It may touch the fence, a shade
-  tree's circle or the next plot. There are no alleys.
+  tree's circle, an obstacle or the next plot in its strip. With no alley, strips may touch too.
 - Each plot has its own border trees, of its own variety.
 - Positions are rounded to the centimeter. In judging whether a corner is covered, they're kept to
   0.01 mm, and it's the two lengths that are rounded, with half a centimeter going up.
@@ -30,9 +34,17 @@ None.
 - Rule 4 means the least sum of the blocks' ranges of height. Plots that suit no block stay empty.
 - Rows are straight. They're tried along the field's main contour, every 5° from it, and along and
   square to the 8 longest sides. On flat ground, the longest side comes first. A small steep
-  patch, such as a boulder, has little say in the main contour.
-- A strip is first tried at 40 places within its depth, and then at every centimeter. The rows may
-  turn up to 5° farther than they must, where that saves such a tight fit.
+  patch, such as a boulder, has little say in the main contour. Ground under an obstacle has its say.
+- Rows are also tried along the 8 longest pieces of the obstacles' lines, but not square to them. A
+  piece runs from one position to the next, and counts in full even outside the field. On flat
+  ground, the pieces come after the sides.
+- A strip is first tried at 40 places within its depth and alley, and then at every centimeter. The
+  rows may turn up to 5° farther than they must, where that saves such a tight fit.
+- The ends of a stretch where the baseline crosses an obstacle are given to the nearest centimeter.
+  A stretch that then has no length counts as touching, and two in one obstacle that meet are one.
+- An obstacle's name is written on it, off the plots if there's room. Otherwise it goes above or
+  below, between the trees, with a line to the obstacle. One that's wholly off the map isn't named.
+  The key explains just the shapes that the trial has.
 - The map has the rows level and uphill at the top, so a `row_bearing` may be shown reversed.
 - Blocks are numbered from the lowest. Plots are numbered by strips from the bottom, left to right.
 - The walk follows each row through all its plots, so a plot's tags needn't be consecutive.
@@ -43,11 +55,11 @@ None.
   twice, and are refused.
 - Also refused are unknown names in the file, a fence that crosses or touches itself, and any
   position over 10 km from the first corner. The first corner may be repeated at the end.
+- Two positions in a row of a line are the same if they round to the same centimeter.
 
 The owner has settled these:
 - The rows' direction is chosen first, and level blocks second. Rows may turn off the contour to fit
   the blocks, since the sheet says how far.
-- Obstacles are the shade trees' circles and the fence.
 - A block needn't be in one piece.
 - "Could fit" is the most that the search finds in straight, parallel strips.
 - One baseline is enough, even on a long, narrow field. README.md says how close the stakes are.
