@@ -36,7 +36,7 @@ fn steps(plan: Plan) -> List<Text> {
   corner = Point { x: rect.left, y: rect.bottom }
   diagonal = Segment { from: corner, to: Point { x: rect.right, y: rect.top } }.length()
   first = plan.pattern.position(rect, 0, 0)
-  [
+  var texts: List<Text> = [
     "Hold the tape level for every distance, and not along the slope.",
     peg_text("A", plan.baseline.start),
     peg_text("Z", plan.baseline.end)
@@ -45,6 +45,14 @@ fn steps(plan: Plan) -> List<Text> {
       + "Facing the way from A to Z, measure the offset at a right angle, and drive the stake.",
     "From its stake, a plot runs {meters(rect.right - rect.left)} m ahead and "
       + "{meters(rect.top - rect.bottom)} m to the left. Both diagonals should be {meters(diagonal)} m.",
+  ]
+
+  alley = plan.trial.alley.units
+  if alley > 0 {
+    texts.push("Leave an alley of at least {meters(alley)} m between strips of plots.")
+  }
+
+  texts + [
     "The first tree is {meters(first.x - corner.x)} m ahead and "
       + "{meters(first.y - corner.y)} m left of the stake. Trees are {meters(plan.pattern.in_row)} m apart, "
       + "in rows {meters(plan.pattern.between_rows)} m apart. Plant the whole plot with its variety.",

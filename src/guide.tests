@@ -18,3 +18,10 @@ test "each block's range of heights is given" {
   expect block_texts(plan.make(trial.read(two_varieties)))
     == ["B1: 1751.00 to 1751.00 m", "B2: 1751.00 to 1753.00 m", "B3: 1753.00 to 1753.00 m"]
 }
+
+test "the steps give the alley, unless it's 0" {
+  request = trial.Trial { ..trial.read(terrace), blocks: 1 }
+  expect steps(plan.make(trial.Trial { ..request, alley: 1.5 }))
+    .has("Leave an alley of at least 1.50 m between strips of plots.")
+  expect not steps(plan.make(request)).any(step => step.contains("alley"))
+}

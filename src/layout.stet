@@ -48,7 +48,8 @@ pub fn capacity(trial: Trial, terrain: Terrain) -> Int {
 
 fn plots_in(trial: Trial, attempt: Attempt) -> Int {
   footprint = Pattern.for_trial(trial).footprint()
-  packing.pack(attempt.frame.ground(trial), footprint, attempt.search).plot_count()
+  packing.pack(attempt.frame.ground(trial), footprint, trial.alley.units, attempt.search)
+    .plot_count()
 }
 
 pub proof fn capacity_ignores_blocks(trial: Trial, terrain: Terrain, blocks: BlockCount) {
@@ -98,7 +99,7 @@ pub fn fit(trial: Trial, terrain: Terrain) -> Layout {
 
     Attempt { frame, search } = attempt
     ground = frame.ground(trial)
-    packed = packing.pack(ground, footprint, search)
+    packed = packing.pack(ground, footprint, trial.alley.units, search)
     prove packed.plot_count() == plots_in(trial, attempt)
     if packed.plot_count() / trial.varieties.size >= trial.blocks {
       degrees_off_contour = uphill.map(up => degrees_between(frame.across(), up))

@@ -1,6 +1,6 @@
 // These tests run the real main on a simulated machine.
 import server/scenarios { CommandResult, read_file, run_command, write_file }
-import ./samples { Hill, terrace }
+import ./samples { Hill, rectangle, terrace }
 import ./surveys { Survey }
 import ./trial { Corner, SpotHeight, Trial }
 
@@ -192,4 +192,13 @@ fn spots_in_line() -> CommandResult {
 fn is_plan_or_offer(answer: CommandResult) -> Bool {
   (answer.exit_code == 0 and answer.stdout.starts_with("<svg "))
     or (answer.exit_code == 1 and answer.stderr.contains("could fit "))
+}
+
+test "an offer allows for the alleys, to the centimeter" with scenarios {
+  request = Trial { ..rectangle(42.0, 26.0), blocks: 3 }
+  offer = "could fit 2 blocks of the 3 requested: there's room for 6 plots, and each block needs 3"
+  with_trial("", () => {
+    expect run_on(Trial { ..request, alley: 1.01 }) == refusal(1, offer)
+    expect run_on(Trial { ..request, alley: 1 }) == CommandResult {}
+  })
 }

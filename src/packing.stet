@@ -2,7 +2,7 @@
 import ./geometry { Segment }
 import ./ground { Circle, Ground, Rect }
 
-// A quick search tries a strip at this many positions within the depth of one plot.
+// A quick search tries a strip at this many positions within the depth of one plot and its alley.
 const quick_steps = 40
 
 // A thorough search tries every centimeter.
@@ -44,19 +44,20 @@ fn Footprint.at(self, run_left: Int, bottom: Int, index: Int) -> Rect {
   Rect { left, bottom, right: left + @width, top: bottom + @depth }
 }
 
-// Chooses the strips that hold the most plots. A gap between strips lets the next one clear a shade
-// tree. Of equally good choices, it takes the lowest.
-pub fn pack(ground: Ground, footprint: Footprint, search: Search) -> Packing {
+// Chooses the strips, at least `alley` apart, that hold the most plots. A wider gap lets the next
+// one clear a shade tree. Of equally good choices, it takes the lowest.
+pub fn pack(ground: Ground, footprint: Footprint, alley: Int, search: Search) -> Packing {
   claim result.footprint == footprint
 
+  pitch = footprint.depth + alley
   steps_per_strip = match search {
     :quick => quick_steps
-    :thorough => footprint.depth
+    :thorough => pitch
   }
 
   bounds = ground.bounds()
-  steps = (bounds.top - bounds.bottom) * steps_per_strip / footprint.depth + 1
-  bottoms = List.filled_by(steps, step => bounds.bottom + step * footprint.depth / steps_per_strip)
+  steps = (bounds.top - bounds.bottom) * steps_per_strip / pitch + 1
+  bottoms = List.filled_by(steps, step => bounds.bottom + step * pitch / steps_per_strip)
   counts = counts_in_strips(ground, footprint, bottoms)
 
   // most[step] is the most plots that fit in strips from that step up.

@@ -105,13 +105,14 @@ pub fn make(trial: Trial) -> Plan {
   // The plan's ground is the trial's own field and shade trees.
   claim if succeeds { result.ground == result.frame.ground(trial) }
 
-  // No plot is interrupted, and no two overlap. These hold because `check_ground` runs on each
-  // call.
+  // No plot is interrupted, no two overlap, and strips have the alley between them. These hold
+  // because `check_ground` runs on each call.
   claim if succeeds {
     every plot in result.plots { result.ground.leaves_whole(plot.site.rect) }
   }
 
   claim if succeeds { are_apart(result.plots) }
+  claim if succeeds { leave_alleys(result.plots, trial.alley.units) }
 
   terrain = trial.terrain()
   uncovered = trial.uncovered_corners()
@@ -123,7 +124,7 @@ pub fn make(trial: Trial) -> Plan {
   groups = blocks.gather(sites, trial.blocks, trial.varieties.size)
   var plots = blocks.randomize(groups, trial.varieties.size, trial.seed)
   plots.sort_by(plot => (plot.site.rect.bottom, plot.site.rect.left))
-  check_ground(plots, fitted.ground)
+  check_ground(plots, fitted.ground, trial.alley.units)
 
   // Naming this fact saves the prover a long search.
   prove every plot in plots { all_sites.has(plot.site) }
@@ -227,27 +228,39 @@ spec fn are_apart(plots: [Plot]) -> Bool {
   }
 }
 
+// Any two plots are in one strip, or have the alley between their strips.
+spec fn leave_alleys(plots: [Plot], alley: Int) -> Bool {
+  every later in 0..plots.size {
+    every earlier in 0..later {
+      plots[earlier].site.rect.bottom == plots[later].site.rect.bottom
+        or plots[later].site.rect.bottom - plots[earlier].site.rect.top >= alley
+    }
+  }
+}
+
 // The packing proposes plots by its own arithmetic, and this decides. It takes the plots in strips
 // from the bottom, each from the left.
-fn check_ground(plots: [Plot], ground: Ground) {
+fn check_ground(plots: [Plot], ground: Ground, alley: Size) {
   proved require geometry.is_closed(ground.fence)
   claim every plot in plots { ground.leaves_whole(plot.site.rect) }
-  claim are_apart(plots)
+  claim are_apart(plots) and leave_alleys(plots, alley)
 
   for at, plot in plots {
     invariant every earlier in 0..at - 1 {
-      comes_before(plots[earlier].site.rect, plots[at - 1].site.rect)
+      comes_before(plots[earlier].site.rect, plots[at - 1].site.rect, alley)
     }
 
     rect = plot.site.rect
     if not ground.is_clear(rect) { panic("a fitted plot is interrupted") }
-    if at > 0 and not comes_before(plots[at - 1].site.rect, rect) { panic("fitted plots overlap") }
+    if at > 0 and not comes_before(plots[at - 1].site.rect, rect, alley) {
+      panic("fitted plots are too close")
+    }
   }
 }
 
-fn comes_before(first: Rect, second: Rect) -> Bool {
+fn comes_before(first: Rect, second: Rect, alley: Size) -> Bool {
   is_same_strip = first.bottom == second.bottom and first.top == second.top
   second.left < second.right
     and second.bottom < second.top
-    and (first.top <= second.bottom or (is_same_strip and first.right <= second.left))
+    and (first.top + alley <= second.bottom or (is_same_strip and first.right <= second.left))
 }

@@ -30,6 +30,20 @@ pub const terrace = """
   }
   """
 
+pub fn corners_of(positions: [(F64, F64)]) -> List<Corner> {
+  positions.map(((east, north)) => Corner { east, north })
+}
+
+// The terrace's trial on a field of another size, with its rows running east.
+pub fn rectangle(width: F64, depth: F64) -> Trial {
+  field = corners_of([(0.0, 0.0), (width, 0.0), (width, depth), (0.0, depth)])
+  spot_heights = field.map(corner => {
+    SpotHeight { east: corner.east, north: corner.north, height: 1750.0 + corner.north / 4.0 }
+  })
+
+  Trial { ..trial.read(terrace), field, spot_heights, row_bearing: 90.0 }
+}
+
 // A field of 84 m by 48 m, for six blocks of six plots. It rises evenly to the north, and has nine
 // spot heights on a grid. Each of `bumps` is one more, as (east, north, height above the slope).
 pub fn even_slope(rise: F64, bumps: [(F64, F64, F64)]) -> Trial {

@@ -16,6 +16,7 @@ pub type Radius = F64 where 0.01 <= it <= max_reach
 pub type Bearing = F64 where 0.0 <= it <= 360.0
 pub type Meters = Decimal(2)
 pub type Gap = Meters where 0.1 <= it <= 100
+pub type Alley = Meters where 0 <= it <= 100
 pub type TreeCount = Int where 1 <= it <= 10_000
 pub type BorderRows = Int where 0 <= it <= 10_000
 pub type BlockCount = Int where it >= 1
@@ -35,6 +36,7 @@ pub data Trial {
   spot_heights: List<SpotHeight>,
   shade_trees: List<ShadeTree> = [],
   spacing: Spacing,
+  alley: Alley = 0,
   row_bearing: Bearing? = none,
   plot: PlotSize = PlotSize {},
   varieties: List<Name>,

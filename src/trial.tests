@@ -74,3 +74,10 @@ test "spot heights along one line are refused" {
   expect read_with(`"east": 21, "north": 16`, `"east": 21, "north": 0`)
     .terrain() fails Mistake.spots_in_line
 }
+
+test "an alley is from 0 to 100 m, in whole centimeters" {
+  expect read_with(`"seed"`, `"alley": 0, "seed"`) == read(terrace)
+  expect read_with(`"seed"`, `"alley": 100, "seed"`).alley.units == 10_000
+  alley = each("-0.01", "100.01", "1.005")
+  expect read_with(`"seed"`, "\"alley\": {alley}, \"seed\"") fails json.Error { path: "alley", .. }
+}

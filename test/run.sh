@@ -8,6 +8,9 @@ example="$(dirname "$0")/../examples/hillside.json"
 [ "$(grep -c "class='cell'.*>Wush Wush<" plan.svg)" = 4 ]
 grep -q '>240</text>' plan.svg
 
+# With no obstacles and no alley, the sheet is byte for byte what it was before a trial could have them.
+[ "$(cksum < plan.svg)" = "4137339881 197517" ]
+
 sed 's/"blocks": 4/"blocks": 9/' "$example" > crowded.json
 code=0
 "$PROGRAM" crowded.json --out crowded.svg 2> err || code=$?
