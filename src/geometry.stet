@@ -28,6 +28,13 @@ pub fn sides(corners: [Point]) -> List<Segment> {
   })
 }
 
+// Returns the pieces of a line. Piece i starts at position i.
+pub fn pieces(positions: [Point]) -> List<Segment> {
+  require not positions.is_empty()
+
+  List.filled_by(positions.size - 1, i => Segment { from: positions[i], to: positions[i + 1] })
+}
+
 pub fn Segment.length(self) -> Int {
   centimeters(F64(@to.x - @from.x).hypot(F64(@to.y - @from.y)) / 100.0)
 }

@@ -1,12 +1,13 @@
 // The ground that may be planted, and the exact test of whether a plot is on it.
 import ./geometry { Point, Segment }
+import ./obstacle { Obstacle, Shape }
 
 part proofs/ground
 
 // A plot may touch an obstacle or another plot, so its own edges don't count as inside it.
 pub data Rect { left: Int, bottom: Int, right: Int, top: Int }
 pub data Circle { center: Point, radius: Int }
-pub data Ground { fence: List<Segment>, shade: List<Circle> }
+pub data Ground { fence: List<Segment>, shade: List<Circle>, obstacles: List<Obstacle> = [] }
 
 pub fn Rect.center(self) -> Point { Point { x: (@left + @right) / 2, y: (@bottom + @top) / 2 } }
 
@@ -35,7 +36,7 @@ pub spec fn passes_right_of(side: Segment, x: Int, y: Int) -> Bool {
 }
 
 // A point is in the field if the fence passes to its right an odd number of times.
-pub spec fn is_in_field(fence: [Segment], x: Int, y: Int) -> Bool {
+pub spec fn is_enclosed(fence: [Segment], x: Int, y: Int) -> Bool {
   fence.count(side => passes_right_of(side, x, y)) % 2 == 1
 }
 
@@ -51,7 +52,7 @@ pub spec fn Ground.leaves_whole(self, plot: Rect) -> Bool {
       every part: Int, whole: Int { not enters_at(side, plot, part, whole) }
     })
     and (every point: Point {
-      if plot.surrounds(point.x, point.y) { is_in_field(@fence, point.x, point.y) }
+      if plot.surrounds(point.x, point.y) { is_enclosed(@fence, point.x, point.y) }
     })
 }
 
@@ -109,15 +110,52 @@ fn cuts_through(side: Segment, plot: Rect) -> Bool {
   turns.any(turn => turn < 0) and turns.any(turn => turn > 0)
 }
 
-// Counts the sides to the point's right. A point on the fence may go either way.
-pub fn Ground.encloses(self, point: Point) -> Bool {
-  claim result == is_in_field(@fence, point.x, point.y)
+pub fn Ground.encloses(self, point: Point) -> Bool { goes_around(@fence, point) }
 
-  crossings = @fence.count(side => {
+// Counts the sides to the point's right. A point on the outline may go either way.
+fn goes_around(outline: [Segment], point: Point) -> Bool {
+  claim result == is_enclosed(outline, point.x, point.y)
+
+  crossings = outline.count(side => {
     side.spans(point.y) and side.turn_to(point).sign() == (side.to.y - side.from.y).sign()
   })
 
   crossings % 2 == 1
+}
+
+// The shortest way from a piece of a line to a plot starts at one of the piece's ends, or is square
+// to it.
+fn stays_clear(piece: Segment, width: Int, plot: Rect) -> Bool {
+  (run, rise) = (piece.to.x - piece.from.x, piece.to.y - piece.from.y)
+  ways = [
+    plot.way_from(piece.from),
+    plot.way_from(piece.to),
+    Point { x: -rise, y: run },
+    Point { x: rise, y: -run },
+  ]
+
+  ways.any(way => lies_beyond(plot, piece, width, way))
+}
+
+fn Rect.way_from(self, point: Point) -> Point {
+  Point { x: point.x.clamp(@left, @right) - point.x, y: point.y.clamp(@bottom, @top) - point.y }
+}
+
+// Whether, going this way, all of the plot is at least half the width beyond all of the piece.
+fn lies_beyond(plot: Rect, piece: Segment, width: Int, way: Point) -> Bool {
+  plot_starts =
+    min(way.x * plot.left, way.x * plot.right) + min(way.y * plot.bottom, way.y * plot.top)
+  piece_ends =
+    max(way.x * piece.from.x + way.y * piece.from.y, way.x * piece.to.x + way.y * piece.to.y)
+  gap = i128(plot_starts - piece_ends)  // multiplied by the way's length
+  gap > 0 and 4 * gap * gap >= i128(width * width) * (way.x * way.x + way.y * way.y)
+}
+
+fn takes_ground(shape: Shape, plot: Rect) -> Bool {
+  match shape {
+    :line(pieces, width) => not pieces.all(piece => stays_clear(piece, width, plot))
+    :area(sides) => goes_around(sides, plot.center()) or sides.any(side => cuts_through(side, plot))
+  }
 }
 
 pub fn Ground.is_clear(self, plot: Rect) -> Bool {
@@ -142,13 +180,14 @@ pub fn Ground.is_clear(self, plot: Rect) -> Bool {
 
   prove every point: Point {
     if geometry.is_closed(@fence) and plot.surrounds(point.x, point.y) {
-      is_in_field(@fence, point.x, point.y)
+      is_enclosed(@fence, point.x, point.y)
     }
   } by {
     all_in_or_all_out(@fence, plot, center, point)
   }
 
   not @shade.any(tree => tree.interrupts(plot))
+    and not @obstacles.any(obstacle => takes_ground(obstacle.shape, plot))
 }
 
 // Returns the smallest rectangle that holds the field.

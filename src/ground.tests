@@ -1,5 +1,5 @@
 import vectors { Vec2 }
-import ./samples { ground_of }
+import ./samples { area_of, ground_of, line_of }
 
 const square: List<(Int, Int)> = [(0, 0), (100, 0), (100, 100), (0, 100)]
 
@@ -89,4 +89,85 @@ test "in a jagged field, a plot is clear just when all its area is in the field"
 test "a side with no length interrupts a plot that it's in" {
   dot = Segment { from: Point { x: 20, y: 10 }, to: Point { x: 20, y: 10 } }
   expect cuts_through(dot, plot_at(0, 0)) and not cuts_through(dot, plot_at(20, 0))
+}
+
+fn open_ground_with(obstacle: Obstacle) -> Ground {
+  field = ground_of([(-999, -999), (999, -999), (999, 999), (-999, 999)], [])
+  Ground { ..field, obstacles: [obstacle] }
+}
+
+test "an obstacle interrupts a plot that it would fit inside, or that it holds whole" {
+  obstacle = each(
+    area_of([(5, 5), (7, 5), (5, 7)]),
+    area_of([(0, 0), (40, 0), (40, 20), (0, 20)]),
+    area_of([(-100, -10), (200, -10), (20, 200)]),
+    line_of([(8, 8), (9, 8)], 10),
+    line_of([(8, 8), (8, 8)], 10),
+    line_of([(-500, -30), (500, -30)], 200),
+  )
+
+  expect not open_ground_with(obstacle).is_clear(plot_at(0, 0))
+}
+
+test "a plot may touch a line's side or its round end, and half a centimeter counts" {
+  positions = each([(45, -90), (45, 90)], [(43, 24), (90, 50)], [(-11, 2), (5, -10)])
+  expect open_ground_with(line_of(positions, 10)).is_clear(plot_at(0, 0))
+  expect not open_ground_with(line_of(positions, 11)).is_clear(plot_at(0, 0))
+}
+
+test "a plot is clear of a jagged area just when none of its area is in it" (
+  reaches: [Short; 8],
+  size: (Extent, Extent),
+  is_clockwise: Bool,
+) {
+  rays = [(1, 0), (1, 1), (0, 1), (-1, 1), (-1, 0), (-1, -1), (0, -1), (1, -1)]
+  var corners = List.filled_by(8, i => (rays[i].0 * reaches[i], rays[i].1 * reaches[i]))
+  if is_clockwise { corners.reverse() }
+  field = open_ground_with(area_of(corners))
+  for left in -9..=7 {
+    for bottom in -9..=7 {
+      plot = Rect { left, bottom, right: left + size.0, top: bottom + size.1 }
+      expect field.is_clear(plot) == (area_in_field(corners, plot) < 1e-6)
+    }
+  }
+}
+
+fn distance_from(plot: Rect, at: Vec2<F64>) -> F64 {
+  (at.x - at.x.clamp(F64(plot.left), F64(plot.right))).hypot(
+    at.y - at.y.clamp(F64(plot.bottom), F64(plot.top))
+  )
+}
+
+// Closes in on the piece's nearest point, by dropping the farther third each time.
+fn distance_to_piece(plot: Rect, from: (Int, Int), to: (Int, Int)) -> F64 {
+  var start = Vec2 { x: F64(from.0), y: F64(from.1) }, end = Vec2 { x: F64(to.0), y: F64(to.1) }
+  for _ in 0..70 {
+    (first, second) = (start.mix(end, 1.0 / 3.0), start.mix(end, 2.0 / 3.0))
+    if distance_from(plot, first) < distance_from(plot, second) {
+      end = second
+    } else {
+      start = first
+    }
+  }
+
+  distance_from(plot, start)
+}
+
+type Close = Int where -30 <= it <= 30
+type Width = Int where 10 <= it <= 25
+
+test "a plot is clear of a bent line just when it's half the width away" (
+  bends: [(Close, Close); 3],
+  width: Width,
+  size: (Extent, Extent),
+  bottom: Close,
+) {
+  positions = bends.map(((x, y)) => (Int(x), Int(y)))
+  field = open_ground_with(line_of(positions, width))
+  for left in -60..=45 {
+    plot = Rect { left, bottom, right: left + size.0 * size.0, top: bottom + size.1 * size.1 }
+    expect field.is_clear(plot) == [0, 1].all(i => {
+      distance_to_piece(plot, positions[i], positions[i + 1]) > F64(width) / 2.0 - 1e-8
+    })
+  }
 }

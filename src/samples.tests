@@ -1,6 +1,7 @@
 import ./geometry { Point }
 import ./ground { Circle, Ground }
 import ./layout
+import ./obstacle { Obstacle }
 import ./plan { Plan }
 import ./trial { Corner, PlotSize, ShadeTree, Spacing, SpotHeight, Trial }
 
@@ -10,6 +11,15 @@ pub fn ground_of(corners: [(Int, Int)], shade: [(Int, Int, Int)]) -> Ground {
     fence: geometry.sides(corners.map(((x, y)) => Point { x, y })),
     shade: shade.map(((x, y, radius)) => Circle { center: Point { x, y }, radius }),
   }
+}
+
+pub fn line_of(positions: [(Int, Int)], width: Int) -> Obstacle {
+  pieces = geometry.pieces(positions.map(((x, y)) => Point { x, y }))
+  Obstacle { name: "Drain", shape: :line(pieces: pieces, width: width) }
+}
+
+pub fn area_of(corners: [(Int, Int)]) -> Obstacle {
+  Obstacle { name: "Rock", shape: :area(ground_of(corners, []).fence) }
 }
 
 // A field of 42 m by 16 m that rises to the north. It holds exactly two strips of three plots.

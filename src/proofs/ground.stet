@@ -114,7 +114,7 @@ proof fn chain_between_rays(fence: [Segment], count: Int, plot: Rect, a: Point, 
   require 1 <= count <= fence.size, geometry.is_closed(fence)
   require every side in fence { misses(side, plot) }
   require plot.surrounds(a.x, a.y), plot.surrounds(b.x, b.y)
-  claim (is_in_field(fence[..count], a.x, a.y) != is_in_field(fence[..count], b.x, b.y))
+  claim (is_enclosed(fence[..count], a.x, a.y) != is_enclosed(fence[..count], b.x, b.y))
     == (is_between_rays(fence[0].from, plot, a, b)
       != is_between_rays(fence[count - 1].to, plot, a, b))
   decreases count
@@ -126,7 +126,7 @@ proof fn chain_between_rays(fence: [Segment], count: Int, plot: Rect, a: Point, 
 proof fn all_in_or_all_out(fence: [Segment], plot: Rect, a: Point, b: Point) {
   require geometry.is_closed(fence), every side in fence { misses(side, plot) }
   require plot.surrounds(a.x, a.y), plot.surrounds(b.x, b.y)
-  claim is_in_field(fence, a.x, a.y) == is_in_field(fence, b.x, b.y)
+  claim is_enclosed(fence, a.x, a.y) == is_enclosed(fence, b.x, b.y)
 
   if fence.size > 0 { chain_between_rays(fence, fence.size, plot, a, b) }
 }
