@@ -1,6 +1,6 @@
 // Fits equal plots on the ground, in level strips that are one plot deep.
-import ./geometry { Segment }
-import ./ground { Circle, Ground, Rect }
+import ./ground { Ground, Rect }
+import ./spans { blocked_by_obstacle, blocked_by_side, blocked_by_tree }
 
 // A quick search tries a strip at this many positions within the depth of one plot and its alley.
 const quick_steps = 40
@@ -14,8 +14,6 @@ pub data Footprint { width: Length, depth: Length }
 pub spec fn Footprint.is_size_of(self, plot: Rect) -> Bool {
   plot.right - plot.left == @width and plot.top - plot.bottom == @depth
 }
-
-data Span { left: Int, right: Int }
 
 // A stretch of a strip, with plots side by side from `left`.
 data Run { left: Int, bottom: Int, plots: Size }
@@ -45,7 +43,7 @@ fn Footprint.at(self, run_left: Int, bottom: Int, index: Int) -> Rect {
 }
 
 // Chooses the strips, at least `alley` apart, that hold the most plots. A wider gap lets the next
-// one clear a shade tree. Of equally good choices, it takes the lowest.
+// one clear a shade tree or an obstacle. Of equally good choices, it takes the lowest.
 pub fn pack(ground: Ground, footprint: Footprint, alley: Int, search: Search) -> Packing {
   claim result.footprint == footprint
 
@@ -106,6 +104,10 @@ fn runs_in_strip(ground: Ground, footprint: Footprint, bottom: Int) -> List<Run>
   top = bottom + footprint.depth
   var blocked = ground.fence.filter_map(side => blocked_by_side(side, bottom, top))
   blocked.append(ground.shade.filter_map(tree => blocked_by_tree(tree, bottom, top)))
+  for obstacle in ground.obstacles {
+    blocked.append(blocked_by_obstacle(obstacle.shape, bottom, top))
+  }
+
   blocked.sort_by_int(span => span.left)
 
   var runs = List<Run>(), free_from = (blocked.first() else return []).right
@@ -121,27 +123,4 @@ fn runs_in_strip(ground: Ground, footprint: Footprint, bottom: Int) -> List<Run>
   }
 
   runs
-}
-
-fn blocked_by_side(side: Segment, bottom: Int, top: Int) -> Span? {
-  low = min(side.from.y, side.to.y)
-  high = max(side.from.y, side.to.y)
-  if high <= bottom or low >= top { return none }
-  if low == high {
-    return Span { left: min(side.from.x, side.to.x), right: max(side.from.x, side.to.x) }
-  }
-
-  enters = max(low, bottom)
-  leaves = min(high, top)
-  Span {
-    left: min(side.x_at(enters, :floor), side.x_at(leaves, :floor)),
-    right: max(side.x_at(enters, :ceiling), side.x_at(leaves, :ceiling)),
-  }
-}
-
-fn blocked_by_tree(tree: Circle, bottom: Int, top: Int) -> Span? {
-  gap = max(0, max(bottom - tree.center.y, tree.center.y - top))
-  if gap >= tree.radius { return none }
-  reach = (tree.radius * tree.radius - gap * gap - 1).isqrt() + 1  // The square root, rounded up.
-  Span { left: tree.center.x - reach, right: tree.center.x + reach }
 }

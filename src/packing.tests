@@ -1,4 +1,4 @@
-import ./samples { ground_of }
+import ./samples { area_of, ground_of, line_of }
 
 const small = Footprint { width: 30, depth: 20 }
 
@@ -72,10 +72,38 @@ test "a jagged, shaded field holds as many plots as a slow search finds" (
   depth: Depth,
   wide_alley: Alley,
 ) {
-  alley = each(0, wide_alley)
+  field =
+    ground_of(jagged(reaches, 0, 0), shade.map(((x, y, radius)) => (Int(x), Int(y), Int(radius))))
+  check_against_slow_search(field, depth, each(0, wide_alley))
+}
+
+type Width = Int where 10 <= it <= 40
+
+test "a field with a bent line and a jagged area holds as many plots as a slow search finds" (
+  bends: [(Near, Near); 3],
+  width: Width,
+  reaches: [Reach; 8],
+  center: (Near, Near),
+  depth: Depth,
+  alley: Alley,
+) {
+  field = Ground {
+    ..ground_of(jagged([100; 8], 0, 0), []),
+    obstacles: [
+      line_of(bends.map(((x, y)) => (Int(x), Int(y))), width),
+      area_of(jagged(reaches, center.0, center.1)),
+    ],
+  }
+
+  check_against_slow_search(field, depth, alley)
+}
+
+fn jagged(reaches: [Reach; 8], x: Int, y: Int) -> List<(Int, Int)> {
   rays = [(1, 0), (1, 1), (0, 1), (-1, 1), (-1, 0), (-1, -1), (0, -1), (1, -1)]
-  outline = List.filled_by(8, i => (rays[i].0 * reaches[i], rays[i].1 * reaches[i]))
-  field = ground_of(outline, shade.map(((x, y, radius)) => (Int(x), Int(y), Int(radius))))
+  List.filled_by(8, i => (x + rays[i].0 * reaches[i], y + rays[i].1 * reaches[i]))
+}
+
+fn check_against_slow_search(field: Ground, depth: Depth, alley: Int) {
   plots = pack(field, Footprint { width: 30, depth }, alley, :thorough).plots()
   for i, plot in plots {
     expect field.is_clear(plot)
