@@ -2,8 +2,9 @@
 import vectors { Vec2 }
 import ./geometry { Point }
 import ./ground { Circle, Ground }
+import ./obstacle { Obstacle, Shape }
 import ./terrain { Position }
-import ./trial { Trial }
+import ./trial { Corner, Trial }
 
 pub data Frame {
   origin: Position,
@@ -38,11 +39,25 @@ pub fn Frame.ground(self, trial: Trial) -> Ground {
   }
 
   Ground {
-    fence: geometry.sides(trial.field.map(corner => @to_plan(corner.position()))),
+    fence: geometry.sides(@points(trial.field)),
     shade: trial.shade_trees.map(tree => {
       Circle { center: @to_plan(tree.position()), radius: geometry.centimeters(tree.radius) }
     }),
+    obstacles: trial.obstacles.map(given => Obstacle { name: given.name, shape: @shape_of(given) }),
   }
+}
+
+fn Frame.shape_of(self, given: trial.Obstacle) -> Shape {
+  match (given.line, given.width, given.area) {
+    (some(positions), some(width), none) =>
+      :line(pieces: geometry.pieces(@points(positions)), width: width.units)
+    (none, none, some(corners)) => :area(geometry.sides(@points(corners)))
+    else => panic("obstacles are checked as the trial is read")
+  }
+}
+
+fn Frame.points(self, corners: [Corner]) -> List<Point> {
+  corners.map(corner => @to_plan(corner.position()))
 }
 
 pub fn direction_of_bearing(degrees: F64) -> Position {

@@ -1,6 +1,6 @@
 // These tests run the real main on a simulated machine.
 import server/scenarios { CommandResult, read_file, run_command, write_file }
-import ./samples { Hill, rectangle, terrace }
+import ./samples { Hill, area, drained, line, rectangle, terrace }
 import ./surveys { Survey }
 import ./trial { Corner, SpotHeight, Trial }
 
@@ -200,5 +200,63 @@ test "an offer allows for the alleys, to the centimeter" with scenarios {
   with_trial("", () => {
     expect run_on(Trial { ..request, alley: 1.01 }) == refusal(1, offer)
     expect run_on(Trial { ..request, alley: 1 }) == CommandResult {}
+  })
+}
+
+fn one_block_of_two(plots: Int) -> CommandResult {
+  refusal(
+    1,
+    "could fit 1 block of the 2 requested: there's room for {plots} plots, and each block needs 3",
+  )
+}
+
+test "plots may touch a drain, but not take a centimeter of it" with scenarios {
+  with_trial("", () => {
+    expect run_on(drained(15.01)) == one_block_of_two(4)
+    expect run_on(drained(15.0)) == CommandResult {}
+  })
+}
+
+test "no plot is put inside wet ground, or around a rock" with scenarios {
+  obstacles: List<trial.Obstacle> = [
+    area("Wet ground", [(-5.0, -5.0), (14.0, -5.0), (14.0, 21.0), (-5.0, 21.0), (-5.0, -5.0)]),
+    area("Rock", [(20.0, 3.0), (20.0, 4.0), (21.0, 4.0), (21.0, 3.0)]),
+  ]
+
+  with_trial("", () => {
+    expect run_on(Trial { ..rectangle(42.0, 16.0), obstacles }) == one_block_of_two(3)
+  })
+}
+
+test "the round end of a path outside the field can reach a plot" with scenarios {
+  path = [(-6.0, -8.0), (-0.6, -0.8)]
+  request = rectangle(42.0, 16.0)
+  with_trial("", () => {
+    expect run_on(Trial { ..request, obstacles: [line("Footpath", path, 2.1)] })
+      == one_block_of_two(5)
+    expect run_on(Trial { ..request, obstacles: [line("Footpath", path, 2)] }) == CommandResult {}
+  })
+}
+
+test "a bank may lie in an alley" with scenarios {
+  bank = line("Bank", [(-5.0, 8.5), (47.0, 8.5)], 1)
+  offer = "could fit 3 blocks of the 4 requested: there's room for 9 plots, and each block needs 3"
+  with_trial("", () => {
+    expect run_on(Trial { ..rectangle(42.0, 26.0), blocks: 4, alley: 1, obstacles: [bank] })
+      == refusal(1, offer)
+  })
+}
+
+test "a faulty obstacle comes before an uncovered corner, and a sound one excuses none"
+    with scenarios {
+  top = area("Rock", [(-9.0, 30.0), (69.0, 30.0), (69.0, 50.0), (-9.0, 50.0)])
+  crossed = area("Rock", [(20.0, 3.0), (22.0, 5.0), (22.0, 3.0), (20.0, 5.0)])
+  message = "item 2 of obstacles has sides from corners 1 and 3 that cross or touch; "
+    + "list each corner once, in order around the area"
+  with_trial("", () => {
+    expect run_on(Trial { ..drained(15.0), obstacles: drained(15.0).obstacles + [crossed] })
+      == refusal(2, message)
+    expect run_on(Trial { ..lower_fence(), obstacles: [top, crossed] }) == refusal(2, message)
+    expect run_on(Trial { ..lower_fence(), obstacles: [top] }) == uncovered("C3, C4")
   })
 }

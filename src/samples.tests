@@ -44,6 +44,19 @@ pub fn corners_of(positions: [(F64, F64)]) -> List<Corner> {
   positions.map(((east, north)) => Corner { east, north })
 }
 
+pub fn line(name: Str, positions: [(F64, F64)], width: trial.Width) -> trial.Obstacle {
+  trial.Obstacle { name, line: corners_of(positions), width }
+}
+
+pub fn area(name: Str, corners: [(F64, F64)]) -> trial.Obstacle {
+  trial.Obstacle { name, area: corners_of(corners) }
+}
+
+// Two strips of three plots fit only if the drain is 15 m from the left, or from the right.
+pub fn drained(east: F64) -> Trial {
+  Trial { ..rectangle(44.0, 16.0), obstacles: [line("Drain", [(east, -5.0), (east, 21.0)], 2)] }
+}
+
 // The terrace's trial on a field of another size, with its rows running east.
 pub fn rectangle(width: F64, depth: F64) -> Trial {
   field = corners_of([(0.0, 0.0), (width, 0.0), (width, depth), (0.0, depth)])

@@ -16,6 +16,7 @@ pub type Radius = F64 where 0.01 <= it <= max_reach
 pub type Bearing = F64 where 0.0 <= it <= 360.0
 pub type Meters = Decimal(2)
 pub type Gap = Meters where 0.1 <= it <= 100
+pub type Width = Meters where 0.1 <= it <= 100
 pub type Alley = Meters where 0 <= it <= 100
 pub type TreeCount = Int where 1 <= it <= 10_000
 pub type BorderRows = Int where 0 <= it <= 10_000
@@ -27,6 +28,14 @@ pub data SpotHeight { east: Coordinate, north: Coordinate, height: Height }
 pub data ShadeTree { east: Coordinate, north: Coordinate, radius: Radius }
 pub data Spacing { in_row: Gap, between_rows: Gap }
 
+// `read` checks that it has a line and a width, or else just an area.
+pub data Obstacle {
+  name: Name,
+  line: List<Corner>? = none,
+  width: Width? = none,
+  area: List<Corner>? = none,
+}
+
 // The measured trees of one plot, and how many rings of border trees surround them.
 pub data PlotSize { rows: TreeCount = 2, trees_per_row: TreeCount = 5, border: BorderRows = 1 }
 
@@ -35,6 +44,7 @@ pub data Trial {
   field: List<Corner>,
   spot_heights: List<SpotHeight>,
   shade_trees: List<ShadeTree> = [],
+  obstacles: List<Obstacle> = [],
   spacing: Spacing,
   alley: Alley = 0,
   row_bearing: Bearing? = none,
@@ -65,6 +75,7 @@ pub type Mistake =
   | too_few_corners
   | sides_cross(Int, Int)
   | too_far(list: Text, item: Int)
+  | bad_obstacle(item: Int, fault: Fault)
   | spots_in_line
   | uncovered(List<Int>)
   | no_varieties
@@ -75,6 +86,7 @@ pub fn Mistake.message(self) -> Text {
     :too_few_corners => "the field needs at least 3 corners"
     :sides_cross(first, second) => "the field's sides from corners {first} and {second} cross or touch; list each corner once, in order around the field"
     :too_far(list, item) => "item {item} of {list} is over 10 km from the field's first corner"
+    :bad_obstacle(item, fault) => "item {item} of obstacles {fault.message()}"
     :spots_in_line => "the slope needs at least 3 spot heights that aren't in one line"
     :uncovered(corners) => {
       names = corners.map(number => "C{number}").join(", ")
@@ -85,33 +97,104 @@ pub fn Mistake.message(self) -> Text {
   }
 }
 
+pub type Fault =
+  | no_shape
+  | both_shapes
+  | missing_width
+  | unwanted_width
+  | too_few_positions
+  | repeated_position(Int)
+  | too_few_corners
+  | sides_cross(Int, Int)
+
+fn Fault.message(self) -> Text {
+  match self {
+    :no_shape => "needs a line or an area"
+    :both_shapes => "has both a line and an area; give just one"
+    :missing_width => "is a line, so it needs a width"
+    :unwanted_width => "is an area, so it can't have a width"
+    :too_few_positions => "needs at least 2 positions in its line"
+    :repeated_position(first) => "has positions {first} and {first + 1} in the same place"
+    :too_few_corners => "needs at least 3 corners in its area"
+    :sides_cross(first, second) => "has sides from corners {first} and {second} that cross or touch; list each corner once, in order around the area"
+  }
+}
+
 pub fn read(source: [u8]) -> Trial {
   var trial = json.decode_strict<Trial>(source)
 
-  // Mapping programs close an outline by repeating its first corner.
-  if trial.field.size > 1 and trial.field.first() == trial.field.last() { _ = trial.field.pop() }
+  drop_closing_corner(edit trial.field)
+  for edit obstacle in trial.obstacles {
+    if edit obstacle.area is some(corners) { drop_closing_corner(edit corners) }
+  }
 
   if trial.field.size < 3 { fail Mistake.too_few_corners }
   origin = trial.field[0].position()
   check_reach(origin, "field", trial.field.map(corner => corner.position()))
   check_reach(origin, "spot_heights", trial.spot_heights.map(spot => spot.position()))
   check_reach(origin, "shade_trees", trial.shade_trees.map(tree => tree.position()))
-  check_outline(trial.field)
+  if crossing_sides(trial.field) is some((first, second)) {
+    fail Mistake.sides_cross(first, second)
+  }
+
+  for at, obstacle in trial.obstacles { check_obstacle(origin, at + 1, obstacle) }
   check_varieties(trial.varieties)
   trial
 }
 
+// Mapping programs close an outline by repeating its first corner.
+fn drop_closing_corner(edit outline: List<Corner>) {
+  if outline.size > 1 and outline.first() == outline.last() { _ = outline.pop() }
+}
+
+fn is_too_far(origin: Position, position: Position) -> Bool {
+  (position - origin).length() > max_reach
+}
+
 fn check_reach(origin: Position, list: Str, positions: [Position]) {
   for at, position in positions {
-    if (position - origin).length() > max_reach { fail Mistake.too_far(list: list, item: at + 1) }
+    if is_too_far(origin, position) { fail Mistake.too_far(list: list, item: at + 1) }
   }
 }
 
-fn check_outline(field: [Corner]) {
-  corners = field.map(corner => Point.from_meters(corner.east, corner.north))
-  if geometry.find_crossing(geometry.sides(corners)) is some((first, second)) {
-    fail Mistake.sides_cross(first + 1, second + 1)
+fn Corner.point(self) -> Point { Point.from_meters(@east, @north) }
+
+fn crossing_sides(outline: [Corner]) -> (Int, Int)? {
+  (first, second) =
+    try geometry.find_crossing(geometry.sides(outline.map(corner => corner.point())))
+  (first + 1, second + 1)
+}
+
+// The reach comes first, since the exact test of an outline relies on it.
+fn check_obstacle(origin: Position, item: Int, obstacle: Obstacle) {
+  positions = (obstacle.line else []) + (obstacle.area else [])
+  if positions.any(corner => is_too_far(origin, corner.position())) {
+    fail Mistake.too_far(list: "obstacles", item: item)
   }
+
+  if obstacle.fault() is some(fault) { fail Mistake.bad_obstacle(item: item, fault: fault) }
+}
+
+fn Obstacle.fault(self) -> Fault? {
+  match (@line, @width, @area) {
+    (some(positions), some(_), none) => line_fault(positions)
+    (none, none, some(corners)) => area_fault(corners)
+    (none, _, none) => :no_shape
+    (some(_), _, some(_)) => :both_shapes
+    (some(_), none, none) => :missing_width
+    (none, some(_), some(_)) => :unwanted_width
+  }
+}
+
+fn line_fault(positions: [Corner]) -> Fault? {
+  if positions.size < 2 { return :too_few_positions }
+  pieces = geometry.pieces(positions.map(position => position.point()))
+  pieces.find_where(piece => piece.from == piece.to).map(at => Fault.repeated_position(at + 1))
+}
+
+fn area_fault(corners: [Corner]) -> Fault? {
+  if corners.size < 3 { return :too_few_corners }
+  crossing_sides(corners).map(((first, second)) => Fault.sides_cross(first, second))
 }
 
 // Two spellings of one name would put that variety in every block twice.

@@ -81,3 +81,71 @@ test "an alley is from 0 to 100 m, in whole centimeters" {
   alley = each("-0.01", "100.01", "1.005")
   expect read_with(`"seed"`, "\"alley\": {alley}, \"seed\"") fails json.Error { path: "alley", .. }
 }
+
+fn positions(list: [(F64, F64)]) -> Text {
+  "[" + list.map(((east, north)) => "\{\"east\": {east}, \"north\": {north}}").join(", ") + "]"
+}
+
+fn line(list: [(F64, F64)]) -> Text { `, "line": ` + positions(list) }
+fn area(list: [(F64, F64)]) -> Text { `, "area": ` + positions(list) }
+
+const bend: List<(F64, F64)> = [(0.0, 0.0), (5.0, 0.0), (5.0, 5.0)]
+const width = `, "width": 2`
+
+// Reads a trial whose second obstacle has these fields after its name.
+fn read_obstacle(fields: Str, name: Str = "Drain") -> Obstacle {
+  first = `{"name": "Drain"` + line(bend) + width + "}"
+  read_with(
+    `"seed"`,
+    "\"obstacles\": [{first}, \{\"name\": \"{name}\"{fields}}], \"seed\"",
+  ).obstacles[1]
+}
+
+test "an area's first corner may be repeated, and a line may return to its start" {
+  ring = bend + [(0.0, 0.0)]
+  expect read_obstacle(area(ring)) == samples.area("Drain", bend)
+  expect read_obstacle(line(ring) + width) == samples.line("Drain", ring, 2)
+}
+
+test "a faulty obstacle is refused by its number" {
+  cases: List<(Text, Fault)> = [
+    ("", :no_shape),
+    (width, :no_shape),
+    (line(bend) + area(bend), :both_shapes),
+    (line(bend) + width + area([]), :both_shapes),
+    (line(bend), :missing_width),
+    (area(bend) + width, :unwanted_width),
+    (line([]) + width, :too_few_positions),
+    (line([(1.0, 1.0)]) + width, :too_few_positions),
+    (line(bend + [(5.0, 5.0)]) + width, :repeated_position(3)),
+    (line(bend + [(5.0, 5.004)]) + width, :repeated_position(3)),
+    (area([]), :too_few_corners),
+    (area([(0.0, 0.0), (5.0, 0.0), (0.0, 0.0)]), :too_few_corners),
+    (area(bend + [(3.0, -1.0)]), :sides_cross(1, 3)),
+  ]
+
+  for (fields, fault) in cases {
+    expect read_obstacle(fields) fails Mistake.bad_obstacle(item, found)
+      and item == 2
+      and found == fault
+    expect Mistake.bad_obstacle(item: 2, fault: fault).message().starts_with("item 2 of obstacles ")
+  }
+}
+
+test "an obstacle's mistyped position is refused, even in a faulty outline" {
+  far = bend + [(each(-10_000.01, 10_000_000.0), 0.0)]
+  expect read_obstacle(each(line(far) + width, area(far))) fails Mistake.too_far(
+    list: "obstacles",
+    item: 2,
+  )
+}
+
+test "an obstacle has a name, and a width is from 0.1 to 100 m, in whole centimeters" {
+  expect read_obstacle(area(bend), " ") fails json.Error { path: "obstacles[1].name", .. }
+  sized = line(bend) + `, "width": `
+  expect read_obstacle(sized + "0.1").width == 0.1 and read_obstacle(sized + "100").width == 100
+  expect read_obstacle(sized + each("0.09", "100.01", "1.005")) fails json.Error {
+    path: "obstacles[1].width",
+    ..,
+  }
+}
