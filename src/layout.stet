@@ -6,10 +6,11 @@ import ./ground { Ground, Rect }
 import ./packing { Search }
 import ./planting { Pattern }
 import ./terrain { Position, Terrain }
-import ./trial { BlockCount, Trial }
+import ./trial { BlockCount, Obstacle, Trial }
 
 const degrees_between_tries = 5
 const sides_tried = 8     // the longest ones
+const pieces_tried = 8    // the longest ones, of all the obstacles' lines
 const slope_samples = 32  // each way, across the field
 
 pub data Layout {
@@ -180,10 +181,28 @@ fn row_directions(trial: Trial, uphill: Position?) -> List<Position> {
     directions.push(Vec2 { x: -along.y, y: along.x })
   }
 
+  for piece in longest_pieces(trial.obstacles) {
+    directions.push(piece.scale(1.0 / piece.length()))
+  }
+
   contour = if uphill is some(up) { up.y.atan2(-up.x).to_degrees() } else { 0.0 }
   for turn in 0..180 by degrees_between_tries {
     directions.push(frame.direction_of_bearing(contour + F64(turn)))
   }
 
   directions
+}
+
+// A tie goes to the earlier piece. Lengths are compared to the micrometer, so that the noise in
+// subtracting two UTM positions doesn't break one.
+fn longest_pieces(obstacles: [Obstacle]) -> List<Position> {
+  var pieces = List<Position>()
+  for obstacle in obstacles {
+    line = obstacle.line else continue
+    for at in 1..line.size { pieces.push(line[at].position() - line[at - 1].position()) }
+  }
+
+  pieces.sort_by(piece => -(piece.length() * 1e6).round())
+  pieces.truncate(pieces_tried)
+  pieces
 }

@@ -194,3 +194,50 @@ test "on an even slope, rows follow the contour however narrow the field is" (
 
   expect is_near(made.degrees_off_contour, 0.0) and made.frame.across().dot(up) > 0.9999
 }
+
+// Four plots fit between the two banks, but only in a strip that follows them.
+fn between_banks(blocks: Int) -> Trial {
+  Trial {
+    ..samples.rectangle(60.0, 12.0),
+    obstacles: [
+      samples.line("Bank", [(-12.0, -1.8), (72.0, 1.7)], 4),
+      samples.line("Bank", [(-12.0, 10.35), (72.0, 13.85)], 4),
+    ],
+    row_bearing: none,
+    varieties: ["74110", "Geisha"],
+    blocks,
+  }
+}
+
+test "rows follow a terrace's banks, unless a bearing is given" {
+  expect layout_of(between_banks(3)) fails TooSmall {
+    blocks: 2,
+    plots: 4,
+    blocks_wanted: 3,
+    varieties: 2,
+  }
+
+  expect is_near(layout_of(between_banks(2)).frame.bearing(), 87.61)
+  expect layout_of(Trial { ..between_banks(2), row_bearing: 90.0 }) fails TooSmall { plots: 0, .. }
+}
+
+test "rows keep to the contour, or on flat ground the fence, if the blocks fit that way" {
+  path = samples.line("Path", [(-12.0, -9.0), (72.0, -5.5)], 1)
+  request = Trial { ..tilted(0.0, each(0.0, 0.2), 1), varieties: ["A"], obstacles: [path] }
+  expect is_near(layout_of(request).frame.bearing(), 90.0)
+}
+
+test "just the 8 longest pieces are followed, and the earlier on a tie" {
+  request = between_banks(2)
+
+  // Each path is as long as a bank, and outside the field.
+  paths = List.filled_by(8, i => {
+    start = 100.1 + 37.3 * F64(i)
+    samples.line("Path", [(start, start), (start + 3.5, start + 84.0)], 1)
+  })
+
+  short = samples.line("Path", List.filled_by(20, i => (F64(i), 50.0 + F64(i % 2))), 1)
+  obstacles = each(request.obstacles + paths, paths.first_items(7) + [short] + request.obstacles)
+  expect layout_of(Trial { ..request, obstacles }).plots.size == 4
+  expect layout_of(Trial { ..request, obstacles: paths + request.obstacles }) fails TooSmall { .. }
+}
