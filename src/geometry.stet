@@ -39,6 +39,13 @@ pub fn Segment.length(self) -> Int {
   centimeters(F64(@to.x - @from.x).hypot(F64(@to.y - @from.y)) / 100.0)
 }
 
+pub fn Segment.scaled(self, x: Int, y: Int) -> Segment {
+  Segment {
+    from: Point { x: @from.x * x, y: @from.y * y },
+    to: Point { x: @to.x * x, y: @to.y * y },
+  }
+}
+
 // Positive if the point is to the left of the segment's line, negative to its right, and 0 on it.
 pub fn Segment.turn_to(self, point: Point) -> Int {
   (@to.x - @from.x) * (point.y - @from.y) - (@to.y - @from.y) * (point.x - @from.x)

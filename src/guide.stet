@@ -4,7 +4,7 @@ import ./geometry { Point, Segment }
 import ./map
 import ./plan { Plan }
 import ./relief
-import ./staking { Peg, meters }
+import ./staking { Crossing, Peg, meters }
 import ./svg { Canvas, Panel, Place, place }
 import ./view { View, border_tree_radius }
 
@@ -36,11 +36,13 @@ fn steps(plan: Plan) -> List<Text> {
   corner = Point { x: rect.left, y: rect.bottom }
   diagonal = Segment { from: corner, to: Point { x: rect.right, y: rect.top } }.length()
   first = plan.pattern.position(rect, 0, 0)
+  crossings = plan.baseline.crossings(plan.ground.obstacles)
   var texts: List<Text> = [
     "Hold the tape level for every distance, and not along the slope.",
     peg_text("A", plan.baseline.start),
     peg_text("Z", plan.baseline.end)
-      + " The pegs should be {meters(plan.baseline.length())} m apart.",
+      + " The pegs should be {meters(plan.baseline.length())} m apart."
+      + crossings.map(crossing => "\n" + crossing_text(crossing)).join(""),
     "For each plot, measure along from A toward Z (or back from A, if it's negative). "
       + "Facing the way from A to Z, measure the offset at a right angle, and drive the stake.",
     "From its stake, a plot runs {meters(rect.right - rect.left)} m ahead and "
@@ -64,8 +66,13 @@ fn peg_text(name: Str, peg: Peg) -> Text {
   "Put peg {name} on the fence, {meters(peg.distance)} m from corner C{peg.from_corner} toward C{peg.to_corner}."
 }
 
+fn crossing_text(crossing: Crossing) -> Text {
+  "The baseline crosses {crossing.name} from {meters(crossing.from)} m to {meters(crossing.to)} m."
+}
+
+// The panel widens for a name that's too long to wrap.
 fn draw_steps(plan: Plan) -> Panel {
-  var canvas = titled("Staking out"), y = first_line
+  var canvas = titled("Staking out"), y = first_line, width = steps_width
   for at, step in steps(plan) {
     canvas.text("bold", place(0.0, y), text_size, "{at + 1}")
     for line in wrapping.at_spaces(
@@ -74,13 +81,14 @@ fn draw_steps(plan: Plan) -> Panel {
       text => svg.text_width(text, text_size),
     ) {
       canvas.text("", place(5.0, y), text_size, line)
+      width = max(width, 5.0 + svg.text_width(line, text_size))
       y += line_height
     }
 
     y += 1.0
   }
 
-  Panel { canvas, size: place(steps_width, y) }
+  Panel { canvas, size: place(width, y) }
 }
 
 fn draw_one_plot(plan: Plan, view: View) -> Panel {

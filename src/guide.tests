@@ -25,3 +25,11 @@ test "the steps give the alley, unless it's 0" {
     .has("Leave an alley of at least 1.50 m between strips of plots.")
   expect not steps(plan.make(request)).any(step => step.contains("alley"))
 }
+
+test "where the baseline crosses a drain is given on a line of its own" {
+  made = plan.make(samples.drained(15.0))
+  expect made.plots.map(plot => plot.site.rect.left) == [0, 1600, 3000, 0, 1600, 3000]
+  drawn = draw_steps(made).canvas.shapes.text()
+  expect drawn.contains(">The baseline crosses Drain from 14.00 m to 16.00 m.<")
+  expect drawn.count("crosses") == 1
+}

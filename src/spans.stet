@@ -1,5 +1,5 @@
-// What the fence, a shade tree or an obstacle takes of the level strip between `bottom` and `top`.
-// One that only touches the strip takes nothing, and each span is rounded outward.
+// What the fence, a shade tree or an obstacle blocks of the level strip between `bottom` and `top`,
+// rounded outward. One that only touches the strip blocks nothing.
 import ./geometry { Point, Segment }
 import ./ground { Circle }
 import ./obstacle { Shape }
@@ -37,6 +37,44 @@ pub fn blocked_by_obstacle(shape: Shape, bottom: Int, top: Int) -> List<Span> {
       sides.filter_map(side => blocked_by_side(side, bottom, top)) + enclosed_above(sides, bottom)
     }
   }
+}
+
+// Returns each unbroken stretch in which the level y runs inside an obstacle, from the left, to the
+// nearest centimeter.
+pub fn inside_obstacle(shape: Shape, y: Int) -> List<Span> {
+  parts = match shape {
+    :line(pieces, width) => pieces.filter_map(piece => inside_piece(piece, width, y))
+    :area(sides) => inside_area(sides, y)
+  }
+
+  var joined = List<Span>()
+  for part in parts.sorted_by(part => part.left) {
+    if edit joined.last() is some(last) and part.left <= last.right {
+      last.right = max(last.right, part.right)
+    } else if part.left < part.right {
+      joined.push(part)
+    }
+  }
+
+  joined
+}
+
+// It's none if they only meet at a point.
+pub fn Span.shared_with(self, other: Span) -> Span? {
+  (left, right) = (max(@left, other.left), min(@right, other.right))
+  if left < right { Span { left, right } } else { none }
+}
+
+// Rounding outward to half a centimeter, and then inward to a whole one, gives the nearest.
+fn inside_piece(piece: Segment, width: Int, y: Int) -> Span? {
+  halves = try blocked_by_piece(piece.scaled(2, 2), 2 * width, 2 * y, 2 * y)
+  Span { left: halves.left.ceil_div(2), right: halves.right.floor_div(2) }
+}
+
+// The area has to be on both sides of the level. Turning it over shows what's just below.
+fn inside_area(sides: [Segment], y: Int) -> List<Span> {
+  below = enclosed_above(sides.map(side => side.scaled(1, -1)), -y)
+  enclosed_above(sides, y).flat_map(above => below.filter_map(span => span.shared_with(above)))
 }
 
 // Returns what an outline encloses just above a level, from the left, to the nearest centimeter.

@@ -2,6 +2,8 @@
 // distance along it and off it for each plot. Distances are level, and in centimeters.
 import ./geometry { Point, Segment }
 import ./ground { Ground, Rect }
+import ./obstacle { Obstacle, Shape }
+import ./spans { Span }
 import ./trial { Meters }
 
 // A tape can't be stretched closer than this to the center of a shade tree.
@@ -16,6 +18,9 @@ pub data Baseline { start: Peg, end: Peg }
 
 // The place of a plot's bottom left corner. `offset` is positive to the left, seen from the start.
 pub data Stake { along: Int, offset: Int }
+
+// A stretch of the baseline that's inside an obstacle, measured from its start.
+pub data Crossing { name: Text, from: Int, to: Int }
 
 pub fn meters(centimeters: Int) -> Text {
   // A printed length reads back as the same whole centimeters.
@@ -36,8 +41,22 @@ pub fn Baseline.stake(self, plot: Rect) -> Stake {
   Stake { along: plot.left - @start.at.x, offset: plot.bottom - @start.at.y }
 }
 
+// Lists them from the start, and on a tie in the obstacles' order.
+pub fn Baseline.crossings(self, obstacles: [Obstacle]) -> List<Crossing> {
+  found = obstacles.flat_map(obstacle => @spans_in(obstacle.shape).map(span => {
+    Crossing { name: obstacle.name, from: span.left - @start.at.x, to: span.right - @start.at.x }
+  }))
+
+  found.sorted_by(crossing => crossing.from)
+}
+
+fn Baseline.spans_in(self, shape: Shape) -> List<Span> {
+  between_pegs = Span { left: @start.at.x, right: @end.at.x }
+  spans.inside_obstacle(shape, @start.at.y).filter_map(span => span.shared_with(between_pegs))
+}
+
 // Prefers a line that's long beside its offsets, since a slip at a peg then moves the stakes least.
-// One that meets a trunk or leaves the field has to be much better to be chosen.
+// One that meets a trunk, crosses an area or leaves the field has to be much better to be chosen.
 pub fn choose_baseline(ground: Ground, plots: [Rect]) -> Baseline {
   require not plots.is_empty()
 
@@ -50,8 +69,12 @@ pub fn choose_baseline(ground: Ground, plots: [Rect]) -> Baseline {
       (tree.center.y - y).abs() < trunk_radius and line.start.at.x < tree.center.x < line.end.at.x
     })
 
+    crosses_area = ground.obstacles.any(obstacle => {
+      obstacle.shape is :area(_) and not line.spans_in(obstacle.shape).is_empty()
+    })
+
     reach = max(y - levels[0], levels[levels.size - 1] - y) + depth
-    penalty = if meets_trunk or pegs.size > 2 { obstruction_penalty } else { 1.0 }
+    penalty = if meets_trunk or crosses_area or pegs.size > 2 { obstruction_penalty } else { 1.0 }
     (line, penalty * F64(reach) / F64(line.length()))
   })
 
