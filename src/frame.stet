@@ -44,6 +44,7 @@ pub fn Frame.ground(self, trial: Trial) -> Ground {
       Circle { center: @to_plan(tree.position()), radius: geometry.centimeters(tree.radius) }
     }),
     obstacles: trial.obstacles.map(given => Obstacle { name: given.name, shape: @shape_of(given) }),
+    is_askew: (@along.x * @along.y).abs() > 1e-9,
   }
 }
 

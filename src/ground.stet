@@ -7,7 +7,13 @@ part proofs/ground
 // A plot may touch an obstacle or another plot, so its own edges don't count as inside it.
 pub data Rect { left: Int, bottom: Int, right: Int, top: Int }
 pub data Circle { center: Point, radius: Int }
-pub data Ground { fence: List<Segment>, shade: List<Circle>, obstacles: List<Obstacle> = [] }
+
+pub data Ground {
+  fence: List<Segment>,
+  shade: List<Circle>,
+  obstacles: List<Obstacle> = [],
+  is_askew: Bool = false,  // from the survey's axes, so that even whole centimeters were rounded
+}
 
 pub fn Rect.center(self) -> Point { Point { x: (@left + @right) / 2, y: (@bottom + @top) / 2 } }
 

@@ -36,7 +36,7 @@ fn steps(plan: Plan) -> List<Text> {
   corner = Point { x: rect.left, y: rect.bottom }
   diagonal = Segment { from: corner, to: Point { x: rect.right, y: rect.top } }.length()
   first = plan.pattern.position(rect, 0, 0)
-  crossings = plan.baseline.crossings(plan.ground.obstacles)
+  crossings = plan.baseline.crossings(plan.ground)
   var texts: List<Text> = [
     "Hold the tape level for every distance, and not along the slope.",
     peg_text("A", plan.baseline.start),

@@ -33,3 +33,20 @@ test "where the baseline crosses a drain is given on a line of its own" {
   expect drawn.contains(">The baseline crosses Drain from 14.00 m to 16.00 m.<")
   expect drawn.count("crosses") == 1
 }
+
+test "turning the rows doesn't make the baseline cross what only touches the fence" {
+  request = trial.Trial {
+    ..samples.rectangle(44.0, 60.0),
+    row_bearing: F64(each(50..130)),
+    obstacles: [
+      samples.line("Path", [(-1.0, -7.0), (-1.0, 73.0)], 2),
+      samples.area("Marsh", [(44.0, -3.0), (60.0, 30.0), (44.0, 65.0)]),
+    ],
+  }
+
+  expect not steps(plan.make(request)).any(step => step.contains("crosses"))
+}
+
+test "on a plan that's square to the survey, a centimeter past a peg is a crossing" {
+  expect steps(plan.make(samples.drained(-0.99))).join(" ").contains("Drain from 0.00 m to 0.01 m.")
+}

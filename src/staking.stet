@@ -2,13 +2,16 @@
 // distance along it and off it for each plot. Distances are level, and in centimeters.
 import ./geometry { Point, Segment }
 import ./ground { Ground, Rect }
-import ./obstacle { Obstacle, Shape }
+import ./obstacle { Shape }
 import ./spans { Span }
 import ./trial { Meters }
 
 // A tape can't be stretched closer than this to the center of a shade tree.
 const trunk_radius = 50
 const obstruction_penalty = 3.0
+
+// On a plan that's askew, rounding can move an obstacle that touches the fence this far past a peg.
+const rounding_at_peg = 2
 
 // The peg is `distance` along the fence from one corner toward the next. Corners count from 1.
 pub data Peg { at: Point, from_corner: Int, to_corner: Int, distance: Int }
@@ -42,17 +45,22 @@ pub fn Baseline.stake(self, plot: Rect) -> Stake {
 }
 
 // Lists them from the start, and on a tie in the obstacles' order.
-pub fn Baseline.crossings(self, obstacles: [Obstacle]) -> List<Crossing> {
-  found = obstacles.flat_map(obstacle => @spans_in(obstacle.shape).map(span => {
+pub fn Baseline.crossings(self, ground: Ground) -> List<Crossing> {
+  found = ground.obstacles.flat_map(obstacle => @spans_in(obstacle.shape, ground).map(span => {
     Crossing { name: obstacle.name, from: span.left - @start.at.x, to: span.right - @start.at.x }
   }))
 
   found.sorted_by(crossing => crossing.from)
 }
 
-fn Baseline.spans_in(self, shape: Shape) -> List<Span> {
+fn Baseline.spans_in(self, shape: Shape, ground: Ground) -> List<Span> {
   between_pegs = Span { left: @start.at.x, right: @end.at.x }
-  spans.inside_obstacle(shape, @start.at.y).filter_map(span => span.shared_with(between_pegs))
+  slack = if ground.is_askew { rounding_at_peg } else { 0 }
+  spans.inside_obstacle(shape, @start.at.y)
+    .filter(
+      span => span.right > between_pegs.left + slack and span.left < between_pegs.right - slack
+    )
+    .filter_map(span => span.shared_with(between_pegs))
 }
 
 // Prefers a line that's long beside its offsets, since a slip at a peg then moves the stakes least.
@@ -70,7 +78,7 @@ pub fn choose_baseline(ground: Ground, plots: [Rect]) -> Baseline {
     })
 
     crosses_area = ground.obstacles.any(obstacle => {
-      obstacle.shape is :area(_) and not line.spans_in(obstacle.shape).is_empty()
+      obstacle.shape is :area(_) and not line.spans_in(obstacle.shape, ground).is_empty()
     })
 
     reach = max(y - levels[0], levels[levels.size - 1] - y) + depth

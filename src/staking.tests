@@ -1,3 +1,4 @@
+import ./obstacle { Obstacle }
 import ./samples { area_of, ground_of, line_of }
 
 fn plot_at(left: Int, bottom: Int) -> Rect {
@@ -50,9 +51,12 @@ fn box(left: Int, bottom: Int, right: Int, top: Int) -> Obstacle {
   area_of([(left, bottom), (right, bottom), (right, top), (left, top)])
 }
 
+fn field_with(obstacles: [Obstacle]) -> Ground {
+  Ground { ..ground_of([(-100, 0), (3000, 0), (3000, 1200), (-100, 1200)], []), obstacles }
+}
+
 fn baseline_among(obstacles: [Obstacle]) -> Baseline {
-  field = ground_of([(-100, 0), (3000, 0), (3000, 1200), (-100, 1200)], [])
-  choose_baseline(Ground { ..field, obstacles }, three_strips())
+  choose_baseline(field_with(obstacles), three_strips())
 }
 
 test "the baseline avoids crossing an area, but not a line, or an area that it only touches" {
@@ -70,7 +74,7 @@ test "the baseline avoids crossing an area, but not a line, or an area that it o
 // The baseline is at y = 400, from x = -100 to 3000.
 fn crossed(obstacles: [Obstacle]) -> Text {
   baseline_among([])
-    .crossings(obstacles)
+    .crossings(field_with(obstacles))
     .map(found => "{found.name} {found.from}-{found.to}")
     .join(", ")
 }
@@ -105,5 +109,7 @@ test "an area beyond a slanting fence isn't crossed because the peg is rounded" 
   lean = each(1..=6)
   field = ground_of([(0, 0), (3000, 0), (3000 + lean, 1200), (0, 1200)], [])
   beyond = area_of([(3000, 0), (4000, 0), (3000 + lean, 1200)])
-  expect choose_baseline(field, three_strips()).crossings([beyond]).is_empty()
+  expect choose_baseline(field, three_strips())
+    .crossings(Ground { ..field, obstacles: [beyond] })
+    .is_empty()
 }
