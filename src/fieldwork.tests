@@ -1,10 +1,11 @@
 // Plants a field from its printed sheet and the researcher's survey, without the plan's numbers.
+import json
 import vectors { Vec2 }
 import ./printed { Place, Row, Sheet, numbers_in }
-import ./samples { Hill, plan_what_fits, terrace }
+import ./samples { Hill, RoughHill, plan_what_fits, terrace }
 import ./sheet
 import ./terrain { Position }
-import ./trial { Corner, SpotHeight, Trial }
+import ./trial { Corner, Obstacle, SpotHeight, Trial }
 
 // In meters. The corners and the pegs' distances are each rounded to the centimeter.
 const tolerance = 0.05
@@ -244,5 +245,86 @@ test "on an even slope, the printed heights are the ground's, and rise from bloc
     range = numbers_in(page.notes, "B{block}: # to # m")
     expect heights.min() == range[0] and heights.max() == range[1] and below <= range[0]
     below = range[1]
+  }
+}
+
+fn positions_of(obstacle: Obstacle) -> List<Position> {
+  (obstacle.line else obstacle.area else []).map(corner => corner.position())
+}
+
+// How far a place is inside an obstacle, in meters. It's negative outside.
+fn depth_in(obstacle: Obstacle, place: Position) -> F64 {
+  var path = positions_of(obstacle).map(position => position - place)
+  if obstacle.area is not none { path.push(path[0]) }
+  var nearest = F64.infinity(), turned = 0.0
+  for at in 1..path.size {
+    (from, to) = (path[at - 1], path[at])
+    share = from.dot(from - to) / (from - to).length_squared()
+    nearest = min(nearest, from.mix(to, share.clamp(0.0, 1.0)).length())
+    turned += from.cross(to).atan2(from.dot(to))
+  }
+
+  if obstacle.width is some(width) { return F64(width.units) / 200.0 - nearest }
+  if turned.abs() > 3.0 { nearest } else { -nearest }
+}
+
+// A drain with two positions in a row the same is refused, so it has no sheet.
+fn accepted(rough: RoughHill) -> Trial? {
+  trial.read(json.encode(rough.trial())) catch trial.Mistake(mistake) {
+    expect mistake is :bad_obstacle(1, :repeated_position(_))
+    return none
+  }
+}
+
+test "each obstacle is drawn where it is, at its own width" (rough: RoughHill) {
+  request = accepted(rough) else return
+  page = sheet_for(request) else return
+  map = MapReader.new(page, request)
+  shapes = page.map.filter(shape => shape.class is "obstacle-line" | "obstacle-area")
+  expect shapes.map(shape => copy shape.kind) == ["polyline", "polygon"]
+  expect (shapes[0].stroke_width * map.meters_per_mm - F64(rough.width) / 100.0).abs() < 0.005
+  for at, obstacle in request.obstacles {
+    positions = positions_of(obstacle)
+    expect shapes[at].points.size == positions.size
+    for i, point in shapes[at].points { expect is_near(map.position(point), positions[i]) }
+  }
+}
+
+test "with all the blocks on offer staked, no plot is on an obstacle, and the alleys are open" (
+  rough: RoughHill,
+) {
+  request = Trial { ..(accepted(rough) else return), blocks: 9999 }
+  page = sheet_for(request) else return
+  plots = page.rows.map(row => Staked.new(page, request, row))
+  for at, plot in plots {
+    for i in 0..121 {
+      place = plot.at(plot.size.x * F64(i % 11) / 10.0, plot.size.y * F64(i / 11) / 10.0)
+      expect request.obstacles.all(obstacle => depth_in(obstacle, place) < tolerance)
+    }
+
+    for other in page.rows[..at] {
+      apart = (other.offset - page.rows[at].offset).abs()
+      expect apart == 0.0 or apart - plot.size.y > F64(rough.alley) / 100.0 - 1e-9
+    }
+  }
+}
+
+test "a tape from peg to peg is inside an obstacle just where the steps say" (rough: RoughHill) {
+  request = accepted(rough) else return
+  page = sheet_for(request) else return
+  (start, end) = (peg(page, request, "A"), peg(page, request, "Z"))
+  for obstacle in request.obstacles {
+    opening = "The baseline crosses {obstacle.name} from "
+    stretches = page.notes
+      .filter(shape => shape.text.starts_with(opening))
+      .map(shape => numbers_in([shape], opening + "# m to # m."))
+    for i in 0..=500 {
+      place = start.mix(end, F64(i) / 500.0)
+      is_given = stretches.any(
+        ends => ends[0] - tolerance <= (place - start).length() <= ends[1] + tolerance
+      )
+      depth = depth_in(obstacle, place)
+      expect if is_given { depth > -2.0 * tolerance } else { depth < tolerance }
+    }
   }
 }

@@ -16,7 +16,7 @@ const gap = 8.0
 
 pub fn draw(plan: Plan, view: View) -> Panel {
   var canvas = Canvas {}, left = 0.0, height = 0.0
-  for panel in [draw_steps(plan), draw_one_plot(plan, view), draw_key(), draw_blocks(plan)] {
+  for panel in [draw_steps(plan), draw_one_plot(plan, view), draw_key(plan), draw_blocks(plan)] {
     canvas.inset(place(left, 0.0), panel)
     left += panel.size.x + gap
     height = max(height, panel.size.y)
@@ -135,14 +135,24 @@ table Symbol | meaning: Str {
   stake      | "Plot stake"
   baseline   | "Baseline, from peg A to Z"
   shade      | "Shade tree, and its clearing"
+  line       | "Obstacle, such as a drain"
+  area       | "Obstacle, such as rock"
   contour    | "Contour, in meters"
   spot       | "Spot height"
 }
 
-fn draw_key() -> Panel {
+fn Symbol.is_in_key(self, plan: Plan) -> Bool {
+  match self {
+    :line => plan.ground.obstacles.any(obstacle => obstacle.shape is :line(_, _))
+    :area => plan.ground.obstacles.any(obstacle => obstacle.shape is :area(_))
+    else => true
+  }
+}
+
+fn draw_key(plan: Plan) -> Panel {
   var canvas = titled("Key"), at = place(4.0, first_line)
   half = place(3.5, 0.0)
-  for symbol in Symbol.all {
+  for symbol in Symbol.all.filter(symbol => symbol.is_in_key(plan)) {
     match symbol {
       :measured => map.draw_walk(edit canvas, [at], 2.5)
       :border => canvas.circle("border-tree", at, border_tree_radius)
@@ -152,6 +162,9 @@ fn draw_key() -> Panel {
       :contour => canvas.line("contour", at - half, at + half)
       :spot => relief.draw_spot(edit canvas, at)
       :shade => map.draw_shade_tree(edit canvas, at, 2.5)
+      :line =>
+        canvas.wide_polyline("obstacle-line", [at - half.scale(0.7), at + half.scale(0.7)], 2.0)
+      :area => canvas.box("obstacle-area", at - place(3.0, 2.0), place(6.0, 4.0))
     }
 
     canvas.text("", at + place(6.0, 0.0), text_size, symbol.meaning)

@@ -50,3 +50,13 @@ test "turning the rows doesn't make the baseline cross what only touches the fen
 test "on a plan that's square to the survey, a centimeter past a peg is a crossing" {
   expect steps(plan.make(samples.drained(-0.99))).join(" ").contains("Drain from 0.00 m to 0.01 m.")
 }
+
+test "the key explains the shapes of obstacle that the trial has" {
+  (lines, areas) = (each(0, 1), each(0, 1))
+  rock = samples.area("Rock", [(1.0, 1.0), (2.0, 1.0), (1.0, 2.0)])
+  request = samples.drained(15.0)
+  obstacles = List.filled(lines, request.obstacles[0]) + List.filled(areas, rock)
+  key = draw_key(plan.make(trial.Trial { ..request, blocks: 1, obstacles })).canvas.shapes.text()
+  expect key.count("obstacle-line") == lines and key.count("such as a drain") == lines
+  expect key.count("obstacle-area") == areas and key.count("such as rock") == areas
+}

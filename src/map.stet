@@ -1,6 +1,7 @@
 // Draws the field and every tree in it, with the rows level and uphill at the top.
 import ./blocks { Plot }
 import ./geometry { Point }
+import ./obstacle { Shape }
 import ./plan { Plan }
 import ./relief
 import ./staking { Baseline, meters }
@@ -15,6 +16,7 @@ pub fn draw(plan: Plan, view: View) -> Panel {
   var canvas = Canvas {}
   corners = plan.ground.fence.map(side => view.at(side.from))
   canvas.polygon("field", corners)
+  for obstacle in plan.ground.obstacles { draw_obstacle(edit canvas, view, obstacle.shape) }
   relief.draw(edit canvas, plan, view)
   for tree in plan.ground.shade {
     draw_shade_tree(edit canvas, view.at(tree.center), view.length(tree.radius))
@@ -34,6 +36,16 @@ pub fn block_class(block: Int) -> Text { "plot tint{block % tints}" }
 pub fn draw_shade_tree(edit canvas: Canvas, center: Place, radius: F64) {
   canvas.circle("shade", center, radius)
   canvas.circle("trunk", center, 0.9)
+}
+
+fn draw_obstacle(edit canvas: Canvas, view: View, shape: Shape) {
+  match shape {
+    :line(pieces, width) => {
+      positions = [view.at(pieces[0].from)] + pieces.map(piece => view.at(piece.to))
+      canvas.wide_polyline("obstacle-line", positions, view.length(width))
+    }
+    :area(sides) => canvas.polygon("obstacle-area", sides.map(side => view.at(side.from)))
+  }
 }
 
 fn draw_plot(edit canvas: Canvas, plan: Plan, view: View, number: Int, plot: Plot) {

@@ -10,6 +10,7 @@ pub data Shape {
   at: Place,
   size: Place,
   radius: F64,
+  stroke_width: F64,
   points: List<Place>,
   text: Text,
 }
@@ -53,6 +54,7 @@ fn shape_of(line: Str) -> Shape {
     at: Vec2 { x: length(line, x), y: length(line, y) },
     size: Vec2 { x: length(line, "width"), y: length(line, "height") },
     radius: length(line, "r"),
+    stroke_width: length(line, "stroke-width"),
     points: (attribute(line, "points") else "").words().map(pair => {
       Vec2 { x: number(pair.cut(',').0), y: number(pair.cut(',').1 else "") }
     }),

@@ -89,6 +89,8 @@ type Border = Int where 0 <= it <= 1
 type Bearing = Int where 0 <= it <= 360
 type Gap = Int where 150 <= it <= 300
 
+const hill_center = (256_000.0, 848_000.0)
+
 // A generated trial: an uneven, seven-cornered field with shade trees, at UTM coordinates.
 pub data Hill {
   reaches: [Reach; 7],
@@ -104,8 +106,7 @@ pub data Hill {
 }
 
 pub fn Hill.trial(self) -> Trial {
-  east = 256_000.0
-  north = 848_000.0
+  (east, north) = hill_center
   field = List.filled_by(7, i => {
     angle = F64(i) * if @is_clockwise { -0.9 } else { 0.9 }
     reach = F64(@reaches[i])
@@ -133,6 +134,36 @@ pub fn Hill.trial(self) -> Trial {
     varieties: List.filled_by(@varieties, i => "V{i}"),
     blocks: @blocks,
     seed: @seed,
+  }
+}
+
+type Millimeters = Int where -50_000 <= it <= 50_000
+type Width = Int where 10 <= it <= 400
+type Alley = Int where 0 <= it <= 300
+type Patch = Int where 1 <= it <= 12
+
+// A hill with alleys, a bent drain and a five-cornered rock. Both may reach past the fence.
+pub data RoughHill {
+  hill: Hill,
+  drain: [(Millimeters, Millimeters); 3],
+  width: Width,
+  rock: (Offset, Offset),
+  reaches: [Patch; 5],
+  alley: Alley,
+}
+
+pub fn RoughHill.trial(self) -> Trial {
+  (east, north) = hill_center
+  drain = @drain.map(((x, y)) => (east + F64(x) / 1000.0, north + F64(y) / 1000.0))
+  rock = List.filled_by(5, i => {
+    (angle, reach) = (F64(i) * 1.25, F64(@reaches[i]))
+    (east + F64(@rock.0) + reach * angle.cos(), north + F64(@rock.1) + reach * angle.sin())
+  })
+
+  Trial {
+    ..@hill.trial(),
+    obstacles: [line("Drain", drain, trial.Meters.units(@width)), area("Rock", rock)],
+    alley: trial.Meters.units(@alley),
   }
 }
 

@@ -1,4 +1,5 @@
 // Lays out the printed sheet.
+import markup
 import ./guide
 import ./heading
 import ./map
@@ -14,15 +15,21 @@ pub fn draw(plan: Plan) -> Text {
   view = View.for_plan(plan)
   notes = guide.draw(plan, view)
   top = heading.draw(plan, view, max(view.size().x, notes.size.x))
-  stack(plan.trial.title, [top, map.draw(plan, view), notes, schedule.draw(plan, top.size.x)])
+  style: Html = if plan.ground.obstacles.is_empty() { "" } else { svg.obstacle_style }
+  stack(plan.trial.title, style, [
+    top,
+    map.draw(plan, view),
+    notes,
+    schedule.draw(plan, top.size.x),
+  ])
 }
 
 // Centers the panels one above another.
-fn stack(title: Str, panels: [Panel]) -> Text {
+fn stack(title: Str, style: Html, panels: [Panel]) -> Text {
   var width = 0.0
   for panel in panels { width = max(width, panel.size.x) }
 
-  var canvas = Canvas {}, top = margin
+  var canvas = Canvas { shapes: style }, top = margin
   for panel in panels {
     canvas.inset(place(margin + (width - panel.size.x) / 2.0, top), panel)
     top += panel.size.y + gap

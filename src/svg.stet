@@ -5,6 +5,9 @@ import vectors { Vec2 }
 
 const style: Html = embed "style.html"
 
+// This is kept apart, so that a sheet with no obstacles has no trace of them.
+pub const obstacle_style: Html = embed "obstacle_style.html"
+
 pub type Place = Vec2<F64>
 
 pub fn place(x: F64, y: F64) -> Place { Vec2 { x, y } }
@@ -43,6 +46,12 @@ pub fn Canvas.polygon(edit self, class: Str, corners: [Place]) {
 
 pub fn Canvas.polyline(edit self, class: Str, corners: [Place]) {
   @shapes.add("<polyline class='{class}' points='{point_list(corners)}'/>\n")
+}
+
+pub fn Canvas.wide_polyline(edit self, class: Str, corners: [Place], width: F64) {
+  @shapes.add(
+    "<polyline class='{class}' points='{point_list(corners)}' stroke-width='{mm(width)}'/>\n"
+  )
 }
 
 // `direction` is a unit vector.
