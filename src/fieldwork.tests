@@ -1,5 +1,4 @@
 // Plants a field from its printed sheet and the researcher's survey, without the plan's numbers.
-import json
 import vectors { Vec2 }
 import ./printed { Place, Row, Sheet, numbers_in }
 import ./samples { Hill, RoughHill, plan_what_fits, terrace }
@@ -268,16 +267,8 @@ fn depth_in(obstacle: Obstacle, place: Position) -> F64 {
   if turned.abs() > 3.0 { nearest } else { -nearest }
 }
 
-// A drain with two positions in a row the same is refused, so it has no sheet.
-fn accepted(rough: RoughHill) -> Trial? {
-  trial.read(json.encode(rough.trial())) catch trial.Mistake(mistake) {
-    expect mistake is :bad_obstacle(1, :repeated_position(_))
-    return none
-  }
-}
-
 test "each obstacle is drawn where it is, at its own width" (rough: RoughHill) {
-  request = accepted(rough) else return
+  request = rough.accepted() else return
   page = sheet_for(request) else return
   map = MapReader.new(page, request)
   shapes = page.map.filter(shape => shape.class is "obstacle-line" | "obstacle-area")
@@ -293,7 +284,7 @@ test "each obstacle is drawn where it is, at its own width" (rough: RoughHill) {
 test "with all the blocks on offer staked, no plot is on an obstacle, and the alleys are open" (
   rough: RoughHill,
 ) {
-  request = Trial { ..(accepted(rough) else return), blocks: 9999 }
+  request = Trial { ..(rough.accepted() else return), blocks: 9999 }
   page = sheet_for(request) else return
   plots = page.rows.map(row => Staked.new(page, request, row))
   for at, plot in plots {
@@ -310,7 +301,7 @@ test "with all the blocks on offer staked, no plot is on an obstacle, and the al
 }
 
 test "a tape from peg to peg is inside an obstacle just where the steps say" (rough: RoughHill) {
-  request = accepted(rough) else return
+  request = rough.accepted() else return
   page = sheet_for(request) else return
   (start, end) = (peg(page, request, "A"), peg(page, request, "Z"))
   for obstacle in request.obstacles {

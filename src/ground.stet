@@ -157,7 +157,7 @@ fn lies_beyond(plot: Rect, piece: Segment, width: Int, way: Point) -> Bool {
   gap > 0 and 4 * gap * gap >= i128(width * width) * (way.x * way.x + way.y * way.y)
 }
 
-fn takes_ground(shape: Shape, plot: Rect) -> Bool {
+pub fn takes_ground(shape: Shape, plot: Rect) -> Bool {
   match shape {
     :line(pieces, width) => not pieces.all(piece => stays_clear(piece, width, plot))
     :area(sides) => goes_around(sides, plot.center()) or sides.any(side => cuts_through(side, plot))

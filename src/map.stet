@@ -1,6 +1,7 @@
 // Draws the field and every tree in it, with the rows level and uphill at the top.
 import ./blocks { Plot }
 import ./geometry { Point }
+import ./naming
 import ./obstacle { Shape }
 import ./plan { Plan }
 import ./relief
@@ -17,7 +18,8 @@ pub fn draw(plan: Plan, view: View) -> Panel {
   corners = plan.ground.fence.map(side => view.at(side.from))
   canvas.polygon("field", corners)
   for obstacle in plan.ground.obstacles { draw_obstacle(edit canvas, view, obstacle.shape) }
-  relief.draw(edit canvas, plan, view)
+  names = naming.place_names(plan, view)
+  relief.draw(edit canvas, plan, view, names.map(name => name.area))
   for tree in plan.ground.shade {
     draw_shade_tree(edit canvas, view.at(tree.center), view.length(tree.radius))
   }
@@ -26,6 +28,7 @@ pub fn draw(plan: Plan, view: View) -> Panel {
   draw_fence(edit canvas, corners)
   draw_baseline(edit canvas, view, plan.baseline)
   for plot in plan.plots { draw_plot_stake(edit canvas, view, plan.baseline, plot) }
+  for name in names { name.draw(edit canvas) }
   draw_walk(edit canvas, plan.tags.map(tag => view.at(tag.at)), view.tag_radius)
   Panel { canvas, size: view.size() }
 }

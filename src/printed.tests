@@ -11,6 +11,7 @@ pub data Shape {
   size: Place,
   radius: F64,
   stroke_width: F64,
+  font_size: F64,
   points: List<Place>,
   text: Text,
 }
@@ -55,6 +56,7 @@ fn shape_of(line: Str) -> Shape {
     size: Vec2 { x: length(line, "width"), y: length(line, "height") },
     radius: length(line, "r"),
     stroke_width: length(line, "stroke-width"),
+    font_size: length(line, "font-size"),
     points: (attribute(line, "points") else "").words().map(pair => {
       Vec2 { x: number(pair.cut(',').0), y: number(pair.cut(',').1 else "") }
     }),

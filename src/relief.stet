@@ -1,5 +1,6 @@
 // Draws the contours and spot heights, so that a reader can see why the blocks lie as they do.
 import ./contours { Contour }
+import ./labels { Area }
 import ./plan { Plan }
 import ./staking { meters }
 import ./svg { Canvas, Place, place }
@@ -8,32 +9,10 @@ import ./geometry
 
 const label_size = 2.4
 
-data Area { corner: Place, size: Place }
-
-fn Area.overlaps(self, other: Area) -> Bool {
-  @corner.x < other.corner.x + other.size.x
-    and other.corner.x < @corner.x + @size.x
-    and @corner.y < other.corner.y + other.size.y
-    and other.corner.y < @corner.y + @size.y
-}
-
-fn around(center: Place, reach: Place) -> Area {
-  Area { corner: center - reach, size: reach.scale(2.0) }
-}
-
-// A label is left out where it would cover a plot, a trunk, a corner, a peg or another label.
-pub fn draw(edit canvas: Canvas, plan: Plan, view: View) {
-  var taken = plan.plots.map(plot => Area {
-    corner: view.top_left(plot.site.rect),
-    size: view.size_of(plot.site.rect),
-  })
-
-  taken.append(plan.ground.shade.map(tree => around(view.at(tree.center), place(1.0, 1.0))))
-  taken.append(plan.ground.fence.map(side => around(view.at(side.from), place(7.0, 6.0))))
-  taken.append(
-    [plan.baseline.start, plan.baseline.end].map(peg => around(view.at(peg.at), place(15.0, 3.0)))
-  )
-
+// A label is left out where it would cover a plot, a trunk, a corner, a peg, an obstacle's name or
+// another label.
+pub fn draw(edit canvas: Canvas, plan: Plan, view: View, names: [Area]) {
+  var taken = labels.plots(plan, view) + labels.landmarks(plan, view) + names
   for spot in plan.terrain.spots {
     at = view.at(plan.frame.to_plan(spot.position))
     text = meters(geometry.centimeters(spot.height)).without_trailing_zeros()
@@ -73,7 +52,7 @@ fn draw_label(edit canvas: Canvas, edit taken: List<Area>, at: Place, text: Str)
     size: place(2.5 + svg.text_width(text, label_size), label_size),
   }
 
-  if taken.any(other => other.overlaps(area)) { return false }
+  if not area.is_clear_of(taken) { return false }
   taken.push(area)
   canvas.text("height", at, label_size, text)
   true

@@ -10,7 +10,7 @@ test "heights are written on open ground, and not on the plots" {
     )
   )
   var canvas = Canvas {}
-  draw(edit canvas, made, View.for_plan(made))
+  draw(edit canvas, made, View.for_plan(made), [])
   drawn = canvas.shapes.text()
   expect drawn.contains(">1752.5<") and drawn.contains("class='contour'")
   expect drawn.contains(">1751.01<") == (made.plots[0].site.height > 175200)

@@ -1,3 +1,4 @@
+import json
 import ./geometry { Point }
 import ./ground { Circle, Ground }
 import ./layout
@@ -152,7 +153,7 @@ pub data RoughHill {
   alley: Alley,
 }
 
-pub fn RoughHill.trial(self) -> Trial {
+fn RoughHill.trial(self) -> Trial {
   (east, north) = hill_center
   drain = @drain.map(((x, y)) => (east + F64(x) / 1000.0, north + F64(y) / 1000.0))
   rock = List.filled_by(5, i => {
@@ -164,6 +165,14 @@ pub fn RoughHill.trial(self) -> Trial {
     ..@hill.trial(),
     obstacles: [line("Drain", drain, trial.Meters.units(@width)), area("Rock", rock)],
     alley: trial.Meters.units(@alley),
+  }
+}
+
+// A drain with two positions in a row the same is refused, so it has no sheet.
+pub fn RoughHill.accepted(self) -> Trial? {
+  trial.read(json.encode(@trial())) catch trial.Mistake(mistake) {
+    expect mistake is :bad_obstacle(1, :repeated_position(_))
+    return none
   }
 }
 

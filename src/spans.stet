@@ -42,21 +42,24 @@ pub fn blocked_by_obstacle(shape: Shape, bottom: Int, top: Int) -> List<Span> {
 // Returns each unbroken stretch in which the level y runs inside an obstacle, from the left, to the
 // nearest centimeter.
 pub fn inside_obstacle(shape: Shape, y: Int) -> List<Span> {
-  parts = match shape {
+  joined(match shape {
     :line(pieces, width) => pieces.filter_map(piece => inside_piece(piece, width, y))
     :area(sides) => inside_area(sides, y)
-  }
+  })
+}
 
-  var joined = List<Span>()
+// Joins spans that meet, from the left, and leaves out those with no length.
+pub fn joined(parts: [Span]) -> List<Span> {
+  var stretches = List<Span>()
   for part in parts.sorted_by(part => part.left) {
-    if edit joined.last() is some(last) and part.left <= last.right {
+    if edit stretches.last() is some(last) and part.left <= last.right {
       last.right = max(last.right, part.right)
     } else if part.left < part.right {
-      joined.push(part)
+      stretches.push(part)
     }
   }
 
-  joined
+  stretches
 }
 
 // It's none if they only meet at a point.

@@ -5,9 +5,9 @@ import ./plan { Plan }
 import ./svg { Place, place }
 
 const scales: List<Int> = [2000, 1000, 500, 400, 250, 200, 100, 50, 25, 20, 10, 5]
-const margin = 16.0     // around the field, for the labels on its fence
-const label_room = 3.1  // between a plot's edge and its outer trees
+const margin = 16.0  // around the field, for the labels on its fence
 
+pub const label_room = 3.1  // between a plot's edge and its outer trees
 pub const border_tree_radius = 0.8
 
 pub data View {
@@ -46,3 +46,12 @@ pub fn View.size_of(self, rect: Rect) -> Place {
 }
 
 pub fn View.size(self) -> Place { @size_of(@bounds) + place(2.0 * margin, 2.0 * margin) }
+
+// Returns the ground that a part of the map shows.
+pub fn View.under(self, top_left: Place, size: Place) -> Rect {
+  left = @bounds.left + @on_ground(top_left.x - margin)
+  top = @bounds.top - @on_ground(top_left.y - margin)
+  Rect { left, bottom: top - @on_ground(size.y), right: left + @on_ground(size.x), top }
+}
+
+fn View.on_ground(self, length: F64) -> Int { geometry.centimeters(length * F64(@scale) / 1000.0) }
