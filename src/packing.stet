@@ -1,5 +1,7 @@
 // Fits equal plots on the ground, in level strips that are one plot deep.
+import ./geometry { Segment }
 import ./ground { Ground, Rect }
+import ./obstacle { Obstacle, Shape }
 import ./spans { blocked_by_obstacle, blocked_by_side, blocked_by_tree }
 
 // A quick search tries a strip at this many positions within the depth of one plot and its alley.
@@ -56,7 +58,11 @@ pub fn pack(ground: Ground, footprint: Footprint, alley: Int, search: Search) ->
   bounds = ground.bounds()
   steps = (bounds.top - bounds.bottom) * steps_per_strip / pitch + 1
   bottoms = List.filled_by(steps, step => bounds.bottom + step * pitch / steps_per_strip)
-  counts = counts_in_strips(ground, footprint, bottoms)
+  var counts = List<Int>()
+  for nearby in bottoms.chunks(steps_per_strip) {
+    band = cropped(ground, nearby[0], nearby[nearby.size - 1] + footprint.depth)
+    counts.append(counts_in_strips(band, footprint, nearby))
+  }
 
   // most[step] is the most plots that fit in strips from that step up.
   var most = List.filled(steps + steps_per_strip, 0)
@@ -75,6 +81,32 @@ pub fn pack(ground: Ground, footprint: Footprint, alley: Int, search: Search) ->
   }
 
   Packing { footprint, runs }
+}
+
+// Leaves out what can't matter to a strip between these levels, so that counting one is quick. The
+// outlines that are left aren't closed.
+fn cropped(ground: Ground, bottom: Int, top: Int) -> Ground {
+  Ground {
+    fence: reaching(ground.fence, bottom, top),
+    shade: ground.shade.filter(tree => blocked_by_tree(tree, bottom, top) is not none),
+    obstacles: ground.obstacles.filter_map(obstacle => {
+      if blocked_by_obstacle(obstacle.shape, bottom, top).is_empty() { return none }
+      shape: Shape = match obstacle.shape {
+        :line(pieces, width) =>
+          :line(pieces: reaching(pieces, bottom - width, top + width), width: width)
+        :area(sides) => :area(reaching(sides, bottom, top))
+      }
+
+      Obstacle { name: obstacle.name, shape }
+    }),
+  }
+}
+
+fn reaching(segments: [Segment], bottom: Int, top: Int) -> List<Segment> {
+  segments.filter(
+    segment => max(segment.from.y, segment.to.y) > bottom
+      and min(segment.from.y, segment.to.y) < top
+  )
 }
 
 // Returns how many plots each strip holds, given their bottoms in rising order. Each holds at least

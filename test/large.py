@@ -81,3 +81,35 @@ for x, y, width, height in plots:
     for tree_x, tree_y, radius in shade:
         gap = math.hypot(max(0, x - tree_x, tree_x - x - width), max(0, y - tree_y, tree_y - y - height))
         assert gap >= radius - 0.02  # The file rounds to 0.01 mm.
+
+# The same field with alleys, 10 winding drains and 200 rocks.
+drains = [
+    [{"east": east + 15 * math.sin(north / 40), "north": north} for north in range(-520, 521, 20)]
+    for east in range(-450, 451, 100)
+]
+rocks = [
+    [{"east": 0.7 * at["east"] + east, "north": 0.7 * at["north"] + north} for east, north in [(0, 0), (3, 1), (1, 4)]]
+    for at in scattered(200)
+]
+rough = {
+    "alley": 1.5,
+    "obstacles": [{"name": "Drain", "line": line, "width": 1.25} for line in drains]
+    + [{"name": "ድንጋይ <&>", "area": corners} for corners in rocks],
+}
+refusal = run(1000, **rough)
+assert refusal.returncode == 1, refusal.stderr
+fewer = int(re.search(r"could fit (\d+) blocks", refusal.stderr)[1])
+assert 45 <= fewer < blocks, fewer
+drawn = run(fewer, **rough)
+assert drawn.returncode == 0, drawn.stderr
+
+field = xml.fromstring(drawn.stdout).findall(SVG + "svg")[1]
+names = [shape.text for shape in field if "obstacle-name" in shape.get("class")]
+assert names == [obstacle["name"] for obstacle in rough["obstacles"]]
+
+plots = [numbers(shape, "x", "y", "width", "height") for shape in field if shape.get("class").startswith("plot")]
+outlines = [shape.get("points") for shape in field if shape.get("class") in ("obstacle-line", "obstacle-area")]
+assert len(outlines) == 210 and len(plots) == fewer * 100
+for point in " ".join(outlines).split():
+    point_x, point_y = map(float, point.split(","))
+    assert not any(0.02 < point_x - x < width - 0.02 and 0.02 < point_y - y < height - 0.02 for x, y, width, height in plots)
