@@ -29,14 +29,17 @@ pub fn Frame.bearing(self) -> F64 {
 }
 
 pub fn Frame.ground(self, trial: Trial) -> Ground {
-  // No corner or shade tree of the survey is left out or changed, apart from being turned.
-  claim geometry.is_closed(result.fence) and result.fence.size == trial.field.size
+  // No corner, shade tree or obstacle is left out or changed, apart from being turned.
+  claim result.is_closed() and result.fence.size == trial.field.size
   claim every at, corner in trial.field { result.fence[at].from == @to_plan(corner.position()) }
   claim result.shade.size == trial.shade_trees.size
   claim every at, tree in trial.shade_trees {
     result.shade[at].center == @to_plan(tree.position())
       and result.shade[at].radius == geometry.centimeters(tree.radius)
   }
+
+  claim result.obstacles.size == trial.obstacles.size
+  claim every at, given in trial.obstacles { result.obstacles[at].shape == @shape_of(given) }
 
   Ground {
     fence: geometry.sides(@points(trial.field)),
@@ -49,6 +52,24 @@ pub fn Frame.ground(self, trial: Trial) -> Ground {
 }
 
 fn Frame.shape_of(self, given: trial.Obstacle) -> Shape {
+  claim result.is_closed()
+  claim if given.line is some(positions) {
+    result is :line(pieces, width)
+      and given.width is some(meters)
+      and width == meters.units
+      and pieces.size == positions.size - 1
+      and every at, piece in pieces {
+        piece.from == @to_plan(positions[at].position())
+          and piece.to == @to_plan(positions[at + 1].position())
+      }
+  }
+
+  claim if given.area is some(corners) {
+    result is :area(sides)
+      and sides.size == corners.size
+      and every at, corner in corners { sides[at].from == @to_plan(corner.position()) }
+  }
+
   match (given.line, given.width, given.area) {
     (some(positions), some(width), none) =>
       :line(pieces: geometry.pieces(@points(positions)), width: width.units)

@@ -31,6 +31,8 @@ pub fn sides(corners: [Point]) -> List<Segment> {
 // Returns the pieces of a line. Piece i starts at position i.
 pub fn pieces(positions: [Point]) -> List<Segment> {
   require not positions.is_empty()
+  claim result.size == positions.size - 1
+  claim every i, piece in result { piece.from == positions[i] and piece.to == positions[i + 1] }
 
   List.filled_by(positions.size - 1, i => Segment { from: positions[i], to: positions[i + 1] })
 }

@@ -2,7 +2,7 @@
 import ./geometry { Point, Segment }
 import ./obstacle { Obstacle, Shape }
 
-part proofs/ground
+part proofs/ground, proofs/lines
 
 // A plot may touch an obstacle or another plot, so its own edges don't count as inside it.
 pub data Rect { left: Int, bottom: Int, right: Int, top: Int }
@@ -41,13 +41,58 @@ pub spec fn passes_right_of(side: Segment, x: Int, y: Int) -> Bool {
   low.y <= y < high.y and (x - low.x) * (high.y - low.y) < (high.x - low.x) * (y - low.y)
 }
 
-// A point is in the field if the fence passes to its right an odd number of times.
+// A point is inside an outline, such as the fence, if that passes to its right an odd number of
+// times.
 pub spec fn is_enclosed(fence: [Segment], x: Int, y: Int) -> Bool {
   fence.count(side => passes_right_of(side, x, y)) % 2 == 1
 }
 
-// What it means that a plot is uninterrupted: no shade reaches it, no part of the fence enters it,
-// and all of it is in the field. This uses none of the code that tests for it.
+// Whether (x, y) is in the plot, and less than half the width from the point that's `part` /
+// `whole` of the way along a piece. It's given in units of 1 / `whole` cm.
+pub spec fn is_near_at(
+  piece: Segment,
+  width: Int,
+  plot: Rect,
+  x: Int,
+  y: Int,
+  part: Int,
+  whole: Int,
+) -> Bool {
+  gap_x = x - (piece.from.x * whole + (piece.to.x - piece.from.x) * part)
+  gap_y = y - (piece.from.y * whole + (piece.to.y - piece.from.y) * part)
+  0 <= part <= whole
+    and whole > 0
+    and plot.left * whole <= x <= plot.right * whole
+    and plot.bottom * whole <= y <= plot.top * whole
+    and 4 * (gap_x * gap_x + gap_y * gap_y) < (width * whole) * (width * whole)
+}
+
+pub spec fn is_never_near(piece: Segment, width: Int, plot: Rect) -> Bool {
+  every x: Int, y: Int, part: Int, whole: Int {
+    not is_near_at(piece, width, plot, x, y, part, whole)
+  }
+}
+
+// No part of a line is within half its width of the plot. No side of an area enters the plot, and
+// none of the plot is inside it.
+pub spec fn shares_no_ground(shape: Shape, plot: Rect) -> Bool {
+  match shape {
+    :line(pieces, width) => every piece in pieces { is_never_near(piece, width, plot) }
+    :area(sides) => (every side in sides {
+      every part: Int, whole: Int { not enters_at(side, plot, part, whole) }
+    })
+      and (every point: Point {
+        if plot.surrounds(point.x, point.y) { not is_enclosed(sides, point.x, point.y) }
+      })
+  }
+}
+
+pub spec fn Ground.is_closed(self) -> Bool {
+  geometry.is_closed(@fence) and every obstacle in @obstacles { obstacle.shape.is_closed() }
+}
+
+// What it means that a plot is uninterrupted: no shade or obstacle reaches it, no part of the fence
+// enters it, and all of it is in the field. This uses none of the code that tests for it.
 pub spec fn Ground.leaves_whole(self, plot: Rect) -> Bool {
   (every tree in @shade {
     every x: Int, y: Int {
@@ -60,6 +105,7 @@ pub spec fn Ground.leaves_whole(self, plot: Rect) -> Bool {
     and (every point: Point {
       if plot.surrounds(point.x, point.y) { is_enclosed(@fence, point.x, point.y) }
     })
+    and (every obstacle in @obstacles { shares_no_ground(obstacle.shape, plot) })
 }
 
 pub spec fn Circle.shades(self, x: Int, y: Int) -> Bool {
@@ -132,6 +178,8 @@ fn goes_around(outline: [Segment], point: Point) -> Bool {
 // The shortest way from a piece of a line to a plot starts at one of the piece's ends, or is square
 // to it.
 fn stays_clear(piece: Segment, width: Int, plot: Rect) -> Bool {
+  claim if result { is_never_near(piece, width, plot) }
+
   (run, rise) = (piece.to.x - piece.from.x, piece.to.y - piece.from.y)
   ways = [
     plot.way_from(piece.from),
@@ -149,6 +197,14 @@ fn Rect.way_from(self, point: Point) -> Point {
 
 // Whether, going this way, all of the plot is at least half the width beyond all of the piece.
 fn lies_beyond(plot: Rect, piece: Segment, width: Int, way: Point) -> Bool {
+  claim if result { is_never_near(piece, width, plot) }
+
+  prove every x: Int, y: Int, part: Int, whole: Int {
+    if is_beyond(plot, piece, width, way) { not is_near_at(piece, width, plot, x, y, part, whole) }
+  } by {
+    never_near(piece, width, plot, way, x, y, part, whole)
+  }
+
   plot_starts =
     min(way.x * plot.left, way.x * plot.right) + min(way.y * plot.bottom, way.y * plot.top)
   piece_ends =
@@ -158,9 +214,16 @@ fn lies_beyond(plot: Rect, piece: Segment, width: Int, way: Point) -> Bool {
 }
 
 pub fn takes_ground(shape: Shape, plot: Rect) -> Bool {
+  claim if not result and shape.is_closed() { shares_no_ground(shape, plot) }
+
   match shape {
     :line(pieces, width) => not pieces.all(piece => stays_clear(piece, width, plot))
-    :area(sides) => goes_around(sides, plot.center()) or sides.any(side => cuts_through(side, plot))
+    :area(sides) => {
+      center = plot.center()
+      if goes_around(sides, center) or sides.any(side => cuts_through(side, plot)) { return true }
+      proof left_whole_by(sides, plot, center)
+      false
+    }
   }
 }
 
@@ -173,25 +236,12 @@ pub fn Ground.is_clear(self, plot: Rect) -> Bool {
     }
   }
 
-  claim if result and geometry.is_closed(@fence) { @leaves_whole(plot) }
+  claim if result and @is_closed() { @leaves_whole(plot) }
 
   center = plot.center()
   if not @encloses(center) or @fence.any(side => cuts_through(side, plot)) { return false }
 
-  prove every side in @fence {
-    every part: Int, whole: Int { not enters_at(side, plot, part, whole) }
-  } by {
-    never_enters(side, plot, part, whole)
-  }
-
-  prove every point: Point {
-    if geometry.is_closed(@fence) and plot.surrounds(point.x, point.y) {
-      is_enclosed(@fence, point.x, point.y)
-    }
-  } by {
-    all_in_or_all_out(@fence, plot, center, point)
-  }
-
+  proof left_whole_by(@fence, plot, center)
   not @shade.any(tree => tree.interrupts(plot))
     and not @obstacles.any(obstacle => takes_ground(obstacle.shape, plot))
 }

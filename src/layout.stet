@@ -81,7 +81,7 @@ pub fn fit(trial: Trial, terrain: Terrain) -> Layout {
   }
 
   claim if succeeds {
-    result.ground == result.frame.ground(trial) and geometry.is_closed(result.ground.fence)
+    result.ground == result.frame.ground(trial) and result.ground.is_closed()
   }
 
   claim if succeeds {

@@ -102,7 +102,7 @@ pub fn make(trial: Trial) -> Plan {
     }
   }
 
-  // The plan's ground is the trial's own field and shade trees.
+  // The plan's ground is the trial's own field, shade trees and obstacles.
   claim if succeeds { result.ground == result.frame.ground(trial) }
 
   // No plot is interrupted, no two overlap, and strips have the alley between them. These hold
@@ -241,7 +241,7 @@ spec fn leave_alleys(plots: [Plot], alley: Int) -> Bool {
 // The packing proposes plots by its own arithmetic, and this decides. It takes the plots in strips
 // from the bottom, each from the left.
 fn check_ground(plots: [Plot], ground: Ground, alley: Size) {
-  proved require geometry.is_closed(ground.fence)
+  proved require ground.is_closed()
   claim every plot in plots { ground.leaves_whole(plot.site.rect) }
   claim are_apart(plots) and leave_alleys(plots, alley)
 

@@ -130,3 +130,23 @@ proof fn all_in_or_all_out(fence: [Segment], plot: Rect, a: Point, b: Point) {
 
   if fence.size > 0 { chain_between_rays(fence, fence.size, plot, a, b) }
 }
+
+// An outline whose sides all miss a plot never enters it, and holds all of it or none.
+proof fn left_whole_by(outline: [Segment], plot: Rect, center: Point) {
+  require every side in outline { misses(side, plot) }
+  require center.x == (plot.left + plot.right) / 2, center.y == (plot.bottom + plot.top) / 2
+
+  claim every side in outline {
+    every part: Int, whole: Int { not enters_at(side, plot, part, whole) }
+  } by {
+    never_enters(side, plot, part, whole)
+  }
+
+  claim every point: Point {
+    if geometry.is_closed(outline) and plot.surrounds(point.x, point.y) {
+      is_enclosed(outline, point.x, point.y) == is_enclosed(outline, center.x, center.y)
+    }
+  } by {
+    all_in_or_all_out(outline, plot, center, point)
+  }
+}
