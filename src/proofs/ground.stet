@@ -25,10 +25,6 @@ spec fn misses(side: Segment, plot: Rect) -> Bool {
     or is_on_hand(plot, side, -1)
 }
 
-proof fn product_sign(a: Int, b: Int) {
-  claim if b > 0 { (a * b > 0) == (a > 0) and (a * b < 0) == (a < 0) }
-}
-
 // If the corners keep to one hand, all that's between them is strictly on that hand.
 proof fn inside_keeps_hand(side: Segment, plot: Rect, x: Int, y: Int, scale: Int) {
   require scale > 0, plot.left * scale < x < plot.right * scale
@@ -76,9 +72,6 @@ proof fn ray_meets(side: Segment, plot: Rect, x: Int, y: Int) {
     == ((side.from.y <= y) != (side.to.y <= y) and is_to_the_right(side, plot))
 
   inside_keeps_hand(side, plot, x, y, 1)
-  if side.to.y <= y < side.from.y {
-    product_sign(x - max(side.from.x, side.to.x), side.from.y - side.to.y)
-  }
 }
 
 // An end that's level with the plot is to its right just when the side is.
@@ -88,7 +81,6 @@ proof fn end_is_beside(side: Segment, plot: Rect, end: Point, x: Int) {
   claim if side.from.y == side.to.y { (side.from.x >= plot.right) == (side.to.x >= plot.right) }
 
   inside_keeps_hand(side, plot, plot.right - 1, end.y, 1)
-  prove turn(side, plot.right - 1, end.y, 1) == (side.to.y - side.from.y) * (end.x - plot.right + 1)
 }
 
 // A corner of the field that's to the right of the plot, and between the rays from a and b.

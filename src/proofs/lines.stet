@@ -20,24 +20,17 @@ proof fn product_between(factor: Int, low: Int, high: Int, x: Int, scale: Int) {
   claim factor * x >= min(factor * low, factor * high) * scale
 }
 
-proof fn mix_between(first: Int, last: Int, part: Int, whole: Int) {
-  require 0 <= part <= whole
-  claim first * whole + (last - first) * part <= max(first, last) * whole
-}
-
 // A step (x, y) is at least as long as what it gains in any one direction.
 proof fn step_is_longer(way: Point, x: Int, y: Int, gain: Int, width: Int) {
   require 0 < gain <= way.x * x + way.y * y
   require 4 * gain * gain >= width * width * (way.x * way.x + way.y * way.y)
   claim 4 * (x * x + y * y) >= width * width
 
+  // This is Pythagoras, for the step's parts along the way and across it.
   (ahead, aside) = (way.x * x + way.y * y, way.x * y - way.y * x)
-  squared_way = way.x * way.x + way.y * way.y
-  prove (x * x + y * y) * squared_way == ahead * ahead + aside * aside
+  prove (x * x + y * y) * (way.x * way.x + way.y * way.y) == ahead * ahead + aside * aside
   farther_squares_larger(gain, ahead)
   farther_squares_larger(0, aside)
-  prove squared_way > 0
-  product_sign(4 * (x * x + y * y) - width * width, squared_way)
 }
 
 proof fn never_near(
@@ -59,14 +52,6 @@ proof fn never_near(
     gap = plot_start(plot, way) - piece_end(piece, way)
     product_between(way.x, plot.left, plot.right, x, whole)
     product_between(way.y, plot.bottom, plot.top, y, whole)
-    mix_between(
-      way.x * piece.from.x + way.y * piece.from.y,
-      way.x * piece.to.x + way.y * piece.to.y,
-      part,
-      whole,
-    )
-    product_sign(gap, whole)
-    mul_monotonic(width * width * (way.x * way.x + way.y * way.y), 4 * gap * gap, whole * whole)
     step_is_longer(way, step_x, step_y, gap * whole, width * whole)
   }
 }
