@@ -42,11 +42,11 @@ None.
   rows may turn up to 5° farther than they must, where that saves such a tight fit.
 - The ends of a stretch where the baseline crosses an obstacle are given to the nearest centimeter.
   A stretch that then has no length counts as touching, and two in one obstacle that meet are one.
-  Unless the rows run due east or north, one that's all within 2 cm of a peg counts as touching too,
-  since rounding can make it of an obstacle that only touches the fence.
-- An obstacle's name is written on it, off the plots if there's room. Otherwise it goes above or
-  below, between the trees, with a line to the obstacle. One that's wholly off the map isn't named.
-  The key explains just the shapes that the trial has.
+  Unless the rows run due east or north, one that's all within 2 cm of a peg counts as touching
+  too, since rounding can move an obstacle that far over the fence.
+- An obstacle's name is written on it, clear of plots and other obstacles. If there's no such room,
+  or the name would hide it, the name goes above or below, between the trees, with a line to it. One
+  that's wholly off the map isn't named. The key explains just the shapes that the trial has.
 - The map has the rows level and uphill at the top, so a `row_bearing` may be shown reversed.
 - Blocks are numbered from the lowest. Plots are numbered by strips from the bottom, left to right.
 - The walk follows each row through all its plots, so a plot's tags needn't be consecutive.

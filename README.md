@@ -1,8 +1,9 @@
 # Coffee Trial Planting Plan
 
 Fits a randomized complete block trial onto a sloping field. It packs equal plots around the shade
-trees, gathers plots of similar height into blocks, and shuffles the varieties in each block. The
-result is one scaled SVG with every tree, the staking distances, and tags in walking order.
+trees, drains, paths and bad ground, gathers plots of similar height into blocks, and shuffles the
+varieties in each block. The result is one scaled SVG with every tree, the staking distances, and
+tags in walking order.
 
     stet build
     tmp/main examples/hillside.json --out plan.svg
@@ -23,13 +24,49 @@ meters. Positions are `east` and `north` of any origin, so UTM will do, but degr
 | `field` | The corners, in order either way around. |
 | `spot_heights` | At least three positions with a `height`, not all in one line. They have to [cover the field](#covering-the-field). |
 | `shade_trees` | Optional. Positions with the `radius` that plots must keep out of. |
+| `obstacles` | Optional. [Lines and areas](#obstacles-and-alleys) that plots must keep out of. |
 | `spacing` | `in_row` and `between_rows`, each from 0.1 to 100, in whole centimeters. |
+| `alley` | Optional. The least gap between any two strips of plots, from 0 (the default) to 100, in whole centimeters. |
 | `plot` | Optional. The measured `rows` (2) and `trees_per_row` (5), and the rings of unmeasured trees in the `border` (1). |
 | `varieties` | Their names. |
 | `blocks` | How many times each variety is planted. |
 | `seed` | A whole number. The same file always gives the same plan. |
 | `row_bearing` | Optional. Fixes the rows' direction, in degrees clockwise from north. Otherwise they run about as near to the contour as lets the blocks fit. |
 | `title` | Optional. Heads the sheet. |
+
+## Obstacles and alleys
+[examples/obstacles.json](examples/obstacles.json) is the same hillside with four obstacles and an
+alley. They're written like this:
+
+    "obstacles": [
+      {"name": "Drain", "line": [{"east": 47, "north": 72}, {"east": 44, "north": 30}], "width": 1.5},
+      {"name": "Rock", "area": [{"east": 66, "north": 6}, {"east": 72, "north": 7}, {"east": 69, "north": 11}]}
+    ],
+    "alley": 1,
+
+Each obstacle has a `name`, which can't be blank but may repeat, and one of two shapes.
+- A `line` has at least two positions, with no two in a row the same. It takes all the ground within
+  half its `width`, so its ends and bends are round. The width is from 0.1 to 100, in whole
+  centimeters.
+- An `area` has no width, and takes all the ground inside it. Its corners follow the field's rules.
+
+Obstacles may overlap anything, or lie outside the field, up to 10 km from its first corner. They
+need no spot heights, and excuse no uncovered corner. A faulty one exits with 2:
+
+    coffee-trial: item 2 of obstacles is a line, so it needs a width
+
+A plot may touch an obstacle, but shares no ground with it, border included. No alley is left
+between a strip's own plots, or beside the fence or an obstacle, and an obstacle may lie in one.
+Without `row_bearing`, rows are also tried along the 8 longest straight pieces of the lines, to
+follow a terrace. Nearness to the contour still decides.
+
+Blocks, the shuffle and the tags keep their rules. A block may lie on both sides of an obstacle, and
+the dashed line may cross one.
+
+The map draws and names the obstacles, as far as its edge. The baseline is steered away from areas,
+as from trunks, but not from lines. The staking steps say where it crosses either, measured from A:
+
+    The baseline crosses Drain from 43.50 m to 45.14 m.
 
 ## Covering the field
 Blocks and rows go by the heights, so the spot heights have to come near enough to every corner.
@@ -66,8 +103,10 @@ sight, and the worker then has to find the way around.
 - No plot is higher than one in a later block, and no other grouping of the fitted plots has a
   smaller sum of ranges of height. That goes by the estimated heights, which are only tested.
 - The test for obstacles never passes a plot that reaches into a shade tree's circle, that any part
-  of the fence enters, or that lies outside the field. That's on the plan's centimeter grid. Every
-  corner and shade tree is on the grid, but turning and rounding them onto it is only tested.
+  of the fence enters, or that lies outside the field. Nor does it pass one that's nearer to a line
+  than half its width, that any side of an area enters, or that lies inside an area. That's on the
+  plan's centimeter grid. Every corner, shade tree and obstacle is on the grid, but turning and
+  rounding them onto it, which moves each by less than a centimeter, is only tested.
 - If a corner is found to be farther from the surveyed area than that is wide, there's no plan and no
   offer of blocks, and the exit code is 2. Unless another mistake comes first, the refusal holds just
   those corners, once each and in order. Finding the area and the two lengths from the trial's
@@ -83,8 +122,9 @@ sight, and the worker then has to find the way around.
 
 Of the sheet itself, it's only proved that writing a length in meters loses no centimeter.
 
-**Checked on every run,** before anything is drawn: each plot passes the test for obstacles, and no
-two plots overlap. The packing isn't proved, so a slip in it would stop the program here.
+**Checked on every run,** before anything is drawn: each plot passes the test for obstacles, no two
+plots overlap, and no two strips are closer than the alley. The packing isn't proved, so a slip in
+it would stop the program here.
 
 **Only tested:**
 - The printed sheet. On generated fields, tests read the SVG back and match each row of the table
@@ -92,12 +132,16 @@ two plots overlap. The packing isn't proved, so a slip in it would stop the prog
   has to be within 5 cm of where it's drawn. A long, narrow field is less exact (see above).
 - That the surveyed area's width, and each corner's distance from it, are a slow model's, and that a
   survey is accepted once it has a height at each corner named.
-- That the search finds as many plots as a slow one that tries strips at every centimeter, and fills
-  a bare rectangle at any angle, given 5 cm to spare.
+- That the search finds as many plots as a slow one that tries strips at every centimeter, with or
+  without obstacles and alleys, and fills a bare rectangle at any angle, given 5 cm to spare.
+- That obstacles are drawn where they are, that their names cover no tag, by an estimate of the
+  letters' widths, and where the baseline crosses them.
 - That the rows follow an even slope's contour, even in a narrow field or past a step in the ground.
-- That the test for the fence rejects no good plot, and that a valid trial doesn't crash.
+  Also which pieces of the lines they're tried along.
+- That the fence, lines and areas rule out no good plot, and that a valid trial doesn't crash.
 - The estimated heights: they pass through the spots, keep an even slope even, and, within a grid of
   spots, show a step between two close ones at no more than twice its size.
 - The shuffle's fairness, the walking order, and the checks on the trial file, such as that no two
   varieties have one name.
-- That the same file gives the same plan. Two trials' tables are pinned against later changes.
+- That the same file gives the same plan. Two trials' tables are pinned against later changes, and
+  so is the whole sheet of the example with no obstacles.

@@ -1,5 +1,5 @@
 #!/bin/sh
-# Runs the built program, $PROGRAM, on README.md's example.
+# Runs the built program, $PROGRAM, on README.md's examples.
 set -e
 example="$(dirname "$0")/../examples/hillside.json"
 
@@ -17,3 +17,8 @@ code=0
 [ "$code" = 1 ]
 [ ! -e crowded.svg ]
 grep -q 'could fit 5 blocks of the 9 requested' err
+
+"$PROGRAM" "$(dirname "$0")/../examples/obstacles.json" --out rough.svg
+[ "$(grep -c "class='obstacle-name" rough.svg)" = 4 ]
+grep -q '>The baseline crosses Drain from 43.50 m to 45.14 m.<' rough.svg
+grep -q 'alley of at least 1.00 m' rough.svg
