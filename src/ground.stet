@@ -162,7 +162,11 @@ fn cuts_through(side: Segment, plot: Rect) -> Bool {
   turns.any(turn => turn < 0) and turns.any(turn => turn > 0)
 }
 
-pub fn Ground.encloses(self, point: Point) -> Bool { goes_around(@fence, point) }
+pub fn Ground.encloses(self, point: Point) -> Bool {
+  claim result == is_enclosed(@fence, point.x, point.y)
+
+  goes_around(@fence, point)
+}
 
 // Counts the sides to the point's right. A point on the outline may go either way.
 fn goes_around(outline: [Segment], point: Point) -> Bool {
