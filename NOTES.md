@@ -17,8 +17,11 @@ None.
    such corner, the check changes nothing in my answer.
 9. Once I add a height at each corner named, my survey isn't refused for this again.
 10. No two strips of plots are closer than my alley.
-11. A trial with no obstacles and no alley gets exactly the answer that it got before I could enter
-    them.
+11. A trial with no obstacles, alley or `fixed_plots` gets exactly the answer that it got before I
+    could enter them.
+12. Each plot that I ask for has my variety, or I'm told that it couldn't be done.
+13. A trial with no plot fixed gets exactly the sheet that it would without `fixed_plots`, even if
+    that's because every request was left out.
 
 ## Other rules that a user would notice
 - A plot's ground reaches half a spacing beyond its outer trees. It may touch the fence, a shade
@@ -58,6 +61,12 @@ None.
 - Also refused are unknown names in the file, a fence that crosses or touches itself, and any
   position over 10 km from the first corner. The first corner may be repeated at the end.
 - Two positions in a row of a line are the same if they round to the same centimeter.
+- Rule 1 outranks a request. If two ask for one variety in one block, the later is left out.
+- A plot counts as fixed by hand even if the seed would have given it that variety.
+- A blank variety in a request is an unknown one. Naming a plot twice is refused even with the same
+  variety, or if the plan has no such plot.
+- Requests that were left out are reported before the sheet is written, so even if that fails. A
+  trial that gets no plan gets no such lines.
 
 The owner has settled these:
 - The rows' direction is chosen first, and level blocks second. Rows may turn off the contour to fit
