@@ -1,6 +1,6 @@
 // These tests run the real main on a simulated machine.
 import server/scenarios { CommandResult, read_file, run_command, write_file }
-import ./samples { Hill, area, drained, line, rectangle, terrace }
+import ./samples { Hill, area, drained, field_day, line, rectangle, terrace }
 import ./surveys { Survey }
 import ./trial { Corner, SpotHeight, Trial }
 
@@ -258,5 +258,25 @@ test "a faulty obstacle comes before an uncovered corner, and a sound one excuse
       == refusal(2, message)
     expect run_on(Trial { ..lower_fence(), obstacles: [top, crossed] }) == refusal(2, message)
     expect run_on(Trial { ..lower_fence(), obstacles: [top] }) == uncovered("C3, C4")
+  })
+}
+
+test "a faulty request draws nothing, and comes before an uncovered corner" with scenarios {
+  spot_heights = if each(true, false) {
+    lower_fence().spot_heights
+  } else {
+    field_day([]).spot_heights
+  }
+
+  unknown = Trial { ..field_day([(1, "Geisha"), (2, "Dessu")]), spot_heights }
+  repeated = Trial { ..field_day([(1, "Geisha"), (5, "Wush Wush"), (1, "74110")]), spot_heights }
+  sound = Trial { ..field_day([(1, "Geisha")]), spot_heights }
+  with_trial(json.encode(sound).replace(`"plot":1`, `"plot":0`), () => {
+    expect run_command("trial.json") == refusal(2, `"fixed_plots[0].plot": must be at least 1`)
+    expect run_on(unknown)
+      == refusal(2, `item 2 of fixed_plots asks for "Dessu", which isn't in varieties`)
+    expect run_on(repeated)
+      == refusal(2, "item 3 of fixed_plots names P1 again; give each plot once")
+    expect read_file("plan.svg") is none
   })
 }

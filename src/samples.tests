@@ -4,7 +4,7 @@ import ./ground { Circle, Ground }
 import ./layout
 import ./obstacle { Obstacle }
 import ./plan { Plan }
-import ./trial { Corner, PlotSize, ShadeTree, Spacing, SpotHeight, Trial }
+import ./trial { Corner, PlotSize, Request, ShadeTree, Spacing, SpotHeight, Trial }
 
 // Corners are (x, y), and shade trees are (x, y, radius).
 pub fn ground_of(corners: [(Int, Int)], shade: [(Int, Int, Int)]) -> Ground {
@@ -66,6 +66,19 @@ pub fn rectangle(width: F64, depth: F64) -> Trial {
   })
 
   Trial { ..trial.read(terrace), field, spot_heights, row_bearing: 90.0 }
+}
+
+pub fn requests(pairs: [(Int, Str)]) -> List<Request> {
+  pairs.map(((plot, variety)) => Request { plot, variety })
+}
+
+// Two blocks, of P1 to P3 and P4 to P6, with these requests as (plot, variety).
+pub fn field_day(pairs: [(Int, Str)]) -> Trial {
+  Trial {
+    ..rectangle(42.0, 16.0),
+    varieties: ["74110", "Geisha", "Wush Wush"],
+    fixed_plots: requests(pairs),
+  }
 }
 
 // A field of 84 m by 48 m, for six blocks of six plots. It rises evenly to the north, and has nine

@@ -21,6 +21,7 @@ pub type Alley = Meters where 0 <= it <= 100
 pub type TreeCount = Int where 1 <= it <= 10_000
 pub type BorderRows = Int where 0 <= it <= 10_000
 pub type BlockCount = Int where it >= 1
+pub type PlotNumber = Int where it >= 1
 pub type Name = Text where not visible_part(it).is_empty(), "can't be blank"
 
 pub data Corner { east: Coordinate, north: Coordinate }
@@ -39,6 +40,9 @@ pub data Obstacle {
 // The measured trees of one plot, and how many rings of border trees surround them.
 pub data PlotSize { rows: TreeCount = 2, trees_per_row: TreeCount = 5, border: BorderRows = 1 }
 
+// A request for a variety in one plot. `read` respells the variety as the trial's list has it.
+pub data Request { plot: PlotNumber, variety: Text }
+
 pub data Trial {
   title: Name = "Coffee variety trial",
   field: List<Corner>,
@@ -52,6 +56,7 @@ pub data Trial {
   varieties: List<Name>,
   blocks: BlockCount,
   seed: Int,
+  fixed_plots: List<Request> = [],
 }
 
 pub Trial is Json
@@ -80,6 +85,8 @@ pub type Mistake =
   | uncovered(List<Int>)
   | no_varieties
   | repeated_variety(Text)
+  | unknown_variety(item: Int, name: Text)
+  | repeated_plot(item: Int, plot: Int)
 
 pub fn Mistake.message(self) -> Text {
   match self {
@@ -94,6 +101,10 @@ pub fn Mistake.message(self) -> Text {
     }
     :no_varieties => "the trial needs at least one variety"
     :repeated_variety(name) => "the variety {name} is listed twice"
+    :unknown_variety(item, name) =>
+      "item {item} of fixed_plots asks for \"{name}\", which isn't in varieties"
+    :repeated_plot(item, plot) =>
+      "item {item} of fixed_plots names P{plot} again; give each plot once"
   }
 }
 
@@ -139,6 +150,7 @@ pub fn read(source: [u8]) -> Trial {
 
   for at, obstacle in trial.obstacles { check_obstacle(origin, at + 1, obstacle) }
   check_varieties(trial.varieties)
+  trial.fixed_plots = checked_requests(trial.fixed_plots, trial.varieties)
   trial
 }
 
@@ -202,11 +214,27 @@ fn check_varieties(varieties: [Name]) {
   if varieties.is_empty() { fail Mistake.no_varieties }
   var seen = Set<Text>()
   for name in varieties {
-    key = unicode.name_key(visible_part(name))
+    key = variety_key(name)
     if seen.has(key) { fail Mistake.repeated_variety(name) }
     seen.add(key)
   }
 }
+
+// Returns the requests, with each variety spelled as in `varieties`.
+fn checked_requests(requests: [Request], varieties: [Name]) -> List<Request> {
+  spellings = Map.of(varieties, name => (variety_key(name), copy name))
+  var checked = List<Request>(), named = Set<Int>()
+  for at, request in requests {
+    variety = spellings.get(variety_key(request.variety))
+      else fail Mistake.unknown_variety(item: at + 1, name: request.variety)
+    if not named.add(request.plot) { fail Mistake.repeated_plot(item: at + 1, plot: request.plot) }
+    checked.push(Request { plot: request.plot, variety })
+  }
+
+  checked
+}
+
+fn variety_key(name: Str) -> Text { unicode.name_key(visible_part(name)) }
 
 // Leaves out spaces and invisible characters, which a worker can't tell apart on the sheet.
 fn visible_part(name: Str) -> Text {

@@ -149,3 +149,39 @@ test "an obstacle has a name, and a width is from 0.1 to 100 m, in whole centime
     ..,
   }
 }
+
+fn read_requests(pairs: [(Int, Str)]) -> List<Request> {
+  read(json.encode(Trial { ..read(terrace), fixed_plots: samples.requests(pairs) })).fixed_plots
+}
+
+test "requests keep their order, and take the spelling of the list of varieties" {
+  typed = each("Geisha", "GEISHA", " gei sha", "Gei\u{a0}sha\u{200b}")
+  expect read_requests([(9, typed), (2, "dessu"), (4, typed)])
+    == samples.requests([(9, "Geisha"), (2, "Dessu"), (4, "Geisha")])
+}
+
+test "a request's variety has to be in the list" {
+  typed = each("Geísha", "Geish", "", " ")
+  expect read_requests([(1, "Geisha"), (99, typed), (1, "Dessu")]) fails Mistake.unknown_variety(
+    2,
+    name,
+  ) and name == typed
+}
+
+test "no plot may be named twice, whatever its number or variety" {
+  plot = each(1, 99)
+  expect read_requests([
+    (plot, "Geisha"),
+    (2, "Dessu"),
+    (plot, each("Geisha", "74110")),
+    (3, "Java"),
+  ]) fails Mistake.repeated_plot(3, named) and named == plot
+}
+
+test "a request's plot is a whole number from 1 up" {
+  request = `{"variety": "Geisha", "plot": ` + each("0", "-1", "1.5", `"P2"`, "null") + "}"
+  expect read_with(`"seed"`, "\"fixed_plots\": [{request}], \"seed\"") fails json.Error {
+    path: "fixed_plots[0].plot",
+    ..,
+  }
+}
