@@ -8,7 +8,7 @@ part proofs/blocks
 pub data Site { rect: Rect, height: Int }
 
 // `block` counts from 0 at the lowest, and `variety` is a position in the trial's list.
-pub data Plot { site: Site, block: Int, variety: Int }
+pub data Plot { site: Site, block: Int, variety: Int, is_fixed: Bool = false }
 
 pub spec fn lowest(sites: [Site]) -> Int {
   claim every site in sites { result <= site.height }

@@ -6,6 +6,7 @@ import cli
 import io
 import json
 import system
+import ./fixing { Unmet }
 import ./layout
 import ./plan
 import ./sheet
@@ -19,9 +20,11 @@ data Options {
 
 Options is cli.Cli { trial as "TRIAL", out as "-o --out FILE" }
 
-fn report(exit_code: u8, message: Str) -> u8 {
-  io.report(exit_code, "coffee-trial: {system.unquoted_line(message)}")
-}
+fn log_line(message: Str) -> LogLine { "coffee-trial: {system.unquoted_line(message)}" }
+
+fn report(exit_code: u8, message: Str) -> u8 { io.report(exit_code, log_line(message)) }
+
+fn warn(unmet: Unmet) { Log.line(log_line(unmet.message())) }
 
 fn main() -> u8 {
   // Nothing is saved or printed unless the whole trial fits.
@@ -58,6 +61,7 @@ fn main() -> u8 {
     }
   }
 
+  for unmet in made.unmet { warn(unmet) }
   drawing = sheet.draw(made)
   io.save_or_print(options.out?.path(), add => add(drawing)) catch e { return report(3, "{e}") }
   0

@@ -1,5 +1,6 @@
 // These tests run the real main on a simulated machine.
 import server/scenarios { CommandResult, read_file, run_command, write_file }
+import ./printed
 import ./samples { Hill, area, drained, field_day, line, rectangle, terrace }
 import ./surveys { Survey }
 import ./trial { Corner, SpotHeight, Trial }
@@ -278,5 +279,100 @@ test "a faulty request draws nothing, and comes before an uncovered corner" with
     expect run_on(repeated)
       == refusal(2, "item 3 of fixed_plots names P1 again; give each plot once")
     expect read_file("plan.svg") is none
+  })
+}
+
+fn varieties_on(drawing: Str) -> List<Text> {
+  printed.read(drawing).rows.map(row => copy row.variety)
+}
+
+fn saved_plan() -> Text { read_file("plan.svg") else panic("no plan was saved") }
+
+test "fixed plots get their varieties, in part of a block or all of it" with scenarios {
+  with_trial("", () => {
+    expect run_on(field_day([(2, "Geisha"), (1, "Wush Wush")])) == CommandResult {}
+    expect varieties_on(saved_plan())
+      == ["Wush Wush", "Geisha", "74110", "74110", "Geisha", "Wush Wush"]
+
+    expect run_on(field_day([(6, "GEISHA"), (4, "wushwush"), (5, "74110")])) == CommandResult {}
+    expect varieties_on(saved_plan())
+      == ["Geisha", "74110", "Wush Wush", "Wush Wush", "74110", "Geisha"]
+  })
+}
+
+test "a request for a plot that the plan lacks is reported, and the next is met" with scenarios {
+  with_trial("", () => {
+    expect run_on(field_day([(7, "geisha"), (6, "74110")]))
+      == CommandResult { stderr: "coffee-trial: couldn't put Geisha in P7: the plan has 6 plots\n" }
+    expect varieties_on(saved_plan())[5] == "74110"
+  })
+}
+
+test "if every request is left out, the sheet is as it would be with none" with scenarios {
+  with_trial(json.encode(field_day([])), () => {
+    plain = run_command("trial.json").stdout
+    expect run_on(field_day([(Int.max_value(), "74110"), (7, "Geisha")])) == CommandResult {
+      stderr: "coffee-trial: couldn't put 74110 in P9223372036854775807: the plan has 6 plots\n"
+        + "coffee-trial: couldn't put Geisha in P7: the plan has 6 plots\n",
+    }
+
+    expect saved_plan() == plain
+  })
+}
+
+test "requests don't change an offer" with scenarios {
+  offer = "could fit 2 blocks of the 3 requested: there's room for 6 plots, and each block needs 3"
+  request = Trial { ..field_day([(each(2, 99), "Geisha")]), blocks: 3 }
+  with_trial("", () => { expect run_on(request) == refusal(1, offer) })
+}
+
+type Pick = Int where 0 <= it <= 17
+
+test "on the sheet, each request is met or reported, and the blocks stay whole" (
+  hill: Hill,
+  picks: [(Pick, Pick); 6],
+) with scenarios {
+  plain = samples.plan_what_fits(hill.trial()) else return
+  before = printed.read(sheet.draw(plain)).rows
+
+  var asked = List<trial.Request>(), met = List<trial.Request>(), stderr = ""
+  for (place, variety) in picks {
+    request = trial.Request {
+      plot: place % (before.size + 2) + 1,
+      variety: "V{variety % hill.varieties}",
+    }
+
+    if asked.any(earlier => earlier.plot == request.plot) { continue }
+    asked.push(request)
+
+    start = "coffee-trial: couldn't put {request.variety} in P{request.plot}:"
+    if request.plot > before.size {
+      stderr.add("{start} the plan has {before.size.with_noun("plot")}\n")
+    } else if met.first_where(earlier => {
+      earlier.variety == request.variety
+        and before[earlier.plot - 1].block == before[request.plot - 1].block
+    }) is some(rival) {
+      stderr.add("{start} it's already fixed in P{rival.plot}, which is in the same block\n")
+    } else {
+      met.push(request)
+    }
+  }
+
+  with_trial("", () => {
+    expect run_on(Trial { ..plain.trial, fixed_plots: asked }) == CommandResult { stderr }
+    after = printed.read(saved_plan())
+    for request in met {
+      expect after.rows[request.plot - 1].variety == request.variety
+    }
+
+    expect after.rows.size == before.size
+    for at, row in after.rows {
+      expect row == printed.Row { ..before[at], variety: row.variety }
+      expect row == before[at] or met.any(request => before[request.plot - 1].block == row.block)
+      expect after.rows.count(other => other.block == row.block and other.variety == row.variety)
+        == 1
+      label = after.label(row.plot).text
+      expect label.ends_with(" · {row.variety}") or not label.contains("V")
+    }
   })
 }

@@ -1,5 +1,6 @@
 // Puts the steps together, from a trial to the plan that's drawn.
 import ./blocks { Plot, Site }
+import ./fixing { Unmet }
 import ./frame { Frame }
 import ./geometry { Point }
 import ./ground { Ground, Rect }
@@ -17,6 +18,7 @@ pub data Plan {
   ground: Ground,
   pattern: Pattern,
   plots: List<Plot>,  // A plot's number is its position, plus 1.
+  unmet: List<Unmet>,
   tags: List<Tag>,
   baseline: Baseline,
   spare_plots: Int,
@@ -124,6 +126,7 @@ pub fn make(trial: Trial) -> Plan {
   groups = blocks.gather(sites, trial.blocks, trial.varieties.size)
   var plots = blocks.randomize(groups, trial.varieties.size, trial.seed)
   plots.sort_by(plot => (plot.site.rect.bottom, plot.site.rect.left))
+  unmet = fixing.fix_plots(edit plots, trial.fixed_plots, trial.varieties)
   check_ground(plots, fitted.ground, trial.alley.units)
 
   // Naming this fact saves the prover a long search.
@@ -149,6 +152,7 @@ pub fn make(trial: Trial) -> Plan {
     ground: fitted.ground,
     pattern,
     plots,
+    unmet,
     tags,
     baseline: staking.choose_baseline(fitted.ground, rects),
     spare_plots: fitted.plots.size - rects.size,
