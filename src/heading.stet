@@ -1,4 +1,4 @@
-// The title, the trial in a sentence, the scale bar and the north arrow.
+// The title, the trial in a sentence, the fixed plots, the scale bar and the north arrow.
 import ./plan { Plan }
 import ./staking { meters }
 import ./svg { Canvas, Panel, Place, place }
@@ -6,21 +6,25 @@ import ./view { View }
 
 const title_size = 7.0
 const text_size = 3.3
+const line_height = 5.0
 const instruments_width = 95.0
 
 pub fn draw(plan: Plan, view: View, min_width: F64) -> Panel {
   var canvas = Canvas {}, text_width = svg.text_width(plan.trial.title, title_size)
   canvas.text("bold", place(0.0, 5.0), title_size, plan.trial.title)
-  for at, line in [design_text(plan), rows_text(plan)] {
-    canvas.text("note", place(0.0, 13.5 + 5.0 * F64(at)), text_size, line)
+  var y = 13.5
+  for line in [design_text(plan), rows_text(plan)]
+      + fixed_lines(plan, min_width - instruments_width) {
+    canvas.text("note", place(0.0, y), text_size, line)
     text_width = max(text_width, svg.text_width(line, text_size))
+    y += line_height
   }
 
   width = max(min_width, text_width + instruments_width)
   draw_scale_bar(edit canvas, view, place(width - instruments_width + 6.0, 12.0))
   draw_north(edit canvas, plan, place(width - 12.0, 12.0))
-  canvas.line("rule", place(0.0, 24.5), place(width, 24.5))
-  Panel { canvas, size: place(width, 25.0) }
+  canvas.line("rule", place(0.0, y + 1.0), place(width, y + 1.0))
+  Panel { canvas, size: place(width, y + 1.5) }
 }
 
 fn design_text(plan: Plan) -> Text {
@@ -44,6 +48,29 @@ fn rows_text(plan: Plan) -> Text {
   }
 
   "Rows run on a bearing of {plan.frame.bearing().to_fixed(1)}°, {lie}.{spare}"
+}
+
+// The list wraps only at its commas, so that each name stays whole and beside its plot.
+fn fixed_lines(plan: Plan, width: F64) -> List<Text> {
+  var entries = List<Text>()
+  for at, plot in plan.plots {
+    if plot.is_fixed {
+      entries.push("{plan.trial.varieties[plot.variety]} in P{at + 1}")
+    }
+  }
+
+  if entries.is_empty() { return [] }
+  var lines = List<Text>(), line = "Fixed by hand: {entries[0]}"
+  for entry in entries[1..] {
+    if svg.text_width("{line}, {entry},", text_size) <= width {
+      line.add(", {entry}")
+    } else {
+      lines.push("{line},")
+      line = copy entry
+    }
+  }
+
+  lines + ["{line}."]
 }
 
 // The bar stays true if the sheet is printed at another size.

@@ -365,6 +365,15 @@ test "on the sheet, each request is met or reported, and the blocks stay whole" 
       expect after.rows[request.plot - 1].variety == request.variety
     }
 
+    entries =
+      met.sorted_by(request => request.plot).map(request => "{request.variety} in P{request.plot}")
+    listed = after.heading.first_where(shape => shape.text.starts_with("Fixed"))
+    if met.is_empty() {
+      expect saved_plan() == sheet.draw(plain)
+    } else {
+      expect listed?.text == "Fixed by hand: {entries.join(", ")}."
+    }
+
     expect after.rows.size == before.size
     for at, row in after.rows {
       expect row == printed.Row { ..before[at], variety: row.variety }
