@@ -184,6 +184,7 @@ pub spec fn is_complete(plots: [Plot], blocks: Int, varieties: Int) -> Bool {
 pub fn randomize(blocks: [List<Site>], varieties: Size, seed: Int) -> List<Plot> {
   require every sites in blocks { sites.size == varieties }
   claim is_complete(result, blocks.size, varieties)
+  claim every plot in result { not plot.is_fixed }
   claim every plot in result {
     0 <= plot.block < blocks.size and blocks[plot.block].has(plot.site)
   }
@@ -191,6 +192,7 @@ pub fn randomize(blocks: [List<Site>], varieties: Size, seed: Int) -> List<Plot>
   var rng = random.new(seed), plots = List<Plot>()
   for block, sites in blocks {
     invariant is_complete(plots, block, varieties)
+    invariant every plot in plots { not plot.is_fixed }
     invariant every plot in plots {
       0 <= plot.block < block and blocks[plot.block].has(plot.site)
     }
@@ -204,6 +206,7 @@ pub fn randomize(blocks: [List<Site>], varieties: Size, seed: Int) -> List<Plot>
 // Variety i gets the i-th site of a shuffled list, which is as fair as shuffling the varieties.
 fn draw_block(edit rng: Rng, block: Int, take sites: List<Site>) -> List<Plot> {
   claim result.size == (old sites).size
+  claim every plot in result { not plot.is_fixed }
   claim every plot in result { plot.block == block and (old sites).has(plot.site) }
   claim every variety in 0..result.size { result.count(plot => plot.variety == variety) == 1 }
 

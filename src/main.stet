@@ -40,6 +40,11 @@ fn main() -> u8 {
   claim before plan.make(request) { last trial.read returned read and identical(read, request) }
   claim before sheet.draw(drawn) { last plan.make returned made and identical(made, drawn) }
 
+  // No sheet is drawn until each request that was left out has been reported.
+  claim before sheet.draw(drawn) {
+    every left_out in drawn.unmet { warn(left_out) called }
+  }
+
   // Exit code 1 always means that the blocks don't fit, and nothing else does.
   claim (result == 1) == (plan.make failed layout.TooSmall)
 

@@ -50,6 +50,18 @@ pub fn make(trial: Trial) -> Plan {
     blocks.is_complete(result.plots, trial.blocks, trial.varieties.size)
   }
 
+  // Each request is met, or else is listed as unmet, for a reason that's true.
+  claim if succeeds {
+    every request in trial.fixed_plots {
+      fixing.is_met(request, result.plots, trial.varieties)
+        or any left_out in result.unmet { left_out.request == request }
+    }
+  }
+
+  claim if succeeds {
+    every left_out in result.unmet { left_out.is_true_of(result.plots, trial.varieties) }
+  }
+
   // A plot's height is the terrain's at its center, and no plot is above one in a later block.
   claim if succeeds { identical(result.terrain, trial.terrain()) }
   claim if succeeds {
