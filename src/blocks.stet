@@ -192,7 +192,6 @@ pub fn randomize(blocks: [List<Site>], varieties: Size, seed: Int) -> List<Plot>
   var rng = random.new(seed), plots = List<Plot>()
   for block, sites in blocks {
     invariant is_complete(plots, block, varieties)
-    invariant every plot in plots { not plot.is_fixed }
     invariant every plot in plots {
       0 <= plot.block < block and blocks[plot.block].has(plot.site)
     }

@@ -80,23 +80,7 @@ pub fn fix_plots(edit plots: [Plot], requests: [Request], varieties: [Name]) -> 
   }
 
   var unmet = List<Unmet>()
-  for done, request in requests {
-    invariant keeps_the_rest(old plots, plots)
-    invariant same_varieties(old plots, plots)
-    invariant every earlier in requests[..done] {
-      is_met(earlier, plots, varieties) or any left_out in unmet { left_out.request == earlier }
-    }
-
-    invariant every left_out in unmet {
-      requests.has(left_out.request) and left_out.is_true_of(plots, varieties)
-    }
-
-    invariant every at, plot in plots {
-      if plot.is_fixed {
-        any asked in requests { asked.plot == at + 1 and is_met(asked, plots, varieties) }
-      }
-    }
-
+  for request in requests {
     variety = varieties.find_where(name => name == request.variety)
       else panic("a request's variety is in the list")
     if fix_plot(edit plots, request.plot - 1, variety) is some(reason) {

@@ -26,8 +26,9 @@ proof fn step_is_longer(way: Point, x: Int, y: Int, gain: Int, width: Int) {
   require 4 * gain * gain >= width * width * (way.x * way.x + way.y * way.y)
   claim 4 * (x * x + y * y) >= width * width
 
-  // This is Pythagoras, for the step's parts along the way and across it.
   (ahead, aside) = (way.x * x + way.y * y, way.x * y - way.y * x)
+
+  // This is Pythagoras, for the step's parts along the way and across it.
   prove (x * x + y * y) * (way.x * way.x + way.y * way.y) == ahead * ahead + aside * aside
   farther_squares_larger(gain, ahead)
   farther_squares_larger(0, aside)
