@@ -28,6 +28,11 @@ def numbers(element, *names):
     return [float(element.get(name)) for name in names]
 
 
+def rows_of(table):
+    cells = [text.text for text in table.findall(SVG + "text") if "bold" not in text.get("class")]
+    return [cells[at : at + 7] for at in range(0, len(cells), 7)]
+
+
 trial = {
     "title": "ጅማ <R&D>",
     "field": [
@@ -61,8 +66,7 @@ sheet = xml.fromstring(drawn.stdout)
 assert sheet.find(SVG + "title").text == trial["title"]
 _, field, _, table = sheet.findall(SVG + "svg")
 
-cells = [text.text for text in table.findall(SVG + "text") if "bold" not in text.get("class")]
-rows = [cells[at : at + 7] for at in range(0, len(cells), 7)]
+rows = rows_of(table)
 pairs = collections.Counter((row[1], row[2]) for row in rows)
 assert pairs == {(f"B{block + 1}", name): 1 for block in range(blocks) for name in trial["varieties"]}
 
@@ -81,6 +85,30 @@ for x, y, width, height in plots:
     for tree_x, tree_y, radius in shade:
         gap = math.hypot(max(0, x - tree_x, tree_x - x - width), max(0, y - tree_y, tree_y - y - height))
         assert gap >= radius - 0.02  # The file rounds to 0.01 mm.
+
+# The same plan with a request for every plot, and for 100 that it lacks, in no order.
+chooser = random.Random(2)
+asked = [(plot, chooser.choice(trial["varieties"])) for plot in range(1, len(rows) + 101)]
+chooser.shuffle(asked)
+met, holders, warnings = {}, {}, []
+for plot, name in asked:
+    start = f"coffee-trial: couldn't put {name} in P{plot}:"
+    if plot > len(rows):
+        warnings.append(f"{start} the plan has {len(rows):,} plots")
+    elif (holder := holders.setdefault((rows[plot - 1][1], name), plot)) != plot:
+        warnings.append(f"{start} it's already fixed in P{holder}, which is in the same block")
+    else:
+        met[plot] = name
+
+drawn = run(blocks, fixed_plots=[{"plot": plot, "variety": name.lower()} for plot, name in asked])
+assert drawn.returncode == 0 and drawn.stderr.splitlines() == warnings
+heading, _, _, table = xml.fromstring(drawn.stdout).findall(SVG + "svg")
+fixed_rows = rows_of(table)
+assert all(fixed_rows[plot - 1][2] == name for plot, name in met.items())
+assert collections.Counter((row[1], row[2]) for row in fixed_rows) == pairs
+assert [row[:2] + row[3:] for row in fixed_rows] == [row[:2] + row[3:] for row in rows]
+listed = " ".join([text.text for text in heading if text.get("class") == "note"][2:])
+assert listed == "Fixed by hand: " + ", ".join(f"{met[plot]} in P{plot}" for plot in sorted(met)) + "."
 
 # The same field with alleys, 10 winding drains and 200 rocks.
 drains = [
