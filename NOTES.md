@@ -63,6 +63,8 @@ None.
 - Two positions in a row of a line are the same if they round to the same centimeter.
 - Rule 1 outranks a request. If two ask for one variety in one block, the later is left out.
 - A plot counts as fixed by hand even if the seed would have given it that variety.
+- A request's `plot` is read as `blocks` is, so `2.0`, `2e0` and a number past 64 bits are refused.
+- The heading's list wraps only at its commas, and the sheet widens for a name that's too long.
 - A blank variety in a request is an unknown one. Naming a plot twice is refused even with the same
   variety, or if the plan has no such plot.
 - Requests that were left out are reported before the sheet is written, so even if that fails. A

@@ -31,6 +31,7 @@ meters. Positions are `east` and `north` of any origin, so UTM will do, but degr
 | `varieties` | Their names. |
 | `blocks` | How many times each variety is planted. |
 | `seed` | A whole number. The same file always gives the same plan. |
+| `fixed_plots` | Optional. [Requests](#choosing-a-plots-variety) for a `variety` in a `plot`. |
 | `row_bearing` | Optional. Fixes the rows' direction, in degrees clockwise from north. Otherwise they run about as near to the contour as lets the blocks fit. |
 | `title` | Optional. Heads the sheet. |
 
@@ -68,6 +69,34 @@ as from trunks, but not from lines. The staking steps say where it crosses eithe
 
     The baseline crosses Drain from 43.50 m to 45.14 m.
 
+## Choosing a plot's variety
+Draw the plan once to see the plots' numbers, and then list the ones that you want to choose.
+[examples/field_day.json](examples/field_day.json) puts two varieties beside a footpath:
+
+    "fixed_plots": [{"plot": 2, "variety": "Geisha"}, {"plot": 1, "variety": "Wush Wush"}]
+
+`plot` is the number on the sheet, so 2 is P2. A name matches one in `varieties` regardless of case,
+spacing or invisible characters, and is printed as `varieties` spells it. For whoever analyzes the
+trial, the sheet's heading lists the fixed plots:
+
+    Fixed by hand: Wush Wush in P1, Geisha in P2.
+
+The other plots are still shuffled fairly by the seed, and a block with no fixed plot doesn't change.
+Every plot keeps its place, number, block and tags. If you later change the field, the blocks or
+anything else that moves the plots, look at their numbers again.
+
+Requests are taken in the file's order. Several may name one variety, but it still appears just once
+in each block. A request that can't be met is left out, with a line on standard error. The plan is
+still drawn, with exit code 0.
+
+    coffee-trial: couldn't put Geisha in P7: the plan has 6 plots
+    coffee-trial: couldn't put Geisha in P3: it's already fixed in P2, which is in the same block
+
+A plot that isn't a whole number from 1 up exits with 2 and draws nothing. So does an unknown
+variety, or a plot that an earlier request named:
+
+    coffee-trial: item 2 of fixed_plots asks for "Dessu", which isn't in varieties
+
 ## Covering the field
 Blocks and rows go by the heights, so the spot heights have to come near enough to every corner.
 - The *surveyed area* is what a string pulled tight around all the spot heights encloses, including
@@ -98,6 +127,11 @@ sight, and the worker then has to find the way around.
 ## How far it's checked
 **Proved,** of the plan that's handed to the drawing code, for every run that doesn't crash:
 - Every variety in the list appears exactly once in every requested block.
+- Each requested plot has its variety, or the request is passed on to be reported before the sheet is
+  drawn. One is left out only if there's no such plot, or another request has fixed that variety in
+  the same block. Matching the names, that the earlier request wins, and the lines on standard error
+  are only tested.
+- Fixing a plot changes no plot's place, number or block, and no variety in a block with none fixed.
 - All plots are the size that the trial asks for, and have the requested number of measured trees.
 - Each measured tree has exactly one tag. No tag is on a border tree, or in another plot.
 - No plot is higher than one in a later block, and no other grouping of the fitted plots has a
@@ -141,7 +175,8 @@ it would stop the program here.
 - That the fence, lines and areas rule out no good plot, and that a valid trial doesn't crash.
 - The estimated heights: they pass through the spots, keep an even slope even, and, within a grid of
   spots, show a step between two close ones at no more than twice its size.
-- The shuffle's fairness, the walking order, and the checks on the trial file, such as that no two
-  varieties have one name.
+- The shuffle's fairness, with or without fixed plots, the walking order, and the checks on the trial
+  file, such as that no two varieties have one name.
+- The heading's list of fixed plots, and that the sheet doesn't change if every request is left out.
 - That the same file gives the same plan. Two trials' tables are pinned against later changes, and
   so is the whole sheet of the example with no obstacles.
