@@ -125,36 +125,39 @@ The dashed line shows the order of the tags. It may cross a bay in the fence whe
 sight, and the worker then has to find the way around.
 
 ## How far it's checked
-**Proved,** of the plan that's handed to the drawing code, for every run that doesn't crash:
-- Every variety in the list appears exactly once in every requested block.
-- Each requested plot has its variety, or the request is passed on to be reported before the sheet is
-  drawn. One is left out only if there's no such plot, or another request has fixed that variety in
-  the same block. Matching the names, that the earlier request wins, and the lines on standard error
-  are only tested.
-- Fixing a plot changes no plot's place, number or block, and no variety in a block with none fixed.
-- All plots are the size that the trial asks for, and have the requested number of measured trees.
-- Each measured tree has exactly one tag. No tag is on a border tree, or in another plot.
-- No plot is higher than one in a later block, and no other grouping of the fitted plots has a
-  smaller sum of ranges of height. That goes by the estimated heights, which are only tested.
-- The test for obstacles never passes a plot that reaches into a shade tree's circle, that any part
-  of the fence enters, or that lies outside the field. Nor does it pass one that's nearer to a line
-  than half its width, that any side of an area enters, or that lies inside an area. That's on the
-  plan's centimeter grid. Every corner, shade tree and obstacle is on the grid, but turning and
-  rounding them onto it, which moves each by less than a centimeter, is only tested.
-- If a corner is found to be farther from the surveyed area than that is wide, there's no plan and no
-  offer of blocks, and the exit code is 2. Unless another mistake comes first, the refusal holds just
-  those corners, once each and in order. Finding the area and the two lengths from the trial's
-  positions is only tested, as is the wording.
-- A valid trial with no uncovered corner is refused just when the search fits too few plots in every
-  direction that it tries, and only then is the exit code 1. The blocks offered are the most that it
-  fits. Asking for that many isn't refused, and asking for more never gives a plan. How good the
-  search is, and the refusal's wording, are only tested.
-- The sheet is drawn from the plan that was made from the trial that was read, and nothing is saved
-  or printed without a whole plan, apart from help and messages. Once there's a plan, the exit code
-  is 0 just when writing the output succeeded. Nothing is saved until a check has found that `--out`
-  and the trial differ. That the check is given those two files is only tested.
+The proofs cover the plan, from the trial as it was read, in every run that doesn't crash. Reading
+the file, drawing the sheet and wording the messages are only tested, except that writing a length
+in meters is proved to lose no centimeter.
 
-Of the sheet itself, it's only proved that writing a length in meters loses no centimeter.
+**Proved:**
+- Every variety in the list appears exactly once in every block.
+- Each plot that you ask for has your variety, or the request is set aside to be reported before the
+  sheet is drawn. That happens only if there's no such plot, or another request has fixed that
+  variety in the same block. Matching the names, that the earlier request wins, and printing the
+  report are only tested.
+- The step that fixes plots changes no plot's place, number or block, and no variety in a block with
+  none fixed. That requests affect no other step, such as the shuffle, is only tested.
+- All plots have the size and the number of measured trees that you ask for.
+- Each measured tree has exactly one tag. No tag is on a border tree, or in another plot.
+- No plot is higher than one in a later block. No other grouping of the plots that were fitted is
+  more level, going by the sum of the blocks' ranges of height. The heights are estimates at the
+  plots' centers, and are only tested.
+- The test for obstacles passes a plot only if it's wholly inside the fence, and shares no ground
+  with any shade tree's circle, line or area. Positions are first turned to the rows' direction and
+  rounded, which moves each by less than a centimeter. That step is only tested.
+- If a corner is found to be [uncovered](#covering-the-field), there's no plan and no offer of
+  blocks, and the exit code is 2. Unless another mistake comes first, the refusal has just those
+  corners, once each and in order. Finding the surveyed area, its width and each corner's distance
+  from it is only tested.
+- A trial with no mistake or uncovered corner is refused just when the search fits too few plots in
+  every direction that it tries, and only then is the exit code 1. The blocks offered are the most
+  that it fits. Asking for that many isn't refused, and asking for more never gives a plan. How good
+  the search is, and which direction it prefers, are only tested.
+- Nothing is saved or printed without a whole plan, apart from help and messages. Once there's a
+  plan, the exit code is 0 just when writing succeeded. That what's written is the sheet, and that
+  it goes to `--out`, are only tested.
+- Nothing is saved until the check against overwriting the trial has passed. That it compares the
+  right two files is only tested.
 
 **Checked on every run,** before anything is drawn: each plot passes the test for obstacles, no two
 plots overlap, and no two strips are closer than the alley. The packing isn't proved, so a slip in
@@ -170,8 +173,10 @@ it would stop the program here.
   without obstacles and alleys, and fills a bare rectangle at any angle, given 5 cm to spare.
 - That obstacles are drawn where they are, that their names cover no tag, by an estimate of the
   letters' widths, and where the baseline crosses them.
-- That the rows follow an even slope's contour, even in a narrow field or past a step in the ground.
-  Also which pieces of the lines they're tried along.
+- That the rows follow an even slope's contour, even in a narrow field, and stay within 10° of it
+  past a 1 m step at one spot. A long bank or step can turn them far off the contour while the sheet
+  still says "along the contour" (see [REVIEWS.md](REVIEWS.md)), so check the contours on the map.
+- Which pieces of the obstacles' lines the rows are tried along.
 - That the fence, lines and areas rule out no good plot, and that a valid trial doesn't crash.
 - The estimated heights: they pass through the spots, keep an even slope even, and, within a grid of
   spots, show a step between two close ones at no more than twice its size.
