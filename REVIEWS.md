@@ -74,3 +74,74 @@ add 599 heights of 1750, every 0.2 m along the lower fence. It takes hundreds, s
 - **Will heights come from a drone?** On the example's hillside, a height every meter takes 2 s, every
   20 cm takes 44 s, and every 10 cm takes 3 minutes.
 - Already settled, and as README.md says: on a field 15 m by 1 km, a stake was 30 cm out.
+
+## 2027-01-08, a second review, of d0b30ed
+Two more bugs. The first gives a bad plan on a few terraced fields, and the second is small. The
+code hasn't changed since the review above, so its three still stand.
+
+### What I tried
+- 6,000 generated trials with awkward shapes: combs, 1 cm slits, edges that just touch, spacings down
+  to 0.1 m, spots listed twice, and extreme seeds. None crashed, every sheet was well-formed XML,
+  and all 1,591 offers of one block or more could be asked for.
+- 3,000 more against builds from before obstacles (65c8546) and before fixed plots (6026759). The
+  sheets, messages and exit codes were the same, byte for byte, as rules 11 and 13 ask.
+- Surveys of terraces, and of curved hills by grids, transects, the fence alone, close pairs and
+  clusters. Also noisy heights, heights in whole meters, and a distant spot.
+- The walk on 850 fields with a notch or an L shape. I looked at six sheets in Chromium, including
+  single-tree plots, a fence traced every meter, and markup and control characters in names.
+- Values at and past their limits, a byte order mark, CRLF, UTF-16, and odd ways to name the trial
+  as `--out`. The slowest run, a refusal on 100 ha with 3,000 rocks, took 29 s.
+
+### Bugs
+**1. On a terraced field of an unlucky length, the rows run down the hill, "along the contour".**
+The field is 60 m by 128 m, with a height every meter. Its terraces are 4 m wide, each is 1 m above
+the last, and they slope 2% along their length, to drain. This Python prints the trial:
+
+    import json
+    def at(*places): return [{"east": x, "north": y} for x, y in places]
+    length = 128
+    print(json.dumps({
+      "field": at((0, 0), (60, 0), (60, length), (0, length)),
+      "spot_heights": [{"east": x, "north": y + 0.5, "height": 1750 + y // 4 + x / 50}
+                       for x in range(61) for y in range(length)],
+      "spacing": {"in_row": 2, "between_rows": 2},
+      "varieties": ["A", "B", "C", "D"], "blocks": 3, "seed": 1}))
+
+- Right: rows along the terraces, on a bearing of 90° to 95°. The hill rises 25% to the north and 2%
+  to the east, and README.md has the rows "about as near to the contour as lets the blocks fit".
+  There's plenty of room, and with a `length` of 124 or 132, the program itself says 91.7°.
+- Got: exit code 0, and "Rows run on a bearing of 168.0°, along the contour." Each plot's rows go
+  down three or four terrace walls. With `"row_bearing": 90`, the sheet says "78° off the contour".
+- Lengths of 127 and 129 give 141.1°, and 64 gives 130.3°. The other multiples of 4 from 60 to 140
+  are right. With 5 m terraces and a height every half meter, 80 m gives 172.8° and 160 m 174.0°.
+- This looks like the first review's bug 1, but no bank slopes another way, so try both after a fix.
+  With heights at just the foot and top of each wall, all the terraced fields that I tried were right.
+
+**2. The dashed line leaves the field while the next row is in sight.** The field is (0, 0),
+(60, 0), (60, 10), (43, 10), (43, 20), (60, 20), (60, 60), (0, 60), with a height of
+1750 + north / 10 at each corner. It has 2 m spacing, `"plot": {"rows": 1}`, and 6 blocks of 4
+varieties.
+- Right: from tag 20, at (53, 3), the line stays inside the fence. The next row's west end, at
+  (3, 27), is in plain sight. README.md and the owner's ruling in NOTES.md let it cross a bay only
+  "when no row is in sight".
+- Got: it goes to tag 21 at (53, 27), over the fence twice and across the 10 m bay.
+- On 31 of the 850 fields, it crossed the fence with an untagged tree in sight. Every tree still has
+  its tag, and the worker can go around, so the owner may prefer to reword the rule.
+
+### For the owner to decide
+- **Should a distant spot height count for the field?** Take a field 84 m east by 80 m north, at
+  1750 + north / 5, with heights every 21 m east and 10 m north on its lower half. With 2 m spacing,
+  `"row_bearing": 90` and 10 blocks of 6, every block is level. Now add a benchmark of 1700 at
+  (500, 900). P60 goes from 1765.20 to 1756.96, and B3 holds plots that are 11.2 m apart in height,
+  which the sheet gives as 0.64 m. The same benchmark gets a plan for the first case in
+  examples.jsonl, a survey of one fence, which is otherwise refused. Both follow README.md's rules.
+- **Will heights come from a handheld GPS?** On an even 10% slope, 80 m square, I took a height every
+  meter along level lines 10 m apart. With random errors of about 0.3 m, the rows were right. With
+  about 1 m, they ran 86° off, "along the contour".
+- **Should a dense survey's spots all be drawn?** In bug 1's sheet, their marks and labels bury the
+  contours, which README.md tells the researcher to check. On a fence that's traced every meter,
+  the corners' numbers overprint each other too.
+- **Should small plots be kept together?** In examples/hillside.json, ask for 20 blocks of plots
+  with 1 row, 1 tree and no border. They're scattered over the field, and 31 of the 120 trees have
+  no neighbor within 3 m, while others stand in close rows. A block needn't be in one piece, but
+  here the trees also grow under different competition.
