@@ -241,3 +241,28 @@ test "just the 8 longest pieces are followed, and the earlier on a tie" {
   expect layout_of(Trial { ..request, obstacles }).plots.size == 4
   expect layout_of(Trial { ..request, obstacles: paths + request.obstacles }) fails TooSmall { .. }
 }
+
+// It rises 5% northward, and its last 10 m eastward drop 4 m.
+fn banked() -> Trial {
+  samples.surveyed_at(100, 60, samples.grid(11, 7, 10.0), (east, north) => {
+    north / 20.0 - if east == 100.0 { 4.0 } else { 0.0 }
+  })
+}
+
+test "a bank along the fence doesn't turn the rows, whether or not it's an obstacle" {
+  bank = samples.area("Bank", [(90.0, 0.0), (100.0, 0.0), (100.0, 60.0), (90.0, 60.0)])
+  made = layout_of(Trial { ..banked(), obstacles: List.filled(each(1, 0), bank) })
+  expect is_near(made.frame.bearing(), 90.0) and is_near(made.degrees_off_contour, 0.0)
+}
+
+test "rows that are dead level beside a bank aren't called off the contour" {
+  expect is_near(layout_of(Trial { ..banked(), row_bearing: 90.0 }).degrees_off_contour, 0.0)
+}
+
+test "rows follow terraces that are 4 m wide, and drain 2% along their length" {
+  (width, depth, blocks) = each((30, 64, 2), (60, 128, 3))
+  places = samples.grid(width + 1, depth, 1.0).map(((east, north)) => (east, north + 0.5))
+  request =
+    samples.surveyed_at(width, depth, places, (east, north) => (north / 4.0).floor() + east / 50.0)
+  expect 85.0 <= layout_of(Trial { ..request, blocks }).frame.bearing() <= 100.0
+}

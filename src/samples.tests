@@ -196,3 +196,27 @@ pub fn plan_what_fits(request: Trial) -> Plan? {
     plan.make(Trial { ..request, blocks: room.blocks })
   }
 }
+
+// Three blocks of four varieties on a rectangle, with a spot height at each of these places.
+pub fn surveyed_at(
+  width: Int,
+  depth: Int,
+  places: [(F64, F64)],
+  height: fn(F64, F64) -> F64,
+) -> Trial {
+  Trial {
+    ..rectangle(F64(width), F64(depth)),
+    spot_heights: places.map(((east, north)) => {
+      SpotHeight { east, north, height: 1750.0 + height(east, north) }
+    }),
+    row_bearing: none,
+    varieties: ["A", "B", "C", "D"],
+    blocks: 3,
+    seed: 1,
+  }
+}
+
+// From the origin, by columns.
+pub fn grid(columns: Int, rows: Int, step: F64) -> List<(F64, F64)> {
+  List.filled_by(columns * rows, i => (step * F64(i / rows), step * F64(i % rows)))
+}
