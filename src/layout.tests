@@ -266,3 +266,112 @@ test "rows follow terraces that are 4 m wide, and drain 2% along their length" {
     samples.surveyed_at(width, depth, places, (east, north) => (north / 4.0).floor() + east / 50.0)
   expect 85.0 <= layout_of(Trial { ..request, blocks }).frame.bearing() <= 100.0
 }
+
+fn degrees_from(request: Trial, uphill: Position) -> F64 {
+  across = layout_of(request).frame.across()
+  across.cross(uphill).abs().atan2(across.dot(uphill)).to_degrees()
+}
+
+// Three plots of one tree fit in any direction, so only the ground decides.
+fn with_small_plots(request: Trial) -> Trial {
+  Trial {
+    ..request,
+    plot: trial.PlotSize { rows: 1, trees_per_row: 1, border: 0 },
+    varieties: ["A"],
+  }
+}
+
+type Tens = Int where 3 <= it <= 12
+type Percent = Int where 1 <= it <= 60
+type Fence = north | east | south | west
+type Drop = Int where -800 <= it <= 800
+type Power = Int where -2 <= it <= 1
+
+test "a bank along any one fence, however high, leaves the rows on the slope's contour" (
+  size: (Tens, Tens),
+  uphill: Degrees,
+  rise: Percent,
+  fence: Fence,
+  drop: (Drop, Power),
+) {
+  (width, depth) = (10 * size.0, 10 * size.1)
+  up = frame.direction_of_bearing(F64(uphill))
+  places = samples.grid(size.0 + 1, size.1 + 1, 10.0)
+  request = samples.surveyed_at(width, depth, places, (east, north) => {
+    is_bank = match fence {
+      :north => north == F64(depth)
+      :east => east == F64(width)
+      :south => north == 0.0
+      :west => east == 0.0
+    }
+
+    slope = (up.x * east + up.y * north) * F64(rise) / 100.0
+    if is_bank { slope - F64(drop.0) * 10.0.powi(drop.1) } else { slope }
+  })
+
+  expect degrees_from(with_small_plots(request), up) < 1.0
+}
+
+type Wild = Int where -300 <= it <= 300
+
+test "the rows follow the contour of most of the field, whatever the rest is like" (
+  uphill: Degrees,
+  rise: Percent,
+  rest: [Wild; 28],
+) {
+  up = frame.direction_of_bearing(F64(uphill))
+  var request = samples.surveyed_at(100, 60, samples.grid(11, 7, 10.0), (east, north) => {
+    (up.x * east + up.y * north) * F64(rise) / 100.0
+  })
+
+  // These are the heights of the first 40 m eastward.
+  for at, height in rest { request.spot_heights[at].height = 1750.0 + F64(height) }
+  expect degrees_from(with_small_plots(request), up) < 1.0
+}
+
+type Side = Int where 12 <= it <= 40
+type Tread = Int where 2 <= it <= 6
+
+// Each terrace is 1 m above the last, and drains 2% to the right.
+fn terraced(up: Position, tread: Int, east: F64, north: F64) -> F64 {
+  ((up.x * east + up.y * north) / F64(tread)).floor() + (up.y * east - up.x * north) / 50.0
+}
+
+fn uphill_of_terraces(up: Position, tread: Int) -> Position {
+  up.scale(1.0 / F64(tread)) + Vec2 { x: up.y, y: -up.x }.scale(0.02)
+}
+
+test "rows follow terraces that face any way, with a height every meter" (
+  size: (Side, Side),
+  facing: Degrees,
+  tread: Tread,
+) {
+  up = frame.direction_of_bearing(F64(facing))
+  places = samples.grid(size.0, size.1, 1.0).map(((east, north)) => (east + 0.5, north + 0.5))
+  request =
+    samples.surveyed_at(size.0, size.1, places, (east, north) => terraced(up, tread, east, north))
+  expect degrees_from(with_small_plots(request), uphill_of_terraces(up, tread)) < 5.0
+}
+
+// Evenly spaced samples could all fall on the treads, at a length such as 16 or 32 terraces.
+test "rows follow terraces on a field of any length" {
+  (tread, count) = (each(4, 10), each(3, 8, 16, 31, 32, 33, 64))
+  up = frame.direction_of_bearing(0.0)
+  places = samples.grid(6, tread * count / 2, 2.0).map(((east, north)) => (east, north + 1.0))
+  request = samples.surveyed_at(
+    10,
+    tread * count,
+    places,
+    (east, north) => terraced(up, tread, east, north),
+  )
+  expect degrees_from(with_small_plots(request), uphill_of_terraces(up, tread)) < 7.0
+}
+
+// These bearings are from before the main contour was the one that most of the field shares. The
+// rows have to run down the slope, so either way is as good, but a trial may be planted already.
+test "an even slope keeps its bearing, even where the reverse would do as well" {
+  (rise, bearing) = each((0.05, 90.0), (0.1, 270.0), (0.25, 270.0), (-0.1, 270.0))
+  corners = [(0.0, 0.0), (42.0, 0.0), (42.0, 16.0), (0.0, 16.0)]
+  request = samples.surveyed_at(42, 16, corners, (east, _) => rise * east)
+  expect is_near(layout_of(Trial { ..request, varieties: ["A", "B"] }).frame.bearing(), bearing)
+}
