@@ -17,11 +17,13 @@ None.
    such corner, the check changes nothing in my answer.
 9. Once I add a height at each corner named, my survey isn't refused for this again.
 10. No two strips of plots are closer than my alley.
-11. A trial with no obstacles, alley or `fixed_plots` gets exactly the answer that it got before I
-    could enter them.
+11. A trial on an even slope, with no obstacles, alley or `fixed_plots`, gets exactly the plan or
+    offer that it got before I could enter them.
 12. Each plot that I ask for has my variety, or I'm told that it couldn't be done.
 13. A trial with no plot fixed gets exactly the sheet that it would without `fixed_plots`, even if
     that's because every request was left out.
+14. On a slope with a height every 10 m, a bank along any one fence, however high, turns my rows by
+    5° at most.
 
 ## Other rules that a user would notice
 - A plot's ground reaches half a spacing beyond its outer trees. It may touch the fence, a shade
@@ -36,8 +38,11 @@ None.
   corners. Those come before "could fit", with or without a `row_bearing`.
 - Rule 4 means the least sum of the blocks' ranges of height. Plots that suit no block stay empty.
 - Rows are straight. They're tried along the field's main contour, every 5° from it, and along and
-  square to the 8 longest sides. On flat ground, the longest side comes first. A small steep
-  patch, such as a boulder, has little say in the main contour. Ground under an obstacle has its say.
+  square to the 8 longest sides. On flat ground, the longest side comes first.
+- A slope is even if all its spot heights are within 1 cm of the plane that fits them best.
+- The main contour is the median of the contours over the field. Each is judged from the spots within
+  5 m, or from as many more of the nearest as it takes to spread about 10 m each way.
+- Flat ground suits any contour, so it has no say. The field is flat if its slopes average 0.1% or less.
 - Rows are also tried along the 8 longest pieces of the obstacles' lines, but not square to them. A
   piece runs from one position to the next, and counts in full even outside the field. On flat
   ground, the pieces come after the sides.

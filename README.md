@@ -67,7 +67,7 @@ the dashed line may cross one.
 The map draws and names the obstacles, as far as its edge. The baseline is steered away from areas,
 as from trunks, but not from lines. The staking steps say where it crosses either, measured from A:
 
-    The baseline crosses Drain from 43.50 m to 45.14 m.
+    The baseline crosses Drain from 43.49 m to 45.13 m.
 
 ## Choosing a plot's variety
 Draw the plan once to see the plots' numbers, and then list the ones that you want to choose.
@@ -113,6 +113,14 @@ C1 is the first corner in the file, as on the sheet. A height at each corner nam
 
 The rule has a limit. Heights between and beyond the spots are still estimates, and a hollow that
 nobody measured isn't seen.
+
+## The rows' direction
+The *main contour* is the one that most of the field shares, however steep the rest is. It's judged
+over about 10 m, and not step by step, so the rows follow terraces, and a bank doesn't turn them. The
+sheet says how far the rows are off the main contour.
+
+Where no contour is shared by most of the field, as on a spur, rows "along the contour" may still
+fall. Check the map, or set `row_bearing`.
 
 ## In the field
 All plots are staked from one baseline. On an ordinary field, the stakes should be within 5 cm of
@@ -174,8 +182,8 @@ it would stop the program here.
 - That obstacles are drawn where they are, that their names cover no tag, by an estimate of the
   letters' widths, and where the baseline crosses them.
 - That the rows follow an even slope's contour, even in a narrow field, and stay within 10° of it
-  past a 1 m step at one spot. A long bank or step can turn them far off the contour while the sheet
-  still says "along the contour" (see [REVIEWS.md](REVIEWS.md)), so check the contours on the map.
+  past a 1 m step at one spot. With a height every 10 m, they stay within 1° of it beside a bank of
+  any height along one fence, or if two fifths of the field is uneven. They follow terraces too.
 - Which pieces of the obstacles' lines the rows are tried along.
 - That the fence, lines and areas rule out no good plot, and that a valid trial doesn't crash.
 - The estimated heights: they pass through the spots, keep an even slope even, and, within a grid of

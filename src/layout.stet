@@ -35,12 +35,12 @@ pub fn TooSmall.message(self) -> Text {
 
 // The most plots that the search fits in any direction. Only claims use this.
 pub fn capacity(trial: Trial, terrain: Terrain) -> Int {
-  spec attempts = attempts_for(trial, terrain.uphill(places_in_field(trial)))
+  spec attempts = attempts_for(trial, uphill_in_field(trial, terrain))
   claim result >= 0 and every attempt in attempts { plots_in(trial, attempt) <= result }
   claim result == 0 or any attempt in attempts { plots_in(trial, attempt) == result }
 
   var most = 0
-  for attempt in attempts_for(trial, terrain.uphill(places_in_field(trial))) {
+  for attempt in attempts_for(trial, uphill_in_field(trial, terrain)) {
     most = max(most, plots_in(trial, attempt))
   }
 
@@ -89,7 +89,7 @@ pub fn fit(trial: Trial, terrain: Terrain) -> Layout {
   }
 
   footprint = Pattern.for_trial(trial).footprint()
-  uphill = terrain.uphill(places_in_field(trial))
+  uphill = uphill_in_field(trial, terrain)
   var most_plots = 0
   attempts = attempts_for(trial, uphill)
   for at, attempt in attempts {
@@ -123,23 +123,45 @@ fn degrees_between(a: Position, b: Position) -> F64 {
   a.cross(b).abs().atan2(a.dot(b)).to_degrees()
 }
 
-fn places_in_field(trial: Trial) -> List<Position> {
+fn uphill_in_field(trial: Trial, terrain: Terrain) -> Position? {
   north_up = Frame { origin: trial.field[0].position(), along: Vec2 { x: 1.0, y: 0.0 } }
   ground = north_up.ground(trial)
-  bounds = ground.bounds()
-  grid = List.filled_by(slope_samples * slope_samples, i => Point {
-    x: middle_of_part(bounds.left, bounds.right, i % slope_samples),
-    y: middle_of_part(bounds.bottom, bounds.top, i / slope_samples),
-  })
+
+  // Other points would round an even slope's bearing differently, and it has to stay as it was.
+  points = if terrain.is_even() {
+    square_grid(ground.bounds())
+  } else {
+    staggered_grid(ground.bounds())
+  }
 
   // A narrow field can slip between all the grid's points.
-  inside = grid.filter(point => ground.encloses(point))
-  if inside.is_empty() { return trial.field.map(corner => corner.position()) }
-  inside.map(point => north_up.to_survey(point))
+  inside = points.filter(point => ground.encloses(point))
+  if inside.is_empty() {
+    return terrain.uphill(trial.field.map(corner => corner.position()))
+  }
+
+  terrain.uphill(inside.map(point => north_up.to_survey(point)))
 }
 
-fn middle_of_part(low: Int, high: Int, index: Int) -> Int {
-  low + (high - low) * (2 * index + 1) / (2 * slope_samples)
+fn square_grid(bounds: Rect) -> List<Point> {
+  List.filled_by(slope_samples * slope_samples, i => Point {
+    x: middle_of_part(bounds.left, bounds.right, i % slope_samples, slope_samples),
+    y: middle_of_part(bounds.bottom, bounds.top, i / slope_samples, slope_samples),
+  })
+}
+
+// No two points are due east or north of each other, so they can't all fall in step with terraces.
+// Two Fibonacci numbers in a row spread them evenly.
+fn staggered_grid(bounds: Rect) -> List<Point> {
+  (stride, count) = (610, 987)
+  List.filled_by(count, i => Point {
+    x: middle_of_part(bounds.left, bounds.right, i, count),
+    y: middle_of_part(bounds.bottom, bounds.top, i * stride % count, count),
+  })
+}
+
+fn middle_of_part(low: Int, high: Int, index: Int, parts: Int) -> Int {
+  low + (high - low) * (2 * index + 1) / (2 * parts)
 }
 
 // Lists the best attempt first. A fit that takes a thorough search is a tight one, which leaves
