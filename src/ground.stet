@@ -231,6 +231,11 @@ pub fn takes_ground(shape: Shape, plot: Rect) -> Bool {
   }
 }
 
+pub fn Ground.has_obstacle_at(self, point: Point) -> Bool {
+  speck = Rect { left: point.x, bottom: point.y, right: point.x + 1, top: point.y + 1 }
+  @obstacles.any(obstacle => takes_ground(obstacle.shape, speck))
+}
+
 pub fn Ground.is_clear(self, plot: Rect) -> Bool {
   claim if result {
     every tree in @shade {

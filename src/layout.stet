@@ -131,7 +131,7 @@ fn uphill_in_field(trial: Trial, terrain: Terrain) -> Position? {
   points = if terrain.is_even() {
     square_grid(ground.bounds())
   } else {
-    staggered_grid(ground.bounds())
+    staggered_grid(ground.bounds()).filter(point => not ground.has_obstacle_at(point))
   }
 
   // A narrow field can slip between all the grid's points.

@@ -375,3 +375,16 @@ test "an even slope keeps its bearing, even where the reverse would do as well" 
   request = samples.surveyed_at(42, 16, corners, (east, _) => rise * east)
   expect is_near(layout_of(Trial { ..request, varieties: ["A", "B"] }).frame.bearing(), bearing)
 }
+
+test "ground under an obstacle has no say, even if it's most of the field" {
+  request = samples.surveyed_at(100, 60, samples.grid(11, 7, 10.0), (east, north) => {
+    north / 20.0 - 0.4 * max(east - 30.0, 0.0)
+  })
+
+  bank = samples.area("Bank", [(30.0, 0.0), (100.0, 0.0), (100.0, 60.0), (30.0, 60.0)])
+  made = layout_of(Trial { ..request, obstacles: [bank] })
+  expect is_near(made.frame.bearing(), 90.0) and is_near(made.degrees_off_contour, 0.0)
+
+  all = samples.area("Marsh", [(-9.0, -9.0), (109.0, -9.0), (109.0, 69.0), (-9.0, 69.0)])
+  expect layout_of(Trial { ..request, obstacles: [all] }) fails TooSmall { plots: 0, .. }
+}
