@@ -1,7 +1,13 @@
 # Notes
 
 ## Open questions about the spec
-None.
+- **Which yields, rule 11 or rule 14, when the blocks are a tight fit?** If they don't fit along the
+  contour, two directions can be equally far off it. On an even slope, the last digits of the
+  arithmetic choose between those, and rule 11 keeps that choice. With a bank added, the rows may take
+  the other one. A bank can also move an uneven slope's main contour by a degree or two, which can
+  change the direction in which a tight trial first fits. The sheet still says how far off it is.
+- **Does rule 14 cover a field that's half bank?** At 20 m across or less, no other contour has most
+  of the field. The bank may then turn the rows, unless it's entered as an obstacle.
 
 ## Rules that must always hold
 1. Every variety appears exactly once in every block.

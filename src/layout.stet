@@ -35,12 +35,12 @@ pub fn TooSmall.message(self) -> Text {
 
 // The most plots that the search fits in any direction. Only claims use this.
 pub fn capacity(trial: Trial, terrain: Terrain) -> Int {
-  spec attempts = attempts_for(trial, uphill_in_field(trial, terrain))
+  spec attempts = attempts_for(trial, uphill_in_field(trial, terrain), terrain.is_even())
   claim result >= 0 and every attempt in attempts { plots_in(trial, attempt) <= result }
   claim result == 0 or any attempt in attempts { plots_in(trial, attempt) == result }
 
   var most = 0
-  for attempt in attempts_for(trial, uphill_in_field(trial, terrain)) {
+  for attempt in attempts_for(trial, uphill_in_field(trial, terrain), terrain.is_even()) {
     most = max(most, plots_in(trial, attempt))
   }
 
@@ -91,7 +91,7 @@ pub fn fit(trial: Trial, terrain: Terrain) -> Layout {
   footprint = Pattern.for_trial(trial).footprint()
   uphill = uphill_in_field(trial, terrain)
   var most_plots = 0
-  attempts = attempts_for(trial, uphill)
+  attempts = attempts_for(trial, uphill, terrain.is_even())
   for at, attempt in attempts {
     invariant 0 <= most_plots < trial.blocks * trial.varieties.size or (at == 0 and most_plots == 0)
     invariant every tried in attempts[..at] { plots_in(trial, tried) <= most_plots }
@@ -167,13 +167,16 @@ fn middle_of_part(low: Int, high: Int, index: Int, parts: Int) -> Int {
 // Lists the best attempt first. A fit that takes a thorough search is a tight one, which leaves
 // little choice of level plots, so it yields to a quick fit that turns the rows one step more.
 // Dropping the quick search would also move the plots of trials that are already planted.
-fn attempts_for(trial: Trial, uphill: Position?) -> List<Attempt> {
+fn attempts_for(trial: Trial, uphill: Position?, is_even: Bool) -> List<Attempt> {
   frames = frames_to_try(trial, uphill)
   attempts = Search.all.flat_map(search => frames.map(frame => Attempt { frame, search }))
   up = uphill else return attempts
   attempts.sorted_by(attempt => {
     handicap = if attempt.search is :thorough { degrees_between_tries } else { 0 }
-    degrees_between(attempt.frame.across(), up) + F64(handicap)
+    degrees = degrees_between(attempt.frame.across(), up) + F64(handicap)
+
+    // A tie goes to the earlier, and not by the last digits, but an even slope stays as it was.
+    if is_even { degrees } else { (degrees * 1000.0).round() }
   })
 }
 

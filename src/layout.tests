@@ -388,3 +388,15 @@ test "ground under an obstacle has no say, even if it's most of the field" {
   all = samples.area("Marsh", [(-9.0, -9.0), (109.0, -9.0), (109.0, 69.0), (-9.0, 69.0)])
   expect layout_of(Trial { ..request, obstacles: [all] }) fails TooSmall { plots: 0, .. }
 }
+
+// The blocks fit only along a fence, and both fences are 45° off the contour.
+test "the height of a bank doesn't decide between rows that are equally far off the contour" (
+  drop: Drop,
+) {
+  if drop == 0 { return }
+  request = samples.surveyed_at(60, 60, samples.grid(7, 7, 10.0), (east, north) => {
+    (east + north) / 20.0 - if east == 60.0 { F64(drop) / 10.0 } else { 0.0 }
+  })
+
+  expect is_near(layout_of(Trial { ..request, blocks: 7 }).frame.bearing(), 90.0)
+}
