@@ -385,3 +385,44 @@ test "on the sheet, each request is met or reported, and the blocks stay whole" 
     }
   })
 }
+
+// The lower half of a field of 84 m by 80 m has 25 heights. These come after them.
+fn half_surveyed(more: [(F64, F64, F64)]) -> Trial {
+  places = samples.grid(5, 5, 1.0).map(((x, y)) => (21.0 * x, 10.0 * y))
+  base = samples.surveyed_at(84, 80, places, (_, north) => north / 5.0)
+  Trial {
+    ..base,
+    spot_heights: base.spot_heights
+      + more.map(((east, north, height)) => SpotHeight { east, north, height }),
+    varieties: ["A", "B", "C", "D", "E", "F"],
+    blocks: 10,
+    row_bearing: 90.0,
+  }
+}
+
+fn distant(item: Int) -> CommandResult {
+  refusal(2, "item {item} of spot_heights is more than 100 m outside the fence")
+}
+
+const benchmark = (500.0, 900.0, 1700.0)
+
+test "the first spot height that's over 100 m outside the fence is refused" with scenarios {
+  at_limit = (144.0, 160.0, 1782.0)
+  with_trial("", () => {
+    expect run_on(half_surveyed([benchmark])) == distant(26)
+    expect run_on(half_surveyed([at_limit, (42.0, 180.01, 1786.0), benchmark])) == distant(27)
+    expect run_on(half_surveyed([(42.0, 180.005, 1786.0)])) == distant(26)
+    expect read_file("plan.svg") is none
+    expect run_on(half_surveyed([at_limit, (42.0, 180.004, 1786.0)])) == CommandResult {}
+  })
+}
+
+test "a distant spot comes before an uncovered corner, and after the limit of 10 km"
+    with scenarios {
+  along_fence = surveyed(45.0, [(0.0, 0.0, 1750.0), (30.0, 0.7, 1752.0), (161.0, 0.0, 1750.0)])
+  with_trial("", () => {
+    expect run_on(along_fence) == distant(3)
+    expect run_on(half_surveyed([benchmark, (0.0, 10_001.0, 1700.0)]))
+      == refusal(2, "item 27 of spot_heights is over 10 km from the field's first corner")
+  })
+}
