@@ -86,3 +86,15 @@ pub fn Survey.uncovered(self) -> List<Int> {
       > nearest_centimeter(width_of(spots))
   })
 }
+
+// A place is in the field if the angles that the sides subtend add up to a full turn.
+pub fn distance_outside(corners: [Place], place: Place) -> F64 {
+  var turned = 0.0, nearest = F64.infinity()
+  for at, corner in corners {
+    next = corners[(at + 1) % corners.size]
+    turned += (corner - place).cross(next - place).atan2((corner - place).dot(next - place))
+    nearest = min(nearest, distance_from([corner, next], place))
+  }
+
+  if turned.abs() > 3.0 { 0.0 } else { nearest }
+}

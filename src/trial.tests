@@ -1,4 +1,5 @@
 import ./samples { terrace }
+import ./surveys { Survey }
 
 fn read_with(before: Str, after: Str) -> Trial {
   expect terrace.contains(before)
@@ -183,5 +184,34 @@ test "a request's plot is a whole number from 1 up" {
   expect read_with(`"seed"`, "\"fixed_plots\": [{request}], \"seed\"") fails json.Error {
     path: "fixed_plots[0].plot",
     ..,
+  }
+}
+
+type Zoom = Int where 1 <= it <= 20
+type Away = Int where -150_000 <= it <= 150_000  // millimeters
+
+// An enlarged field has spots that are far from the fence, but inside it, or in one of its bays.
+test "a trial is read just when no spot height is over 100 m outside the fence" (
+  survey: Survey,
+  zoom: Zoom,
+  shifts: [(Away, Away); 3],
+) {
+  corners = survey.corners().map(corner => corner.scale(F64(zoom)))
+  shifted = List.filled_by(3, i => corners[i] + Vec2 { x: F64(shifts[i].0), y: F64(shifts[i].1) })
+  spots = survey.spots() + shifted
+  source = json.encode(Trial {
+    ..survey.trial(),
+    field: corners.map(surveys.position_of).map(at => Corner { east: at.x, north: at.y }),
+    spot_heights: spots.map(surveys.spot_at),
+  })
+
+  first = spots.find_where(spot => {
+    surveys.nearest_centimeter(surveys.distance_outside(corners, spot)) > 10_000.0
+  })
+
+  match first {
+    none => expect read(source) succeeds
+    some(at) => expect read(source) fails Mistake(mistake)
+      and mistake.message() == "item {at + 1} of spot_heights is more than 100 m outside the fence"
   }
 }
