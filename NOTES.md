@@ -24,24 +24,27 @@
 9. Once I add a height at each corner named, my survey isn't refused for this again.
 10. No two strips of plots are closer than my alley.
 11. A trial on an even slope, with no obstacles, alley or `fixed_plots`, gets exactly the plan or
-    offer that it got before I could enter them.
+    offer that it got before I could enter them, unless it breaks rule 15.
 12. Each plot that I ask for has my variety, or I'm told that it couldn't be done.
 13. A trial with no plot fixed gets exactly the sheet that it would without `fixed_plots`, even if
     that's because every request was left out.
 14. On a slope with a height every 10 m, a bank along any one fence, however high, turns my rows by
     5° at most.
+15. No spot height that's over 100 m outside the fence ever shapes my plan.
 
 ## Other rules that a user would notice
 - A plot's ground reaches half a spacing beyond its outer trees. It may touch the fence, a shade
   tree's circle, an obstacle or the next plot in its strip. With no alley, strips may touch too.
 - Each plot has its own border trees, of its own variety.
 - Positions are rounded to the centimeter. In judging whether a corner is covered, they're kept to
-  0.01 mm, and it's the two lengths that are rounded, with half a centimeter going up.
+  0.01 mm, and it's the two lengths that are rounded, with half a centimeter going up. So it is with
+  a spot's distance outside the fence.
 - A plot's height is that of its center. A step between two close spot heights, as at a wall, isn't
   taken for the slope around them. Beyond the spots, the slope is taken to continue, and is judged
   from more of them the farther out it is.
 - Every other mistake in the trial, including spots in one line, is reported before uncovered
-  corners. Those come before "could fit", with or without a `row_bearing`.
+  corners. Those come before "could fit", with or without a `row_bearing`. A spot that's too far
+  outside the fence comes just before spots in one line, and after the other mistakes.
 - Rule 4 means the least sum of the blocks' ranges of height. Plots that suit no block stay empty.
 - Rows are straight. They're tried along the field's main contour, every 5° from it, and along and
   square to the 8 longest sides. On flat ground, the longest side comes first.

@@ -111,8 +111,15 @@ If any corner is uncovered, the program draws nothing, offers no blocks and exit
 
 C1 is the first corner in the file, as on the sheet. A height at each corner named covers the field.
 
-The rule has a limit. Heights between and beyond the spots are still estimates, and a hollow that
-nobody measured isn't seen.
+A spot height may be up to 100 m outside the fence, to the nearest centimeter. The first that's
+farther is refused in the same way, before any uncovered corner:
+
+    coffee-trial: item 26 of spot_heights is more than 100 m outside the fence
+
+These rules have limits. Heights between and beyond the spots are still estimates, and a hollow that
+nobody measured isn't seen. Heights are taken as typed. A mistyped or noisy one, or one on other
+ground within 100 m, can turn the rows and spoil the blocks. Very dense surveys are slow and crowd
+the map.
 
 ## The rows' direction
 The *main contour* is the one that most of the field shares, however steep the rest is. It's judged
@@ -177,6 +184,7 @@ it would stop the program here.
   has to be within 5 cm of where it's drawn. A long, narrow field is less exact (see above).
 - That the surveyed area's width, and each corner's distance from it, are a slow model's, and that a
   survey is accepted once it has a height at each corner named.
+- That a spot height is refused just when it's over 100 m outside the fence, by a slow model.
 - That the search finds as many plots as a slow one that tries strips at every centimeter, with or
   without obstacles and alleys, and fills a bare rectangle at any angle, given 5 cm to spare.
 - That obstacles are drawn where they are, that their names cover no tag, by an estimate of the

@@ -1,12 +1,14 @@
-// Which of the field's corners are too far from the spot heights.
+// Which of the field's corners are too far from the spot heights, and which spots from the field.
 //
 // The geometry is exact, so that rounding can't let one more spot uncover a corner. Its Points are
 // in hundredths of a millimeter, since it's the lengths that are to be rounded to the centimeter,
 // and not the positions. That's about as fine as keeps the square of 20 km inside an Int.
 import ./geometry { Point, Segment }
+import ./ground { Ground }
 import ./terrain { Position }
 
 const units_per_centimeter = 1000
+const max_outside_fence = 10_000  // centimeters
 
 // A corner is uncovered if it's farther from the surveyed area than that area is wide.
 // Returns the corners' numbers, from 1. The spots mustn't be in one line.
@@ -28,6 +30,19 @@ pub fn uncovered_corners(corners: [Position], spots: [Position]) -> List<Int> {
   }
 
   numbers
+}
+
+// Returns the number, from 1, of the first spot that's too far outside the fence to tell of the
+// field.
+pub fn first_distant_spot(corners: [Position], spots: [Position]) -> Int? {
+  field = Ground { fence: geometry.sides(corners.map(to_point)), shade: [] }
+  spots.find_where(spot => is_distant(field, to_point(spot))).map(at => at + 1)
+}
+
+fn is_distant(field: Ground, point: Point) -> Bool {
+  not field.encloses(point) and field.fence.all(side => {
+    root_in_centimeters(squared_distance_to_side(side, point)) > max_outside_fence
+  })
 }
 
 // The spots' convex hull. Its sides run counterclockwise, and no two are in line.

@@ -81,6 +81,7 @@ pub type Mistake =
   | sides_cross(Int, Int)
   | too_far(list: Text, item: Int)
   | bad_obstacle(item: Int, fault: Fault)
+  | distant_spot(item: Int)
   | spots_in_line
   | uncovered(List<Int>)
   | no_varieties
@@ -94,6 +95,7 @@ pub fn Mistake.message(self) -> Text {
     :sides_cross(first, second) => "the field's sides from corners {first} and {second} cross or touch; list each corner once, in order around the field"
     :too_far(list, item) => "item {item} of {list} is over 10 km from the field's first corner"
     :bad_obstacle(item, fault) => "item {item} of obstacles {fault.message()}"
+    :distant_spot(item) => "item {item} of spot_heights is more than 100 m outside the fence"
     :spots_in_line => "the slope needs at least 3 spot heights that aren't in one line"
     :uncovered(corners) => {
       names = corners.map(number => "C{number}").join(", ")
@@ -140,9 +142,11 @@ pub fn read(source: [u8]) -> Trial {
   }
 
   if trial.field.size < 3 { fail Mistake.too_few_corners }
-  origin = trial.field[0].position()
-  check_reach(origin, "field", trial.field.map(corner => corner.position()))
-  check_reach(origin, "spot_heights", trial.spot_heights.map(spot => spot.position()))
+  fence = trial.field.map(corner => corner.position())
+  spots = trial.spot_heights.map(spot => spot.position())
+  origin = fence[0]
+  check_reach(origin, "field", fence)
+  check_reach(origin, "spot_heights", spots)
   check_reach(origin, "shade_trees", trial.shade_trees.map(tree => tree.position()))
   if crossing_sides(trial.field) is some((first, second)) {
     fail Mistake.sides_cross(first, second)
@@ -151,6 +155,10 @@ pub fn read(source: [u8]) -> Trial {
   for at, obstacle in trial.obstacles { check_obstacle(origin, at + 1, obstacle) }
   check_varieties(trial.varieties)
   trial.fixed_plots = checked_requests(trial.fixed_plots, trial.varieties)
+  if coverage.first_distant_spot(fence, spots) is some(item) {
+    fail Mistake.distant_spot(item: item)
+  }
+
   trial
 }
 

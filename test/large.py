@@ -33,6 +33,16 @@ def rows_of(table):
     return [cells[at : at + 7] for at in range(0, len(cells), 7)]
 
 
+def distance_outside(spot):
+    """From the nearest side of the field, which is a regular polygon."""
+    half_side = math.tau / 400
+    turn = math.atan2(spot["north"], spot["east"]) % (2 * half_side) - half_side
+    radius = math.hypot(spot["east"], spot["north"])
+    beyond = radius * math.cos(turn) - 500 * math.cos(half_side)
+    aside = radius * abs(math.sin(turn)) - 500 * math.sin(half_side)
+    return math.hypot(max(0, beyond), max(0, aside))
+
+
 trial = {
     "title": "ጅማ <R&D>",
     "field": [
@@ -48,6 +58,13 @@ trial = {
     "varieties": [f"V{i}" for i in range(100)],
     "seed": 1,
 }
+
+# The spots are scattered over a square, whose corners are 207 m outside the round fence.
+is_near = [round(distance_outside(spot), 2) <= 100 for spot in trial["spot_heights"]]
+distant = run(1000)
+assert distant.returncode == 2 and distant.stdout == "", distant.stderr
+assert f"item {is_near.index(False) + 1} of spot_heights is more than 100 m outside" in distant.stderr, distant.stderr
+trial["spot_heights"] = [spot for spot, near in zip(trial["spot_heights"], is_near) if near]
 
 middle = [spot for spot in trial["spot_heights"] if math.hypot(spot["east"], spot["north"]) < 150]
 uncovered = run(1000, spot_heights=middle)
