@@ -426,3 +426,33 @@ test "a distant spot comes before an uncovered corner, and after the limit of 10
       == refusal(2, "item 27 of spot_heights is over 10 km from the field's first corner")
   })
 }
+
+test "more heights along one fence don't get a narrow terrace refused" with scenarios {
+  corners = [(0.0, 0.0), (0.0, 4.0), (120.0, 0.0), (120.0, 4.0)]
+  places = corners + List.filled_by(599, i => (F64(i + 1) / 5.0, 0.0))
+  request = Trial {
+    ..samples.surveyed_at(120, 4, places, (_, north) => north / 5.0),
+    plot: trial.PlotSize { border: 0 },
+    varieties: ["A", "B", "C"],
+    blocks: 2,
+  }
+
+  with_trial("", () => {
+    expect run_on(request) == CommandResult {}
+    expect printed.read(saved_plan()).rows.map(row => row.height) == List.filled(6, 1750.4)
+  })
+}
+
+test "spots are in one line if their width, to the nearest centimeter, is under 50 cm"
+    with scenarios {
+  with_trial("", () => {
+    for (width, answer) in [
+      (0.494, spots_in_line()),
+      (0.495, uncovered("C3, C4")),
+      (0.5, uncovered("C3, C4")),
+    ] {
+      spots = [(0.0, 0.0, 1750.0), (30.0, width, 1750.1), (60.0, 0.0, 1750.0)]
+      expect run_on(surveyed(45.0, spots)) == answer
+    }
+  })
+}
