@@ -215,3 +215,46 @@ test "a trial is read just when no spot height is over 100 m outside the fence" 
       and mistake.message() == "item {at + 1} of spot_heights is more than 100 m outside the fence"
   }
 }
+
+type Across = Int where -400 <= it <= 400  // millimeters
+type Along = Int where -9 <= it <= 9
+type Band = List<(Along, Across)> where it.size <= 8
+type Copies = Int where 0 <= it <= 700
+
+// The spots are near a line through the field, which runs askew.
+fn band_of(band: Band, skew: Along) -> List<surveys.Place> {
+  band.map(((along, across)) => Vec2 { x: F64(1000 * along), y: F64(100 * skew * along + across) })
+}
+
+fn is_refused_as_in_line(spots: [surveys.Place]) -> Bool {
+  _ = Trial { ..read(terrace), spot_heights: spots.map(surveys.spot_at) }.terrain() catch mistake {
+    return mistake is :spots_in_line
+  }
+
+  false
+}
+
+test "spots are in one line just when a strip under 50 cm wide holds them" (
+  band: Band,
+  skew: Along,
+) {
+  spots = band_of(band, skew)
+  expect is_refused_as_in_line(spots)
+    == (Set.of(band).size < 2 or surveys.nearest_centimeter(surveys.width_of(spots)) < 50.0)
+}
+
+test "adding spot heights never gets a survey refused as in one line" (
+  survey: Survey,
+  added: Band,
+  skew: Along,
+  copies: Copies,
+) {
+  var spots = List<surveys.Place>(), was_refused = true
+  for spot in survey.spots() + band_of(added, skew).flat_map(spot => List.filled(copies, spot)) {
+    spots.push(spot)
+    if spots.size > 30 and spots.size % 500 != 0 { continue }
+    is_refused = is_refused_as_in_line(spots)
+    expect was_refused or not is_refused
+    was_refused = is_refused
+  }
+}
