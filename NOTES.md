@@ -31,6 +31,7 @@
 14. On a slope with a height every 10 m, a bank along any one fence, however high, turns my rows by
     5° at most.
 15. No spot height that's over 100 m outside the fence ever shapes my plan.
+16. Adding a spot height never gets my survey refused as in one line.
 
 ## Other rules that a user would notice
 - A plot's ground reaches half a spacing beyond its outer trees. It may touch the fence, a shade

@@ -102,6 +102,7 @@ Blocks and rows go by the heights, so the spot heights have to come near enough 
 - The *surveyed area* is what a string pulled tight around all the spot heights encloses, including
   spots outside the field.
 - Its *width* is that of the narrowest straight strip, in any direction, that holds all the spots.
+  They're *in one line* only if that, to the nearest centimeter, is under 50 cm.
 - A corner is *uncovered* if it lies farther from the surveyed area than that area is wide. Both
   lengths are taken to the nearest centimeter, and a corner that's exactly that far is covered.
 
@@ -184,7 +185,8 @@ it would stop the program here.
   has to be within 5 cm of where it's drawn. A long, narrow field is less exact (see above).
 - That the surveyed area's width, and each corner's distance from it, are a slow model's, and that a
   survey is accepted once it has a height at each corner named.
-- That a spot height is refused just when it's over 100 m outside the fence, by a slow model.
+- That spots are refused just when one is over 100 m outside the fence, or they're in one line, by
+  slow models, and that adding spots never puts a survey in one line.
 - That the search finds as many plots as a slow one that tries strips at every centimeter, with or
   without obstacles and alleys, and fills a bare rectangle at any angle, given 5 cm to spare.
 - That obstacles are drawn where they are, that their names cover no tag, by an estimate of the

@@ -9,6 +9,13 @@ import ./terrain { Position }
 
 const units_per_centimeter = 1000
 const max_outside_fence = 10_000  // centimeters
+const min_width = 50              // centimeters
+
+// Such spots say nothing about the slope across them. One more spot can only widen their area.
+pub fn are_in_line(spots: [Position]) -> Bool {
+  sides = hull_of(spots)
+  sides.size < 3 or Area { sides }.width() < min_width
+}
 
 // A corner is uncovered if it's farther from the surveyed area than that area is wide.
 // Returns the corners' numbers, from 1. The spots mustn't be in one line.
@@ -48,9 +55,11 @@ fn is_distant(field: Ground, point: Point) -> Bool {
 // The spots' convex hull. Its sides run counterclockwise, and no two are in line.
 type Area { sides: List<Segment> } where sides.size >= 3
 
-fn Area.around(spots: [Position]) -> Area {
+fn Area.around(spots: [Position]) -> Area { Area { sides: hull_of(spots) } }
+
+fn hull_of(spots: [Position]) -> List<Segment> {
   points = spots.map(to_point).sorted_by(point => (point.x, point.y))
-  Area { sides: geometry.sides(half_hull(points) + half_hull(points.reversed())) }
+  geometry.sides(half_hull(points) + half_hull(points.reversed()))
 }
 
 // Pulls a string from the first of the sorted points to the last, with the others on its left.

@@ -1,8 +1,6 @@
 // The height of the ground between the spot heights. Lengths here are in meters.
 import vectors { Vec2 }
-
-// Spots this close to one straight line, on average, say nothing about the slope across it.
-const min_spread = 0.25
+import ./coverage
 
 // How many times over a bump or a slip in the spot heights may show in an estimate.
 const max_gain = 2.0
@@ -76,12 +74,7 @@ fn Plane.spread(self) -> F64 { (@scatter.least().abs() / @count).sqrt() }
 
 // Returns none unless the spots cover an area.
 pub fn Terrain.through(spots: [Spot]) -> Terrain? {
-  if spots.size < 3 { return none }
-  share = 1.0 / F64(spots.size)
-  var mean = Vec2.zero<F64>(), scatter = Scatter {}
-  for spot in spots { mean += spot.position.scale(share) }
-  for spot in spots { scatter.add(spot.position - mean, share) }
-  if scatter.least() < min_spread * min_spread { return none }
+  if coverage.are_in_line(spots.map(spot => spot.position)) { return none }
   Terrain { spots: copy spots }
 }
 
