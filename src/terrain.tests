@@ -77,3 +77,33 @@ test "however close the spots are, no estimate is over twice as far from an even
     }
   }
 }
+
+type Length = Int where 50 <= it <= 1000
+type Breadth = Int where 2 <= it <= 20
+type Degrees = Int where 0 <= it < 360
+
+// Returns how far off the height is in the middle of a terrace that rises 20% across. It has spots
+// at its corners, and every 20 cm along its lower fence.
+fn error_on_terrace(length: Int, breadth: Int, turn: Int) -> F64 {
+  along: Position = Vec2 { x: F64(turn).to_radians().cos(), y: F64(turn).to_radians().sin() }
+  across: Position = Vec2 { x: -along.y, y: along.x }
+  top = across.scale(F64(breadth))
+  lower = List.filled_by(5 * length + 1, i => along.scale(F64(i) / 5.0))
+  spots = (lower + [top, top + along.scale(F64(length))]).map(position => {
+    Spot { position, height: 1750.0 + position.dot(across) / 5.0 }
+  })
+
+  terrain = Terrain.through(spots) else panic("a terrace covers an area")
+  middle = (top + along.scale(F64(length))).scale(0.5)
+  (terrain.height_at(middle) - 1750.0 - F64(breadth) / 10.0).abs()
+}
+
+expect error_on_terrace(1000, 4, 0) < 0.005
+
+test "a long terrace stays even, with nearly all its spots along one fence" (
+  length: Length,
+  breadth: Breadth,
+  turn: Degrees,
+) {
+  expect error_on_terrace(length, breadth, turn) < 0.005
+}
