@@ -23,8 +23,8 @@
    such corner, the check changes nothing in my answer.
 9. Once I add a height at each corner named, my survey isn't refused for this again.
 10. No two strips of plots are closer than my alley.
-11. A trial on an even slope, with no obstacles, alley or `fixed_plots`, gets exactly the plan or
-    offer that it got before I could enter them, unless it breaks rule 15.
+11. A trial on an even slope, with no obstacles, alley or `fixed_plots`, keeps the bearing, the plots
+    and the offer that it got before I could enter them, unless it breaks rule 15.
 12. Each plot that I ask for has my variety, or I'm told that it couldn't be done.
 13. A trial with no plot fixed gets exactly the sheet that it would without `fixed_plots`, even if
     that's because every request was left out.

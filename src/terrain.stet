@@ -33,9 +33,9 @@ fn Scatter.add(edit self, v: Position, weight: F64) {
 fn Scatter.least(self) -> F64 { (@xx + @yy - (@xx - @yy).hypot(2.0 * @xy)) / 2.0 }
 
 // Divides v by the sums, as a matrix. A little damping keeps that sound where two spots outweigh
-// all the others.
+// all the others. There's less where it would swamp the slope across a long line of spots.
 fn Scatter.solve(self, v: Position) -> Position {
-  damping = (@xx + @yy) * 1e-9
+  damping = min((@xx + @yy) * 1e-9, max(@least() * 1e-3, (@xx + @yy) * 1e-14))
   (xx, yy) = (@xx + damping, @yy + damping)
   determinant = xx * yy - @xy * @xy
   Vec2 { x: (yy * v.x - @xy * v.y) / determinant, y: (xx * v.y - @xy * v.x) / determinant }
