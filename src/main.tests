@@ -456,3 +456,15 @@ test "spots are in one line if their width, to the nearest centimeter, is under 
     }
   })
 }
+
+test "an invisible character in a name doesn't mirror the list of fixed plots" with scenarios {
+  request = Trial {
+    ..field_day([(1, "Wush Wush"), (2, "74110")]),
+    varieties: ["74110", "Geisha", "Wush Wush\u{202e}"],
+  }
+
+  with_trial("", () => {
+    expect run_on(request) == CommandResult {}
+    expect saved_plan().contains(">Fixed by hand: Wush Wush in P1, 74110 in P2.<")
+  })
+}
