@@ -1,4 +1,5 @@
 // These tests run the real main on a simulated machine.
+import unicode
 import server/scenarios { CommandResult, read_file, run_command, write_file }
 import ./printed
 import ./samples { Hill, area, drained, field_day, line, rectangle, terrace }
@@ -466,5 +467,49 @@ test "an invisible character in a name doesn't mirror the list of fixed plots" w
   with_trial("", () => {
     expect run_on(request) == CommandResult {}
     expect saved_plan().contains(">Fixed by hand: Wush Wush in P1, 74110 in P2.<")
+  })
+}
+
+// Unicode's own list of the characters that steer the direction of text.
+fn direction_controls() -> List<Char> {
+  ranges = unicode.property_ranges("Bidi_Control") else panic("Unicode has this property")
+  var controls = List<Char>()
+  for range in ranges.chunks(2) {
+    for code in range[0]..=range[1] {
+      controls.push(Char.of(u32(code)) else panic("it's a character"))
+    }
+  }
+
+  controls
+}
+
+// The mark is in every name, at its start, in its middle and at its end.
+fn with_marked_names(mark: Str) -> Trial {
+  name = "{mark}Wush{mark} Wush{mark}"
+  Trial {
+    ..drained(15.0),
+    obstacles: [line("{mark}Dra{mark}in{mark}", [(15.0, -5.0), (15.0, 21.0)], 2)],
+    varieties: ["{mark}741{mark}10{mark}", "ጌሻ{mark}", name],
+    fixed_plots: samples.requests([(1, "Wush Wush"), (2, "74110{mark}"), (3, name), (7, "ጌሻ")]),
+  }
+}
+
+test "no direction control in a name gets onto the sheet, or into a message" with scenarios {
+  expect direction_controls().size == 12
+  mark = each(direction_controls())
+  marked = with_marked_names("{mark}")
+  with_trial("", () => {
+    plain = run_on(with_marked_names(""))
+    plain_sheet = saved_plan()
+    answer = run_on(marked)
+    expect saved_plan() == plain_sheet
+    expect answer == plain
+
+    twice = Trial { ..marked, varieties: marked.varieties + ["74110{mark}"] }
+    unknown = Trial { ..marked, fixed_plots: samples.requests([(1, "Dessu{mark}")]) }
+    for faulty in [twice, unknown] {
+      refused = run_on(faulty)
+      expect refused.exit_code == 2 and not refused.stderr.contains("{mark}")
+    }
   })
 }
