@@ -32,6 +32,8 @@
     5° at most.
 15. No spot height that's over 100 m outside the fence ever shapes my plan.
 16. Adding a spot height never gets my survey refused as in one line.
+17. No name, a variety's or an obstacle's, changes how the words and numbers around it read, on the
+    sheet or in a message.
 
 ## Other rules that a user would notice
 - A plot's ground reaches half a spacing beyond its outer trees. It may touch the fence, a shade
@@ -72,7 +74,7 @@
 - A variety's name that doesn't fit in its plot is left to the table. Ethiopic names need a viewer
   with a font for them.
 - Names that differ only in case, spacing or invisible characters count as one variety, listed
-  twice, and are refused.
+  twice, and are refused. A refusal quotes a name as it was typed, with direction controls escaped.
 - Also refused are unknown names in the file, a fence that crosses or touches itself, and any
   position over 10 km from the first corner. The first corner may be repeated at the end.
 - Two positions in a row of a line are the same if they round to the same centimeter.

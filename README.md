@@ -35,6 +35,9 @@ meters. Positions are `east` and `north` of any origin, so UTM will do, but degr
 | `row_bearing` | Optional. Fixes the rows' direction, in degrees clockwise from north. Otherwise they run about as near to the contour as lets the blocks fit. |
 | `title` | Optional. Heads the sheet. |
 
+Invisible characters that steer the direction of text, such as U+202E, are left out of the names of
+varieties and obstacles, so that no name changes how the words around it read.
+
 ## Obstacles and alleys
 [examples/obstacles.json](examples/obstacles.json) is the same hillside with four obstacles and an
 alley. They're written like this:
@@ -201,5 +204,7 @@ it would stop the program here.
 - The shuffle's fairness, with or without fixed plots, the walking order, and the checks on the trial
   file, such as that no two varieties have one name.
 - The heading's list of fixed plots, and that the sheet doesn't change if every request is left out.
+- That no character which steers the direction of text gets from a name onto the sheet, or into a
+  message.
 - That the same file gives the same plan. Two trials' tables are pinned against later changes, and
   so is the whole sheet of the example with no obstacles.

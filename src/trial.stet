@@ -154,6 +154,8 @@ pub fn read(source: [u8]) -> Trial {
 
   for at, obstacle in trial.obstacles { check_obstacle(origin, at + 1, obstacle) }
   check_varieties(trial.varieties)
+  for edit name in trial.varieties { name = without_direction_controls(name) }
+  for edit obstacle in trial.obstacles { obstacle.name = without_direction_controls(obstacle.name) }
   trial.fixed_plots = checked_requests(trial.fixed_plots, trial.varieties)
   if coverage.first_distant_spot(fence, spots) is some(item) {
     fail Mistake.distant_spot(item: item)
@@ -253,4 +255,17 @@ fn visible_part(name: Str) -> Text {
   }
 
   visible
+}
+
+// These invisible characters can mirror or reorder the words that follow a name.
+fn without_direction_controls(name: Name) -> Name {
+  var kept = ""
+  for c in name.chars {
+    is_control =
+      c is '\u{61c}' | '\u{200e}' | '\u{200f}' | '\u{202a}'..='\u{202e}' | '\u{2066}'..='\u{2069}'
+    if not is_control { kept.push_char(c) }
+  }
+
+  // allow(slow-guard): it's one more pass over each name, which loses nothing visible
+  kept
 }
