@@ -93,5 +93,5 @@ The owner has settled these:
 - A block needn't be in one piece.
 - "Could fit" is the most that the search finds in straight, parallel strips.
 - One baseline is enough, even on a long, narrow field. README.md says how close the stakes are.
-- The dashed line shows the order of the tags, and may cross a bay when no row is in sight.
+- The dashed line shows the order of the tags, and may cross a bay even with a row in sight.
 - Letters that look alike in two alphabets count as different.

@@ -140,8 +140,10 @@ where they're drawn. A short baseline magnifies the rounding of its pegs, so on 
 can put a plot's edge over the fence. On a long, narrow field, check the farthest plots against the
 fence.
 
-The dashed line shows the order of the tags. It may cross a bay in the fence when no row is in
+The dashed line shows the order of the tags. It may cross a bay in the fence, even with a row in
 sight, and the worker then has to find the way around.
+
+"Room for more plots" counts only the layout that's drawn.
 
 ## How far it's checked
 The proofs cover the plan, from the trial as it was read, in every run that doesn't crash. Reading
