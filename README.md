@@ -133,6 +133,9 @@ Ground under an obstacle doesn't count. The sheet says how far the rows are off 
 Where no contour is shared by most of the field, as on a spur, rows "along the contour" may still
 fall. Check the map, or set `row_bearing`.
 
+If the blocks don't fit along the main contour, the rows turn until they do. Even a small change in
+the heights can then turn them another way, so set `row_bearing` to hold a tight plan's direction.
+
 ## In the field
 All plots are staked from one baseline. On an ordinary field, the stakes should be within 5 cm of
 where they're drawn. A short baseline magnifies the rounding of its pegs, so on a field 20 m wide and
@@ -198,7 +201,8 @@ it would stop the program here.
   letters' widths, and where the baseline crosses them.
 - That the rows follow an even slope's contour, even in a narrow field, and stay within 10° of it
   past a 1 m step at one spot. With a height every 10 m, they stay within 1° of it beside a bank of
-  any height along one fence, or if two fifths of the field is uneven. They follow terraces too.
+  any height along one fence, or if two fifths of the field is uneven. They follow terraces too. The
+  blocks have room to spare in these tests.
 - Which pieces of the obstacles' lines the rows are tried along.
 - That the fence, lines and areas rule out no good plot, and that a valid trial doesn't crash.
 - The estimated heights: they pass through the spots, keep an even slope even, and, within a grid of
