@@ -51,7 +51,8 @@
 - Rule 4 means the least sum of the blocks' ranges of height. Plots that suit no block stay empty.
 - Rows are straight. They're tried along the field's main contour, every 5° from it, and along and
   square to the 8 longest sides. On flat ground, the longest side comes first.
-- A slope is even if all its spot heights are within 1 cm of the plane that fits them best.
+- A slope is even if all its spot heights are within 1 cm of the plane that fits them best, and
+  within what that plane rises in 60 cm.
 - The main contour is the median of the contours over the field. Each is judged from the spots within
   5 m, or from as many more of the nearest as it takes to spread about 10 m each way.
 - Flat ground suits any contour, so it has no say. The field is flat if its slopes average 0.1% or less.

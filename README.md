@@ -200,9 +200,9 @@ it would stop the program here.
 - That obstacles are drawn where they are, that their names cover no tag, by an estimate of the
   letters' widths, and where the baseline crosses them.
 - That the rows follow an even slope's contour, even in a narrow field, and stay within 10° of it
-  past a 1 m step at one spot. With a height every 10 m, they stay within 1° of it beside a bank of
-  any height along one fence, or if two fifths of the field is uneven. They follow terraces too. The
-  blocks have room to spare in these tests.
+  past a 1 m step at one spot. With a height every 10 m, they stay within 5° of it beside a bank of
+  any height along one fence, and within 1° if two fifths of the field is uneven. They follow terraces
+  too. The blocks have room to spare in these tests.
 - Which pieces of the obstacles' lines the rows are tried along.
 - That the fence, lines and areas rule out no good plot, and that a valid trial doesn't crash.
 - The estimated heights: they pass through the spots, keep an even slope even, and, within a grid of

@@ -295,6 +295,7 @@ test "a bank along any one fence, however high, leaves the rows on the slope's c
   drop: (Drop, Power),
 ) {
   (width, depth) = (10 * size.0, 10 * size.1)
+  height = F64(drop.0) * 10.0.powi(drop.1)
   up = frame.direction_of_bearing(F64(uphill))
   places = samples.grid(size.0 + 1, size.1 + 1, 10.0)
   request = samples.surveyed_at(width, depth, places, (east, north) => {
@@ -306,10 +307,12 @@ test "a bank along any one fence, however high, leaves the rows on the slope's c
     }
 
     slope = (up.x * east + up.y * north) * F64(rise) / 100.0
-    if is_bank { slope - F64(drop.0) * 10.0.powi(drop.1) } else { slope }
+    if is_bank { slope - height } else { slope }
   })
 
-  expect degrees_from(with_small_plots(request), up) < 1.0
+  // A bank of 1 or 2 cm can pass for the rounding of an even slope's heights.
+  limit = if 0.0 < height.abs() < 0.025 { 5.0 } else { 1.0 }
+  expect degrees_from(with_small_plots(request), up) < limit
 }
 
 type Wild = Int where -300 <= it <= 300
@@ -399,4 +402,13 @@ test "the height of a bank doesn't decide between rows that are equally far off 
   })
 
   expect is_near(layout_of(Trial { ..request, blocks: 7 }).frame.bearing(), 90.0)
+}
+
+test "a bank of a few centimeters isn't taken for part of a gentle, even slope" {
+  (rise, drop) = (each(0.002, 0.005, 0.01, 0.02), each(0.005, 0.01, 0.014, 0.02, 0.024, 0.03))
+  request = samples.surveyed_at(30, 30, samples.grid(4, 4, 10.0), (east, north) => {
+    rise * north - if east == 30.0 { drop } else { 0.0 }
+  })
+
+  expect degrees_from(with_small_plots(request), frame.direction_of_bearing(0.0)) < 5.0
 }

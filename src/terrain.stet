@@ -10,8 +10,10 @@ const blurs: List<F64> = List.filled_by(13, i => 0.01 * 4.0.powi(i))
 
 const flat_slope = 0.001
 
-// The spots of an even slope are all this close to one plane.
+// The spots of an even slope are all this close to one plane. On a gentle one, even that could turn
+// the rows, so they also have to be within what it rises over `even_run`.
 const even_within = 0.01
+const even_run = 0.6
 
 // The way uphill is judged over about twice this, and not step by step.
 const slope_radius = 5.0
@@ -157,8 +159,9 @@ fn Terrain.slope_at(self, position: Position) -> Position {
 pub fn Terrain.is_even(self) -> Bool {
   plane = Plane.through(@spots)
   slope = plane.slope()
+  limit = min(even_within, even_run * slope.length())
   @spots.all(spot => {
-    (spot.height - plane.mean_height - slope.dot(spot.position - plane.mean)).abs() <= even_within
+    (spot.height - plane.mean_height - slope.dot(spot.position - plane.mean)).abs() <= limit
   })
 }
 
