@@ -127,8 +127,12 @@ the map.
 
 ## The rows' direction
 The *main contour* is the one that most of the field shares, however steep the rest is. It's judged
-over about 10 m, and not step by step, so the rows follow terraces, and a bank doesn't turn them.
-Ground under an obstacle doesn't count. The sheet says how far the rows are off the main contour.
+over about 10 m, and not step by step, so the rows follow terraces. Ground under an obstacle doesn't
+count. The sheet says how far the rows are off the main contour.
+
+Where the blocks fit along the contour, and the field is at least 30 m across, with a height every
+10 m, a bank along one fence turns the rows by 5° at most. On a narrower field, enter a bank as an
+obstacle.
 
 Where no contour is shared by most of the field, as on a spur, rows "along the contour" may still
 fall. Check the map, or set `row_bearing`.
