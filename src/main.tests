@@ -27,8 +27,10 @@ test "a file that can't be used is named, and the trial is never overwritten" wi
   with_trial(terrace, () => {
     expect run_command("x") == refusal(2, `"x": no such file or folder`)
     expect run_command("trial.json -o x/plan.svg").exit_code == 3
-    expect run_command("trial.json -o ./trial.json")
-      == refusal(2, "--out would overwrite the trial")
+    for out in ["-o ./trial.json", "--out trial.json"] {
+      expect run_command("trial.json {out}") == refusal(2, "--out would overwrite the trial")
+    }
+
     expect read_file("trial.json") == terrace
   })
 }
@@ -511,5 +513,83 @@ test "no direction control in a name gets onto the sheet, or into a message" wit
       refused = run_on(faulty)
       expect refused.exit_code == 2 and not refused.stderr.contains("{mark}")
     }
+  })
+}
+
+test "an offer allows for a shade tree" with scenarios {
+  shaded = Trial {
+    ..field_day([]),
+    shade_trees: [trial.ShadeTree { east: 7.0, north: 4.0, radius: 1.0 }],
+  }
+
+  with_trial("", () => { expect run_on(shaded) == one_block_of_two(5) })
+}
+
+test "a second request for a variety in one block is reported, and the first is met"
+    with scenarios {
+  warning = "couldn't put Geisha in P3: it's already fixed in P2, which is in the same block"
+  with_trial("", () => {
+    expect run_on(field_day([(2, "Geisha"), (3, "geisha")]))
+      == CommandResult { stderr: "coffee-trial: {warning}\n" }
+    expect saved_plan().contains(">Fixed by hand: Geisha in P2.<")
+  })
+}
+
+test "a crossed fence comes before a faulty obstacle" with scenarios {
+  faulty = Trial {
+    ..field_day([]),
+    field: samples.corners_of([(0.0, 0.0), (42.0, 16.0), (42.0, 0.0), (0.0, 16.0)]),
+    obstacles: [trial.Obstacle { name: "Rock" }],
+  }
+
+  message = "the field's sides from corners 1 and 3 cross or touch; "
+    + "list each corner once, in order around the field"
+  with_trial("", () => { expect run_on(faulty) == refusal(2, message) })
+}
+
+test "too few corners come before a mistyped position, and that before a crossed fence"
+    with scenarios {
+  two = samples.corners_of([(0.0, 0.0), (42_000.0, 16.0)])
+  crossed = two + samples.corners_of([(42.0, 0.0), (0.0, 16.0)])
+  with_trial("", () => {
+    expect run_on(Trial { ..field_day([]), field: two })
+      == refusal(2, "the field needs at least 3 corners")
+    expect run_on(Trial { ..field_day([]), field: crossed })
+      == refusal(2, "item 2 of field is over 10 km from the field's first corner")
+  })
+}
+
+test "a faulty obstacle comes before a repeated variety" with scenarios {
+  faulty = Trial {
+    ..field_day([]),
+    varieties: ["Geisha", "Geisha"],
+    obstacles: [area("Rock", [(5.0, 5.0), (7.0, 5.0), (5.0, 5.0)])],
+  }
+
+  with_trial("", () => {
+    expect run_on(faulty) == refusal(2, "item 1 of obstacles needs at least 3 corners in its area")
+  })
+}
+
+test "a repeated variety comes before a faulty request" with scenarios {
+  faulty = Trial { ..field_day([(1, "Dessu")]), varieties: ["Wush Wush", "74110", "wushwush"] }
+  with_trial("", () => {
+    expect run_on(faulty) == refusal(2, "the variety wushwush is listed twice")
+  })
+}
+
+test "a faulty request comes before a distant spot" with scenarios {
+  var faulty = field_day([(1, "Dessu")])
+  faulty.spot_heights.push(SpotHeight { east: 21.0, north: 200.0, height: 1800.0 })
+  with_trial("", () => {
+    expect run_on(faulty)
+      == refusal(2, `item 1 of fixed_plots asks for "Dessu", which isn't in varieties`)
+  })
+}
+
+test "a distant spot comes before spots in one line" with scenarios {
+  spot_heights = [0.0, 42.0, 143.0].map(east => SpotHeight { east, north: 0.0, height: 1750.0 })
+  with_trial("", () => {
+    expect run_on(Trial { ..field_day([]), spot_heights }) == distant(3)
   })
 }
