@@ -1,17 +1,16 @@
 // Chooses the direction of the rows, and fits the plots.
 import vectors { Vec2 }
 import ./frame { Frame }
-import ./geometry { Point }
 import ./ground { Ground, Rect }
+import ./main_contour { MainContour }
 import ./packing { Search }
 import ./planting { Pattern }
 import ./terrain { Position, Terrain }
 import ./trial { BlockCount, Obstacle, Trial }
 
 const degrees_between_tries = 5
-const sides_tried = 8     // the longest ones
-const pieces_tried = 8    // the longest ones, of all the obstacles' lines
-const slope_samples = 32  // each way, across the field
+const sides_tried = 8   // the longest ones
+const pieces_tried = 8  // the longest ones, of all the obstacles' lines
 
 pub data Layout {
   frame: Frame,
@@ -35,12 +34,12 @@ pub fn TooSmall.message(self) -> Text {
 
 // The most plots that the search fits in any direction. Only claims use this.
 pub fn capacity(trial: Trial, terrain: Terrain) -> Int {
-  spec attempts = attempts_for(trial, uphill_in_field(trial, terrain), terrain.is_even())
+  spec attempts = attempts_for(trial, main_contour.find(trial, terrain))
   claim result >= 0 and every attempt in attempts { plots_in(trial, attempt) <= result }
   claim result == 0 or any attempt in attempts { plots_in(trial, attempt) == result }
 
   var most = 0
-  for attempt in attempts_for(trial, uphill_in_field(trial, terrain), terrain.is_even()) {
+  for attempt in attempts_for(trial, main_contour.find(trial, terrain)) {
     most = max(most, plots_in(trial, attempt))
   }
 
@@ -89,9 +88,9 @@ pub fn fit(trial: Trial, terrain: Terrain) -> Layout {
   }
 
   footprint = Pattern.for_trial(trial).footprint()
-  uphill = uphill_in_field(trial, terrain)
+  contour = main_contour.find(trial, terrain)
   var most_plots = 0
-  attempts = attempts_for(trial, uphill, terrain.is_even())
+  attempts = attempts_for(trial, contour)
   for at, attempt in attempts {
     invariant 0 <= most_plots < trial.blocks * trial.varieties.size or (at == 0 and most_plots == 0)
     invariant every tried in attempts[..at] { plots_in(trial, tried) <= most_plots }
@@ -103,7 +102,7 @@ pub fn fit(trial: Trial, terrain: Terrain) -> Layout {
     packed = packing.pack(ground, footprint, trial.alley.units, search)
     prove packed.plot_count() == plots_in(trial, attempt)
     if packed.plot_count() / trial.varieties.size >= trial.blocks {
-      degrees_off_contour = uphill.map(up => degrees_between(frame.across(), up))
+      degrees_off_contour = contour.map(found => found.degrees_off(frame))
       return Layout { frame, search, ground, plots: packed.plots(), degrees_off_contour }
     }
 
@@ -119,64 +118,16 @@ pub fn fit(trial: Trial, terrain: Terrain) -> Layout {
   }
 }
 
-fn degrees_between(a: Position, b: Position) -> F64 {
-  a.cross(b).abs().atan2(a.dot(b)).to_degrees()
-}
-
-fn uphill_in_field(trial: Trial, terrain: Terrain) -> Position? {
-  north_up = Frame { origin: trial.field[0].position(), along: Vec2 { x: 1.0, y: 0.0 } }
-  ground = north_up.ground(trial)
-
-  // Other points would round an even slope's bearing differently, and it has to stay as it was.
-  points = if terrain.is_even() {
-    square_grid(ground.bounds())
-  } else {
-    staggered_grid(ground.bounds()).filter(point => not ground.has_obstacle_at(point))
-  }
-
-  // A narrow field can slip between all the grid's points.
-  inside = points.filter(point => ground.encloses(point))
-  if inside.is_empty() {
-    return terrain.uphill(trial.field.map(corner => corner.position()))
-  }
-
-  terrain.uphill(inside.map(point => north_up.to_survey(point)))
-}
-
-fn square_grid(bounds: Rect) -> List<Point> {
-  List.filled_by(slope_samples * slope_samples, i => Point {
-    x: middle_of_part(bounds.left, bounds.right, i % slope_samples, slope_samples),
-    y: middle_of_part(bounds.bottom, bounds.top, i / slope_samples, slope_samples),
-  })
-}
-
-// No two points are due east or north of each other, so they can't all fall in step with terraces.
-// Two Fibonacci numbers in a row spread them evenly.
-fn staggered_grid(bounds: Rect) -> List<Point> {
-  (stride, count) = (610, 987)
-  List.filled_by(count, i => Point {
-    x: middle_of_part(bounds.left, bounds.right, i, count),
-    y: middle_of_part(bounds.bottom, bounds.top, i * stride % count, count),
-  })
-}
-
-fn middle_of_part(low: Int, high: Int, index: Int, parts: Int) -> Int {
-  low + (high - low) * (2 * index + 1) / (2 * parts)
-}
-
 // Lists the best attempt first. A fit that takes a thorough search is a tight one, which leaves
 // little choice of level plots, so it yields to a quick fit that turns the rows one step more.
 // Dropping the quick search would also move the plots of trials that are already planted.
-fn attempts_for(trial: Trial, uphill: Position?, is_even: Bool) -> List<Attempt> {
-  frames = frames_to_try(trial, uphill)
+fn attempts_for(trial: Trial, contour: MainContour?) -> List<Attempt> {
+  frames = frames_to_try(trial, contour?.uphill)
   attempts = Search.all.flat_map(search => frames.map(frame => Attempt { frame, search }))
-  up = uphill else return attempts
+  found = contour else return attempts
   attempts.sorted_by(attempt => {
     handicap = if attempt.search is :thorough { degrees_between_tries } else { 0 }
-    degrees = degrees_between(attempt.frame.across(), up) + F64(handicap)
-
-    // A tie goes to the earlier, and not by the last digits, but an even slope stays as it was.
-    if is_even { degrees } else { (degrees * 1000.0).round() }
+    found.rank(found.degrees_off(attempt.frame) + F64(handicap))
   })
 }
 

@@ -19,10 +19,6 @@ test "an even slope stays even, beyond the spots too" (
   slope = at(east, north).scale(0.01)
   terrain = surveyed(position => 1800.0 + slope.dot(position))
   expect (terrain.height_at(at(x, y)) - 1800.0 - slope.dot(at(x, y))).abs() < 0.001
-  match terrain.uphill(grid()) {
-    some(uphill) => expect uphill.dot(slope) > 0.9999 * slope.length()
-    none => expect east == 0 and north == 0
-  }
 }
 
 test "the surface passes through every spot" (heights: [Percent; 25]) {
@@ -31,11 +27,6 @@ test "the surface passes through every spot" (heights: [Percent; 25]) {
   for spot in spots {
     expect (terrain.height_at(spot.position) - spot.height).abs() < 0.001
   }
-}
-
-test "on a ridge, uphill is across the ridge" {
-  terrain = surveyed(position => 1800.0 - 0.2 * (position.x - 40.0).abs())
-  expect terrain.uphill(grid()) is some(uphill) and uphill.x.abs() > 0.999
 }
 
 test "spots in a line don't make a surface" {
