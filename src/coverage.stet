@@ -13,14 +13,14 @@ const min_width = 50              // centimeters
 
 // Such spots say nothing about the slope across them. One more spot can only widen their area.
 pub fn are_in_line(spots: [Position]) -> Bool {
-  sides = hull_of(spots)
-  sides.size < 3 or Area { sides }.width() < min_width
+  sides = hull_sides(spots)
+  sides.size < 3 or Hull { sides }.width() < min_width
 }
 
 // A corner is uncovered if it's farther from the surveyed area than that area is wide.
 // Returns the corners' numbers, from 1. The spots mustn't be in one line.
 pub fn uncovered_corners(corners: [Position], spots: [Position]) -> List<Int> {
-  spec surveyed = Area.around(spots)
+  spec surveyed = Hull.around(spots)
   claim every at, corner in corners {
     result.has(at + 1) == (surveyed.distance_to(corner) > surveyed.width())
   }
@@ -29,11 +29,11 @@ pub fn uncovered_corners(corners: [Position], spots: [Position]) -> List<Int> {
   claim every number in result { 1 <= number <= corners.size }
   claim every i in 1..result.size { result[i - 1] < result[i] }
 
-  area = Area.around(spots)
-  width = area.width()
+  hull = Hull.around(spots)
+  width = hull.width()
   var numbers = List<Int>()
   for at, corner in corners {
-    if area.distance_to(corner) > width { numbers.push(at + 1) }
+    if hull.distance_to(corner) > width { numbers.push(at + 1) }
   }
 
   numbers
@@ -52,12 +52,13 @@ fn is_distant(field: Ground, point: Point) -> Bool {
   })
 }
 
-// The spots' convex hull. Its sides run counterclockwise, and no two are in line.
-type Area { sides: List<Segment> } where sides.size >= 3
+// The surveyed area, which is the spots' convex hull. Its sides run counterclockwise, and no two
+// are in line.
+type Hull { sides: List<Segment> } where sides.size >= 3
 
-fn Area.around(spots: [Position]) -> Area { Area { sides: hull_of(spots) } }
+fn Hull.around(spots: [Position]) -> Hull { Hull { sides: hull_sides(spots) } }
 
-fn hull_of(spots: [Position]) -> List<Segment> {
+fn hull_sides(spots: [Position]) -> List<Segment> {
   points = spots.map(to_point).sorted_by(point => (point.x, point.y))
   geometry.sides(half_hull(points) + half_hull(points.reversed()))
 }
@@ -79,8 +80,8 @@ fn half_hull(points: [Point]) -> List<Point> {
 }
 
 // To the nearest centimeter. The narrowest strip lies along a side, and reaches to the point that's
-// farthest from it. That point moves on around the area as the side does.
-fn Area.width(self) -> Int {
+// farthest from it. That point moves on around the hull as the side does.
+fn Hull.width(self) -> Int {
   var narrowest = Int.max_value(), opposite = 1
   for side in @sides {
     while side.turn_to(@sides[opposite].to) > side.turn_to(@sides[opposite].from) {
@@ -93,8 +94,8 @@ fn Area.width(self) -> Int {
   root_in_centimeters(narrowest)
 }
 
-// To the nearest centimeter. No side faces a position that's in the area.
-fn Area.distance_to(self, position: Position) -> Int {
+// To the nearest centimeter. No side faces a position that's in the hull.
+fn Hull.distance_to(self, position: Position) -> Int {
   point = to_point(position)
   facing = @sides.filter(side => side.turn_to(point) < 0)
   nearest = facing.map(side => squared_distance_to_side(side, point)).min() else return 0

@@ -22,11 +22,11 @@ test "the two lengths are rounded to the centimeter, and not the positions" {
 }
 
 test "a strip may run in any direction, and a distance is to the nearest side or spot" {
-  area = Area.around(positions([(0.0, 0.0), (40.0, 0.0), (0.0, 30.0), (20.0, 15.0), (0.0, 0.0)]))
-  expect area.width() == 2400
+  hull = Hull.around(positions([(0.0, 0.0), (40.0, 0.0), (0.0, 30.0), (20.0, 15.0), (0.0, 0.0)]))
+  expect hull.width() == 2400
 
   places = positions([(5.0, 5.0), (20.0, 15.0), (40.0, 30.0), (-3.0, -4.0), (100.0, 0.0)])
-  expect places.map(place => area.distance_to(place)) == [0, 0, 2400, 500, 6000]
+  expect places.map(place => hull.distance_to(place)) == [0, 0, 2400, 500, 6000]
 }
 
 test "spots outside the field count" {
@@ -37,21 +37,21 @@ test "spots outside the field count" {
 test "lengths of up to 20 km are exact, at the largest coordinates" {
   origin: Position = Vec2 { x: 9_990_000.0, y: -9_990_000.0 }
   spots = positions([(-6000.0, -8000.0), (6000.0, 8000.0), (8000.0, -6000.0)])
-  area = Area.around(spots.map(spot => origin + spot))
-  expect area.width() == 1_000_000
-  expect area.distance_to(origin + Vec2 { x: -8000.0, y: 6000.0 }) == 1_000_000
+  hull = Hull.around(spots.map(spot => origin + spot))
+  expect hull.width() == 1_000_000
+  expect hull.distance_to(origin + Vec2 { x: -8000.0, y: 6000.0 }) == 1_000_000
 
-  small = Area.around(positions([(10_000.0, 0.0), (9999.0, 1.0), (9999.0, -1.0)]))
+  small = Hull.around(positions([(10_000.0, 0.0), (9999.0, 1.0), (9999.0, -1.0)]))
   expect small.distance_to(Vec2 { x: -10_000.0, y: 0.0 }) == 1_999_900
 }
 
 test "widths and distances are the slow model's" (survey: Survey) {
   spots = survey.spots()
   _ = survey.trial().terrain() catch _ { return }
-  area = Area.around(spots.map(surveys.position_of))
-  expect F64(area.width()) == surveys.nearest_centimeter(surveys.width_of(spots))
+  hull = Hull.around(spots.map(surveys.position_of))
+  expect F64(hull.width()) == surveys.nearest_centimeter(surveys.width_of(spots))
   for place in survey.corners() + spots {
-    expect F64(area.distance_to(surveys.position_of(place)))
+    expect F64(hull.distance_to(surveys.position_of(place)))
       == surveys.nearest_centimeter(surveys.distance_from(spots, place))
   }
 }

@@ -4,7 +4,7 @@ import ./printed { Place, Row, Sheet, numbers_in }
 import ./samples { Hill, RoughHill, plan_what_fits, terrace }
 import ./sheet
 import ./terrain { Position }
-import ./trial { Corner, Obstacle, SpotHeight, Trial }
+import ./trial { Corner, ObstacleEntry, SpotHeight, Trial }
 
 // In meters. The corners and the pegs' distances are each rounded to the centimeter.
 const tolerance = 0.05
@@ -247,12 +247,12 @@ test "on an even slope, the printed heights are the ground's, and rise from bloc
   }
 }
 
-fn positions_of(obstacle: Obstacle) -> List<Position> {
+fn positions_of(obstacle: ObstacleEntry) -> List<Position> {
   (obstacle.line else obstacle.area else []).map(corner => corner.position())
 }
 
 // How far a place is inside an obstacle, in meters. It's negative outside.
-fn depth_in(obstacle: Obstacle, place: Position) -> F64 {
+fn depth_in(obstacle: ObstacleEntry, place: Position) -> F64 {
   var path = positions_of(obstacle).map(position => position - place)
   if obstacle.area is not none { path.push(path[0]) }
   var nearest = F64.infinity(), turned = 0.0

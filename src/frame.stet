@@ -4,7 +4,7 @@ import ./geometry { Point }
 import ./ground { Circle, Ground }
 import ./obstacle { Obstacle, Shape }
 import ./terrain { Position }
-import ./trial { Corner, Trial }
+import ./trial { Corner, ObstacleEntry, Trial }
 
 pub data Frame {
   origin: Position,
@@ -51,7 +51,7 @@ pub fn Frame.ground(self, trial: Trial) -> Ground {
   }
 }
 
-fn Frame.shape_of(self, given: trial.Obstacle) -> Shape {
+fn Frame.shape_of(self, given: ObstacleEntry) -> Shape {
   claim result.is_closed()
   claim if given.line is some(positions) {
     result is :line(pieces, width)

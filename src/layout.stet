@@ -6,7 +6,7 @@ import ./main_contour { MainContour }
 import ./packing { Search }
 import ./planting { Pattern }
 import ./terrain { Position, Terrain }
-import ./trial { BlockCount, Obstacle, Trial }
+import ./trial { BlockCount, ObstacleEntry, Trial }
 
 const degrees_between_tries = 5
 const sides_tried = 8   // the longest ones
@@ -171,7 +171,7 @@ fn row_directions(trial: Trial, uphill: Position?) -> List<Position> {
 
 // A tie goes to the earlier piece. Lengths are compared to the micrometer, so that the noise in
 // subtracting two UTM positions doesn't break one.
-fn longest_pieces(obstacles: [Obstacle]) -> List<Position> {
+fn longest_pieces(obstacles: [ObstacleEntry]) -> List<Position> {
   var pieces = List<Position>()
   for obstacle in obstacles {
     line = obstacle.line else continue

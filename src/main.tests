@@ -222,7 +222,7 @@ test "plots may touch a drain, but not take a centimeter of it" with scenarios {
 }
 
 test "no plot is put inside wet ground, or around a rock" with scenarios {
-  obstacles: List<trial.Obstacle> = [
+  obstacles: List<trial.ObstacleEntry> = [
     area("Wet ground", [(-5.0, -5.0), (14.0, -5.0), (14.0, 21.0), (-5.0, 21.0), (-5.0, -5.0)]),
     area("Rock", [(20.0, 3.0), (20.0, 4.0), (21.0, 4.0), (21.0, 3.0)]),
   ]
@@ -539,7 +539,7 @@ test "a crossed fence comes before a faulty obstacle" with scenarios {
   faulty = Trial {
     ..field_day([]),
     field: samples.corners_of([(0.0, 0.0), (42.0, 16.0), (42.0, 0.0), (0.0, 16.0)]),
-    obstacles: [trial.Obstacle { name: "Rock" }],
+    obstacles: [trial.ObstacleEntry { name: "Rock" }],
   }
 
   message = "the field's sides from corners 1 and 3 cross or touch; "

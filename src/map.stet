@@ -1,7 +1,7 @@
 // Draws the field and every tree in it, with the rows level and uphill at the top.
 import ./blocks { Plot }
 import ./geometry { Point }
-import ./naming
+import ./obstacle_labels
 import ./obstacle { Shape }
 import ./plan { Plan }
 import ./relief
@@ -18,8 +18,8 @@ pub fn draw(plan: Plan, view: View) -> Panel {
   corners = plan.ground.fence.map(side => view.at(side.from))
   canvas.polygon("field", corners)
   for obstacle in plan.ground.obstacles { draw_obstacle(edit canvas, view, obstacle.shape) }
-  names = naming.place_names(plan, view)
-  relief.draw(edit canvas, plan, view, names.map(name => name.area))
+  names = obstacle_labels.arrange(plan, view)
+  relief.draw(edit canvas, plan, view, names.map(name => name.rect))
   for tree in plan.ground.shade {
     draw_shade_tree(edit canvas, view.at(tree.center), view.length(tree.radius))
   }

@@ -1,6 +1,6 @@
 // Draws the contours and spot heights, so that a reader can see why the blocks lie as they do.
 import ./contours { Contour }
-import ./labels { Area }
+import ./labels { PaperRect }
 import ./plan { Plan }
 import ./staking { meters }
 import ./svg { Canvas, Place, place }
@@ -11,7 +11,7 @@ const label_size = 2.4
 
 // A label is left out where it would cover a plot, a trunk, a corner, a peg, an obstacle's name or
 // another label.
-pub fn draw(edit canvas: Canvas, plan: Plan, view: View, names: [Area]) {
+pub fn draw(edit canvas: Canvas, plan: Plan, view: View, names: [PaperRect]) {
   var taken = labels.plots(plan, view) + labels.landmarks(plan, view) + names
   for spot in plan.terrain.spots {
     at = view.at(plan.frame.to_plan(spot.position))
@@ -28,7 +28,7 @@ pub fn draw_spot(edit canvas: Canvas, at: Place) {
   for arm in [place(0.8, 0.8), place(0.8, -0.8)] { canvas.line("spot", at - arm, at + arm) }
 }
 
-fn draw_contour(edit canvas: Canvas, edit taken: List<Area>, view: View, contour: Contour) {
+fn draw_contour(edit canvas: Canvas, edit taken: List<PaperRect>, view: View, contour: Contour) {
   pieces = contour.pieces.map(piece => (view.at(piece.from), view.at(piece.to)))
   canvas.lines("contour", pieces)
 
@@ -46,14 +46,14 @@ fn draw_contour(edit canvas: Canvas, edit taken: List<Area>, view: View, contour
 }
 
 // Returns false if there's no room.
-fn draw_label(edit canvas: Canvas, edit taken: List<Area>, at: Place, text: Str) -> Bool {
-  area = Area {
+fn draw_label(edit canvas: Canvas, edit taken: List<PaperRect>, at: Place, text: Str) -> Bool {
+  rect = PaperRect {
     corner: at - place(2.5, label_size / 2.0),
     size: place(2.5 + svg.text_width(text, label_size), label_size),
   }
 
-  if not area.is_clear_of(taken) { return false }
-  taken.push(area)
+  if not rect.is_clear_of(taken) { return false }
+  taken.push(rect)
   canvas.text("height", at, label_size, text)
   true
 }

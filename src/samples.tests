@@ -45,12 +45,12 @@ pub fn corners_of(positions: [(F64, F64)]) -> List<Corner> {
   positions.map(((east, north)) => Corner { east, north })
 }
 
-pub fn line(name: Str, positions: [(F64, F64)], width: trial.Width) -> trial.Obstacle {
-  trial.Obstacle { name, line: corners_of(positions), width }
+pub fn line(name: Str, positions: [(F64, F64)], width: trial.Width) -> trial.ObstacleEntry {
+  trial.ObstacleEntry { name, line: corners_of(positions), width }
 }
 
-pub fn area(name: Str, corners: [(F64, F64)]) -> trial.Obstacle {
-  trial.Obstacle { name, area: corners_of(corners) }
+pub fn area(name: Str, corners: [(F64, F64)]) -> trial.ObstacleEntry {
+  trial.ObstacleEntry { name, area: corners_of(corners) }
 }
 
 // Two strips of three plots fit only if the drain is 15 m from the left, or from the right.

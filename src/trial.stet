@@ -29,8 +29,9 @@ pub data SpotHeight { east: Coordinate, north: Coordinate, height: Height }
 pub data ShadeTree { east: Coordinate, north: Coordinate, radius: Radius }
 pub data Spacing { in_row: Gap, between_rows: Gap }
 
-// `read` checks that it has a line and a width, or else just an area.
-pub data Obstacle {
+// An obstacle as the file gives it. `read` checks that it has a line and a width, or else just an
+// area.
+pub data ObstacleEntry {
   name: Name,
   line: List<Corner>? = none,
   width: Width? = none,
@@ -48,7 +49,7 @@ pub data Trial {
   field: List<Corner>,
   spot_heights: List<SpotHeight>,
   shade_trees: List<ShadeTree> = [],
-  obstacles: List<Obstacle> = [],
+  obstacles: List<ObstacleEntry> = [],
   spacing: Spacing,
   alley: Alley = 0,
   row_bearing: Bearing? = none,
@@ -188,7 +189,7 @@ fn crossing_sides(outline: [Corner]) -> (Int, Int)? {
 }
 
 // The reach comes first, since the exact test of an outline relies on it.
-fn check_obstacle(origin: Position, item: Int, obstacle: Obstacle) {
+fn check_obstacle(origin: Position, item: Int, obstacle: ObstacleEntry) {
   positions = (obstacle.line else []) + (obstacle.area else [])
   if positions.any(corner => is_too_far(origin, corner.position())) {
     fail Mistake.too_far(list: "obstacles", item: item)
@@ -197,7 +198,7 @@ fn check_obstacle(origin: Position, item: Int, obstacle: Obstacle) {
   if obstacle.fault() is some(fault) { fail Mistake.bad_obstacle(item: item, fault: fault) }
 }
 
-fn Obstacle.fault(self) -> Fault? {
+fn ObstacleEntry.fault(self) -> Fault? {
   match (@line, @width, @area) {
     (some(positions), some(_), none) => line_fault(positions)
     (none, none, some(corners)) => area_fault(corners)

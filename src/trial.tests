@@ -94,7 +94,7 @@ const bend: List<(F64, F64)> = [(0.0, 0.0), (5.0, 0.0), (5.0, 5.0)]
 const width = `, "width": 2`
 
 // Reads a trial whose second obstacle has these fields after its name.
-fn read_obstacle(fields: Str, name: Str = "Drain") -> Obstacle {
+fn read_obstacle(fields: Str, name: Str = "Drain") -> ObstacleEntry {
   first = `{"name": "Drain"` + line(bend) + width + "}"
   read_with(
     `"seed"`,

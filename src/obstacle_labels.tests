@@ -1,7 +1,7 @@
 import ./printed { Sheet }
 import ./samples { RoughHill, area, drained, line, plan_what_fits, rectangle }
 import ./sheet
-import ./trial { Obstacle, PlotSize, Trial }
+import ./trial { ObstacleEntry, PlotSize, Trial }
 
 fn sheet_of(request: Trial) -> Sheet? { printed.read(sheet.draw(try plan_what_fits(request))) }
 
@@ -37,7 +37,7 @@ test "a name is written on its obstacle, if there's room" {
 }
 
 test "where a path crosses a drain, each name is on its own obstacle alone" {
-  obstacles: List<Obstacle> = [
+  obstacles: List<ObstacleEntry> = [
     line("Path", [(-5.0, 9.0), (35.0, 9.0)], 2),
     line("Drain", [(15.0, -5.0), (15.0, 23.0)], 2),
   ]
@@ -48,7 +48,7 @@ test "where a path crosses a drain, each name is on its own obstacle alone" {
   expect path.y < 4.0 < path.x and drain.x < 4.0 < drain.y
 }
 
-fn stone(name: Str, east: F64, north: F64) -> Obstacle {
+fn stone(name: Str, east: F64, north: F64) -> ObstacleEntry {
   area(name, [(east, north), (east + 0.1, north), (east, north + 0.1)])
 }
 
@@ -67,7 +67,7 @@ test "a crowd of obstacles among plots with no border are all named, however lon
 }
 
 test "an obstacle is named if any of it is on the map, and never enlarges it" {
-  obstacles: List<Obstacle> = [
+  obstacles: List<ObstacleEntry> = [
     line("Long path", [(-9000.0, -2.5), (9000.0, -1.5)], 0.1),
     line("River", [(-53.9, -900.0), (-53.9, 900.0)], 100),
     line("Far river", [(-54.0, -900.0), (-54.0, 900.0)], 100),
