@@ -9,7 +9,7 @@ import ./trial { Corner, ObstacleEntry, SpotHeight, Trial }
 // In meters. The corners and the pegs' distances are each rounded to the centimeter.
 const tolerance = 0.05
 
-fn sheet_for(request: Trial) -> Sheet? { printed.read(sheet.draw(try plan_what_fits(request))) }
+fn sheet_for(trial: Trial) -> Sheet? { printed.read(sheet.draw(try plan_what_fits(trial))) }
 
 fn is_near(a: Position, b: Position) -> Bool { (a - b).length() < tolerance }
 
@@ -22,11 +22,11 @@ data MapReader { paper_origin: Place, origin: Position, meters_per_mm: F64, righ
 
 // The printed bearing is too coarse to measure by, so the map is turned until its farthest corner
 // fits.
-fn MapReader.new(page: Sheet, request: Trial) -> MapReader {
+fn MapReader.new(page: Sheet, trial: Trial) -> MapReader {
   corners = page.circles("corner").map(corner => corner.at)
   far = corners.find_max_by(corner => (corner - corners[0]).length()) else panic("no corners")
-  origin = request.field[0].position()
-  (drawn, real) = (unit(corners[far] - corners[0]), unit(request.field[far].position() - origin))
+  origin = trial.field[0].position()
+  (drawn, real) = (unit(corners[far] - corners[0]), unit(trial.field[far].position() - origin))
   MapReader {
     paper_origin: corners[0],
     origin,
@@ -43,21 +43,21 @@ fn MapReader.position(self, place: Place) -> Position {
   @origin + @direction(place - @paper_origin).scale(@meters_per_mm)
 }
 
-fn peg(page: Sheet, request: Trial, name: Str) -> Position {
+fn peg(page: Sheet, trial: Trial, name: Str) -> Position {
   [distance, from, to] = numbers_in(
     page.notes,
     "Put peg {name} on the fence, # m from corner C# toward C#.",
   ) else panic("a peg has three numbers")
-  start = request.field[from.to_int_clamped(0, 99) - 1].position()
-  start + unit(request.field[to.to_int_clamped(0, 99) - 1].position() - start).scale(distance)
+  start = trial.field[from.to_int_clamped(0, 99) - 1].position()
+  start + unit(trial.field[to.to_int_clamped(0, 99) - 1].position() - start).scale(distance)
 }
 
 // A plot as it's staked. `ahead` is a unit vector, and `size` is how far it runs ahead and left.
 data Staked { stake: Position, ahead: Position, size: Vec2<F64> }
 
-fn Staked.new(page: Sheet, request: Trial, row: Row) -> Staked {
-  start = peg(page, request, "A")
-  ahead = unit(peg(page, request, "Z") - start)
+fn Staked.new(page: Sheet, trial: Trial, row: Row) -> Staked {
+  start = peg(page, trial, "A")
+  ahead = unit(peg(page, trial, "Z") - start)
   size = numbers_in(page.notes, "a plot runs # m ahead and # m to the left.")
   Staked {
     stake: start + ahead.scale(row.along) + left_of(ahead).scale(row.offset),
@@ -90,19 +90,19 @@ fn steps(first: F64, gap: F64, end: F64) -> List<F64> {
 }
 
 test "the map is true to the survey, at its printed scale and bearing" (hill: Hill) {
-  request = hill.trial()
-  page = sheet_for(request) else return
-  map = MapReader.new(page, request)
+  trial = hill.trial()
+  page = sheet_for(trial) else return
+  map = MapReader.new(page, trial)
   corners = page.circles("corner")
-  expect corners.size == request.field.size
+  expect corners.size == trial.field.size
   for at, corner in corners {
-    expect is_near(map.position(corner.at), request.field[at].position())
+    expect is_near(map.position(corner.at), trial.field[at].position())
     expect (page.label("C{at + 1}").at - corner.at).length() < 6.0
   }
 
   shade = page.circles("shade")
-  expect shade.size == request.shade_trees.size
-  for at, tree in request.shade_trees {
+  expect shade.size == trial.shade_trees.size
+  for at, tree in trial.shade_trees {
     expect is_near(map.position(shade[at].at), tree.position())
     expect (shade[at].radius * map.meters_per_mm - tree.radius).abs() < 0.01
   }
@@ -112,28 +112,28 @@ test "the map is true to the survey, at its printed scale and bearing" (hill: Hi
 }
 
 test "the pegs and stakes are marked on the map where the tape puts them" (hill: Hill) {
-  request = hill.trial()
-  page = sheet_for(request) else return
-  map = MapReader.new(page, request)
+  trial = hill.trial()
+  page = sheet_for(trial) else return
+  map = MapReader.new(page, trial)
   for name in ["A", "Z"] {
     label = page.label(name).at
     dots = page.circles("survey").filter(dot => dot.radius < 2.0)
     dot = dots.min_by(dot => (dot.at - label).length()) else panic("there are no pegs")
-    expect is_near(map.position(dot.at), peg(page, request, name))
+    expect is_near(map.position(dot.at), peg(page, trial, name))
   }
 
   marks = page.map.filter(shape => shape.kind == "rect" and shape.class == "survey")
   expect marks.size == page.rows.size
   for row in page.rows {
-    stake = Staked.new(page, request, row).stake
+    stake = Staked.new(page, trial, row).stake
     expect marks.any(mark => is_near(map.position(mark.at + mark.size.scale(0.5)), stake))
   }
 }
 
 test "the scale bar, the north arrow and the sample plot agree with the map" (hill: Hill) {
-  request = hill.trial()
-  page = sheet_for(request) else return
-  map = MapReader.new(page, request)
+  trial = hill.trial()
+  page = sheet_for(trial) else return
+  map = MapReader.new(page, trial)
   ticks = page.heading.filter(shape => shape.class == "middle")
   expect ticks.size == 5
   for tick in ticks {
@@ -153,16 +153,16 @@ test "the scale bar, the north arrow and the sample plot agree with the map" (hi
 }
 
 test "planted from the printed distances, the trees stand where they're drawn" (hill: Hill) {
-  request = hill.trial()
-  page = sheet_for(request) else return
-  map = MapReader.new(page, request)
+  trial = hill.trial()
+  page = sheet_for(trial) else return
+  map = MapReader.new(page, trial)
   (rows, columns, border) = hill.plot
-  baseline = peg(page, request, "Z") - peg(page, request, "A")
+  baseline = peg(page, trial, "Z") - peg(page, trial, "A")
   expect (baseline.length() - numbers_in(page.notes, "pegs should be # m apart")[0]).abs()
     < tolerance
 
   for row in page.rows {
-    (staked, box) = (Staked.new(page, request, row), page.box(row.plot))
+    (staked, box) = (Staked.new(page, trial, row), page.box(row.plot))
     expect is_near(staked.stake, map.position(box.at + Vec2 { x: 0.0, y: box.size.y }))
     expect (staked.size - box.size.scale(map.meters_per_mm)).length() < 0.01
     expect (staked.size.length() - numbers_in(page.notes, "diagonals should be # m")[0]).abs()
@@ -204,14 +204,14 @@ test "on a long, narrow field, a stake's error grows only with its offset" (
     SpotHeight { east: corner.east, north: corner.north, height: 1750.0 + corner.north / 4.0 }
   })
 
-  request = Trial { ..base, field, spot_heights, row_bearing: F64((turn + 90) % 360), blocks: 99 }
-  page = sheet_for(request) else panic("a block fits")
-  map = MapReader.new(page, request)
+  trial = Trial { ..base, field, spot_heights, row_bearing: F64((turn + 90) % 360), blocks: 99 }
+  page = sheet_for(trial) else panic("a block fits")
+  map = MapReader.new(page, trial)
   baseline = numbers_in(page.notes, "pegs should be # m apart")[0]
   for row in page.rows {
     box = page.box(row.plot)
     drawn = map.position(box.at + Vec2 { x: 0.0, y: box.size.y })
-    error = (Staked.new(page, request, row).stake - drawn).length()
+    error = (Staked.new(page, trial, row).stake - drawn).length()
     expect error < tolerance + 0.02 * row.offset.abs() / baseline
   }
 }
@@ -230,10 +230,10 @@ test "on an even slope, the printed heights are the ground's, and rise from bloc
     height: 1750.0 + slope.dot(spot.position() - origin),
   })
 
-  request = Trial { ..base, spot_heights }
-  page = sheet_for(request) else return
+  trial = Trial { ..base, spot_heights }
+  page = sheet_for(trial) else return
   for row in page.rows {
-    staked = Staked.new(page, request, row)
+    staked = Staked.new(page, trial, row)
     center = staked.at(staked.size.x / 2.0, staked.size.y / 2.0)
     expect (row.height - 1750.0 - slope.dot(center - origin)).abs() < tolerance
   }
@@ -268,13 +268,13 @@ fn depth_in(obstacle: ObstacleEntry, place: Position) -> F64 {
 }
 
 test "each obstacle is drawn where it is, at its own width" (rough: RoughHill) {
-  request = rough.accepted() else return
-  page = sheet_for(request) else return
-  map = MapReader.new(page, request)
+  trial = rough.accepted() else return
+  page = sheet_for(trial) else return
+  map = MapReader.new(page, trial)
   shapes = page.map.filter(shape => shape.class is "obstacle-line" | "obstacle-area")
   expect shapes.map(shape => copy shape.kind) == ["polyline", "polygon"]
   expect (shapes[0].stroke_width * map.meters_per_mm - F64(rough.width) / 100.0).abs() < 0.005
-  for at, obstacle in request.obstacles {
+  for at, obstacle in trial.obstacles {
     positions = positions_of(obstacle)
     expect shapes[at].points.size == positions.size
     for i, point in shapes[at].points { expect is_near(map.position(point), positions[i]) }
@@ -284,13 +284,13 @@ test "each obstacle is drawn where it is, at its own width" (rough: RoughHill) {
 test "with all the blocks on offer staked, no plot is on an obstacle, and the alleys are open" (
   rough: RoughHill,
 ) {
-  request = Trial { ..(rough.accepted() else return), blocks: 9999 }
-  page = sheet_for(request) else return
-  plots = page.rows.map(row => Staked.new(page, request, row))
+  trial = Trial { ..(rough.accepted() else return), blocks: 9999 }
+  page = sheet_for(trial) else return
+  plots = page.rows.map(row => Staked.new(page, trial, row))
   for at, plot in plots {
     for i in 0..121 {
       place = plot.at(plot.size.x * F64(i % 11) / 10.0, plot.size.y * F64(i / 11) / 10.0)
-      expect request.obstacles.all(obstacle => depth_in(obstacle, place) < tolerance)
+      expect trial.obstacles.all(obstacle => depth_in(obstacle, place) < tolerance)
     }
 
     for other in page.rows[..at] {
@@ -301,10 +301,10 @@ test "with all the blocks on offer staked, no plot is on an obstacle, and the al
 }
 
 test "a tape from peg to peg is inside an obstacle just where the steps say" (rough: RoughHill) {
-  request = rough.accepted() else return
-  page = sheet_for(request) else return
-  (start, end) = (peg(page, request, "A"), peg(page, request, "Z"))
-  for obstacle in request.obstacles {
+  trial = rough.accepted() else return
+  page = sheet_for(trial) else return
+  (start, end) = (peg(page, trial, "A"), peg(page, trial, "Z"))
+  for obstacle in trial.obstacles {
     opening = "The baseline crosses {obstacle.name} from "
     stretches = page.notes
       .filter(shape => shape.text.starts_with(opening))

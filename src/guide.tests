@@ -1,5 +1,5 @@
 import ./samples { terrace }
-import ./trial
+import ./trial { Trial }
 
 test "the steps give the terrace's own distances" {
   closer = terrace.replace(`"between_rows": 2`, `"between_rows": 1.5`)
@@ -20,10 +20,10 @@ test "each block's range of heights is given" {
 }
 
 test "the steps give the alley, unless it's 0" {
-  request = trial.Trial { ..trial.read(terrace), blocks: 1 }
-  expect steps(plan.make(trial.Trial { ..request, alley: 1.5 }))
+  trial = Trial { ..trial.read(terrace), blocks: 1 }
+  expect steps(plan.make(Trial { ..trial, alley: 1.5 }))
     .has("Leave an alley of at least 1.50 m between strips of plots.")
-  expect not steps(plan.make(request)).any(step => step.contains("alley"))
+  expect not steps(plan.make(trial)).any(step => step.contains("alley"))
 }
 
 test "where the baseline crosses a drain is given on a line of its own" {
@@ -35,7 +35,7 @@ test "where the baseline crosses a drain is given on a line of its own" {
 }
 
 test "turning the rows doesn't make the baseline cross what only touches the fence" {
-  request = trial.Trial {
+  trial = Trial {
     ..samples.rectangle(44.0, 60.0),
     row_bearing: F64(each(50..130)),
     obstacles: [
@@ -44,7 +44,7 @@ test "turning the rows doesn't make the baseline cross what only touches the fen
     ],
   }
 
-  expect not steps(plan.make(request)).any(step => step.contains("crosses"))
+  expect not steps(plan.make(trial)).any(step => step.contains("crosses"))
 }
 
 test "on a plan that's square to the survey, a centimeter past a peg is a crossing" {
@@ -54,9 +54,9 @@ test "on a plan that's square to the survey, a centimeter past a peg is a crossi
 test "the key explains the shapes of obstacle that the trial has" {
   (lines, areas) = (each(0, 1), each(0, 1))
   rock = samples.area("Rock", [(1.0, 1.0), (2.0, 1.0), (1.0, 2.0)])
-  request = samples.drained(15.0)
-  obstacles = List.filled(lines, request.obstacles[0]) + List.filled(areas, rock)
-  key = draw_key(plan.make(trial.Trial { ..request, blocks: 1, obstacles })).canvas.shapes.text()
+  trial = samples.drained(15.0)
+  obstacles = List.filled(lines, trial.obstacles[0]) + List.filled(areas, rock)
+  key = draw_key(plan.make(Trial { ..trial, blocks: 1, obstacles })).canvas.shapes.text()
   expect key.count("obstacle-line") == lines and key.count("such as a drain") == lines
   expect key.count("obstacle-area") == areas and key.count("such as rock") == areas
 }

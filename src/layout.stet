@@ -67,7 +67,7 @@ pub spec fn TooSmall.is_true_of(self, trial: Trial, capacity: Int) -> Bool {
 }
 
 // Takes the first attempt in which the blocks fit. The attempts don't depend on how many blocks are
-// asked for, so a request for `TooSmall.blocks` succeeds.
+// asked for, so asking for `TooSmall.blocks` succeeds.
 pub fn fit(trial: Trial, terrain: Terrain) -> Layout {
   claim if capacity(trial, terrain) returns most {
     fails == (most < trial.blocks * trial.varieties.size)

@@ -1,5 +1,5 @@
 import ./samples { terrace }
-import ./trial { Corner, SpotHeight }
+import ./trial { Corner, PlotSize, ShadeTree, SpotHeight }
 
 // The terrace, on a plane that rises by these amounts in each meter.
 fn tilted(east: F64, north: F64, blocks: Int) -> Trial {
@@ -12,7 +12,7 @@ fn tilted(east: F64, north: F64, blocks: Int) -> Trial {
   Trial { ..base, spot_heights, blocks }
 }
 
-fn layout_of(request: Trial) -> Layout { fit(request, request.terrain()) }
+fn layout_of(trial: Trial) -> Layout { fit(trial, trial.terrain()) }
 
 fn is_near(value: F64?, expected: F64) -> Bool { value is some(x) and (x - expected).abs() < 0.1 }
 
@@ -59,15 +59,15 @@ test "a field that's too small says what it holds" {
 }
 
 test "the number of blocks that's offered fits, and one more doesn't" (hill: samples.Hill) {
-  request = hill.trial()
-  _ = layout_of(Trial { ..request, blocks: 9999 }) catch TooSmall(most) {
-    expect most.plots == capacity(request, request.terrain())
+  trial = hill.trial()
+  _ = layout_of(Trial { ..trial, blocks: 9999 }) catch TooSmall(most) {
+    expect most.plots == capacity(trial, trial.terrain())
     if most.blocks > 0 {
-      layout = layout_of(Trial { ..request, blocks: most.blocks })
-      expect layout.plots.size >= most.blocks * request.varieties.size
+      layout = layout_of(Trial { ..trial, blocks: most.blocks })
+      expect layout.plots.size >= most.blocks * trial.varieties.size
     }
 
-    expect layout_of(Trial { ..request, blocks: most.blocks + 1 }) fails TooSmall { .. }
+    expect layout_of(Trial { ..trial, blocks: most.blocks + 1 }) fails TooSmall { .. }
     return
   }
 
@@ -123,11 +123,11 @@ test "plots that fit in strips along the contour are all found there" (
   bulges: (Slack, Slack),
 ) {
   width = 14.0 * F64(across)
-  var depth = 8.0, shade_trees = List<trial.ShadeTree>()
+  var depth = 8.0, shade_trees = List<ShadeTree>()
   for gap in gaps {
     radius = F64(gap) / 100.0
     if gap > 0 {
-      shade_trees.push(trial.ShadeTree { east: 7.0, north: depth + radius, radius })
+      shade_trees.push(ShadeTree { east: 7.0, north: depth + radius, radius })
     }
 
     depth += 2.0 * radius + 8.0
@@ -136,18 +136,18 @@ test "plots that fit in strips along the contour are all found there" (
   (below, above) = (F64(-bulges.0) / 100.0, depth + F64(bulges.1) / 100.0)
   corners = [(0.0, 0.0), (7.0, below), (width, 0.0), (width, depth), (7.0, above), (0.0, depth)]
   field = corners.map(((east, north)) => Corner { east, north })
-  request = Trial { ..tilted(0.0, 0.2, 4 * across), field, shade_trees, varieties: ["A"] }
-  expect is_near(layout_of(Trial { ..request, row_bearing: 90.0 }).degrees_off_contour, 0.0)
-  expect layout_of(request).degrees_off_contour is some(degrees) and degrees < 5.1
+  trial = Trial { ..tilted(0.0, 0.2, 4 * across), field, shade_trees, varieties: ["A"] }
+  expect is_near(layout_of(Trial { ..trial, row_bearing: 90.0 }).degrees_off_contour, 0.0)
+  expect layout_of(trial).degrees_off_contour is some(degrees) and degrees < 5.1
 }
 
-fn bearing_of_one_block(request: Trial) -> F64 {
-  layout_of(Trial { ..request, blocks: 1 }).frame.bearing()
+fn bearing_of_one_block(trial: Trial) -> F64 {
+  layout_of(Trial { ..trial, blocks: 1 }).frame.bearing()
 }
 
 test "one boulder doesn't turn the rows down the hill" {
-  request = samples.even_slope(0.03, [(20.0, 18.0, -0.5), (20.3, 18.0, 0.5)])
-  expect (bearing_of_one_block(request) - 90.0).abs() < 10.0
+  trial = samples.even_slope(0.03, [(20.0, 18.0, -0.5), (20.3, 18.0, 0.5)])
+  expect (bearing_of_one_block(trial) - 90.0).abs() < 10.0
 }
 
 type Rise = Int where 3 <= it <= 40       // percent
@@ -162,8 +162,8 @@ test "wherever a step of 1 m is on an even slope, the rows still follow the cont
 ) {
   foot = (F64(place.0) / 100.0, F64(place.1) / 100.0, -0.5)
   top = (F64(place.0 + apart.0) / 100.0, F64(place.1 + apart.1) / 100.0, 0.5)
-  request = samples.even_slope(F64(rise) / 100.0, [foot, top])
-  expect (bearing_of_one_block(request) - 90.0).abs() < 10.0
+  trial = samples.even_slope(F64(rise) / 100.0, [foot, top])
+  expect (bearing_of_one_block(trial) - 90.0).abs() < 10.0
 }
 
 // A strip that runs along two sides of a square.
@@ -189,7 +189,7 @@ test "on an even slope, rows follow the contour however narrow the field is" (
   made = layout_of(Trial {
     ..tilted(0.2 * up.x, 0.2 * up.y, 1),
     field: l_shaped(F64(arms.0), F64(arms.1), F64(width)),
-    plot: trial.PlotSize { rows: 1, trees_per_row: 1, border: 0 },
+    plot: PlotSize { rows: 1, trees_per_row: 1, border: 0 },
   })
 
   expect is_near(made.degrees_off_contour, 0.0) and made.frame.across().dot(up) > 0.9999
@@ -223,12 +223,12 @@ test "rows follow a terrace's banks, unless a bearing is given" {
 
 test "rows keep to the contour, or on flat ground the fence, if the blocks fit that way" {
   path = samples.line("Path", [(-12.0, -9.0), (72.0, -5.5)], 1)
-  request = Trial { ..tilted(0.0, each(0.0, 0.2), 1), varieties: ["A"], obstacles: [path] }
-  expect is_near(layout_of(request).frame.bearing(), 90.0)
+  trial = Trial { ..tilted(0.0, each(0.0, 0.2), 1), varieties: ["A"], obstacles: [path] }
+  expect is_near(layout_of(trial).frame.bearing(), 90.0)
 }
 
 test "just the 8 longest pieces are followed, and the earlier on a tie" {
-  request = between_banks(2)
+  trial = between_banks(2)
 
   // Each path is as long as a bank, and outside the field.
   paths = List.filled_by(8, i => {
@@ -237,9 +237,9 @@ test "just the 8 longest pieces are followed, and the earlier on a tie" {
   })
 
   short = samples.line("Path", List.filled_by(20, i => (F64(i), 50.0 + F64(i % 2))), 1)
-  obstacles = each(request.obstacles + paths, paths.first_items(7) + [short] + request.obstacles)
-  expect layout_of(Trial { ..request, obstacles }).plots.size == 4
-  expect layout_of(Trial { ..request, obstacles: paths + request.obstacles }) fails TooSmall { .. }
+  obstacles = each(trial.obstacles + paths, paths.first_items(7) + [short] + trial.obstacles)
+  expect layout_of(Trial { ..trial, obstacles }).plots.size == 4
+  expect layout_of(Trial { ..trial, obstacles: paths + trial.obstacles }) fails TooSmall { .. }
 }
 
 // It rises 5% northward, and its last 10 m eastward drop 4 m.
@@ -262,23 +262,19 @@ test "rows that are dead level beside a bank aren't called off the contour" {
 test "rows follow terraces that are 4 m wide, and drain 2% along their length" {
   (width, depth, blocks) = each((30, 64, 2), (60, 128, 3))
   places = samples.grid(width + 1, depth, 1.0).map(((east, north)) => (east, north + 0.5))
-  request =
+  trial =
     samples.surveyed_at(width, depth, places, (east, north) => (north / 4.0).floor() + east / 50.0)
-  expect 85.0 <= layout_of(Trial { ..request, blocks }).frame.bearing() <= 100.0
+  expect 85.0 <= layout_of(Trial { ..trial, blocks }).frame.bearing() <= 100.0
 }
 
-fn degrees_from(request: Trial, uphill: Position) -> F64 {
-  across = layout_of(request).frame.across()
+fn degrees_from(trial: Trial, uphill: Position) -> F64 {
+  across = layout_of(trial).frame.across()
   across.cross(uphill).abs().atan2(across.dot(uphill)).to_degrees()
 }
 
 // Three plots of one tree fit in any direction, so only the ground decides.
-fn with_small_plots(request: Trial) -> Trial {
-  Trial {
-    ..request,
-    plot: trial.PlotSize { rows: 1, trees_per_row: 1, border: 0 },
-    varieties: ["A"],
-  }
+fn with_small_plots(trial: Trial) -> Trial {
+  Trial { ..trial, plot: PlotSize { rows: 1, trees_per_row: 1, border: 0 }, varieties: ["A"] }
 }
 
 type Tens = Int where 3 <= it <= 12
@@ -298,7 +294,7 @@ test "a bank along any one fence, however high, leaves the rows on the slope's c
   height = F64(drop.0) * 10.0.powi(drop.1)
   up = frame.direction_of_bearing(F64(uphill))
   places = samples.grid(size.0 + 1, size.1 + 1, 10.0)
-  request = samples.surveyed_at(width, depth, places, (east, north) => {
+  trial = samples.surveyed_at(width, depth, places, (east, north) => {
     is_bank = match fence {
       :north => north == F64(depth)
       :east => east == F64(width)
@@ -312,7 +308,7 @@ test "a bank along any one fence, however high, leaves the rows on the slope's c
 
   // A bank of 1 or 2 cm can pass for the rounding of an even slope's heights.
   limit = if 0.0 < height.abs() < 0.025 { 5.0 } else { 1.0 }
-  expect degrees_from(with_small_plots(request), up) < limit
+  expect degrees_from(with_small_plots(trial), up) < limit
 }
 
 type Wild = Int where -300 <= it <= 300
@@ -323,13 +319,13 @@ test "the rows follow the contour of most of the field, whatever the rest is lik
   rest: [Wild; 28],
 ) {
   up = frame.direction_of_bearing(F64(uphill))
-  var request = samples.surveyed_at(100, 60, samples.grid(11, 7, 10.0), (east, north) => {
+  var trial = samples.surveyed_at(100, 60, samples.grid(11, 7, 10.0), (east, north) => {
     (up.x * east + up.y * north) * F64(rise) / 100.0
   })
 
   // These are the heights of the first 40 m eastward.
-  for at, height in rest { request.spot_heights[at].height = 1750.0 + F64(height) }
-  expect degrees_from(with_small_plots(request), up) < 1.0
+  for at, height in rest { trial.spot_heights[at].height = 1750.0 + F64(height) }
+  expect degrees_from(with_small_plots(trial), up) < 1.0
 }
 
 type Side = Int where 12 <= it <= 40
@@ -351,9 +347,9 @@ test "rows follow terraces that face any way, with a height every meter" (
 ) {
   up = frame.direction_of_bearing(F64(facing))
   places = samples.grid(size.0, size.1, 1.0).map(((east, north)) => (east + 0.5, north + 0.5))
-  request =
+  trial =
     samples.surveyed_at(size.0, size.1, places, (east, north) => terraced(up, tread, east, north))
-  expect degrees_from(with_small_plots(request), uphill_of_terraces(up, tread)) < 5.0
+  expect degrees_from(with_small_plots(trial), uphill_of_terraces(up, tread)) < 5.0
 }
 
 // Evenly spaced samples could all fall on the treads, at a length such as 16 or 32 terraces.
@@ -361,13 +357,13 @@ test "rows follow terraces on a field of any length" {
   (tread, count) = (each(4, 10), each(3, 8, 16, 31, 32, 33, 64))
   up = frame.direction_of_bearing(0.0)
   places = samples.grid(6, tread * count / 2, 2.0).map(((east, north)) => (east, north + 1.0))
-  request = samples.surveyed_at(
+  trial = samples.surveyed_at(
     10,
     tread * count,
     places,
     (east, north) => terraced(up, tread, east, north),
   )
-  expect degrees_from(with_small_plots(request), uphill_of_terraces(up, tread)) < 7.0
+  expect degrees_from(with_small_plots(trial), uphill_of_terraces(up, tread)) < 7.0
 }
 
 // These bearings are from before the main contour was the one that most of the field shares. The
@@ -375,21 +371,21 @@ test "rows follow terraces on a field of any length" {
 test "an even slope keeps its bearing, even where the reverse would do as well" {
   (rise, bearing) = each((0.05, 90.0), (0.1, 270.0), (0.25, 270.0), (-0.1, 270.0))
   corners = [(0.0, 0.0), (42.0, 0.0), (42.0, 16.0), (0.0, 16.0)]
-  request = samples.surveyed_at(42, 16, corners, (east, _) => rise * east)
-  expect is_near(layout_of(Trial { ..request, varieties: ["A", "B"] }).frame.bearing(), bearing)
+  trial = samples.surveyed_at(42, 16, corners, (east, _) => rise * east)
+  expect is_near(layout_of(Trial { ..trial, varieties: ["A", "B"] }).frame.bearing(), bearing)
 }
 
 test "ground under an obstacle has no say, even if it's most of the field" {
-  request = samples.surveyed_at(100, 60, samples.grid(11, 7, 10.0), (east, north) => {
+  trial = samples.surveyed_at(100, 60, samples.grid(11, 7, 10.0), (east, north) => {
     north / 20.0 - 0.4 * max(east - 30.0, 0.0)
   })
 
   bank = samples.area("Bank", [(30.0, 0.0), (100.0, 0.0), (100.0, 60.0), (30.0, 60.0)])
-  made = layout_of(Trial { ..request, obstacles: [bank] })
+  made = layout_of(Trial { ..trial, obstacles: [bank] })
   expect is_near(made.frame.bearing(), 90.0) and is_near(made.degrees_off_contour, 0.0)
 
   all = samples.area("Marsh", [(-9.0, -9.0), (109.0, -9.0), (109.0, 69.0), (-9.0, 69.0)])
-  expect layout_of(Trial { ..request, obstacles: [all] }) fails TooSmall { plots: 0, .. }
+  expect layout_of(Trial { ..trial, obstacles: [all] }) fails TooSmall { plots: 0, .. }
 }
 
 // The blocks fit only along a fence, and both fences are 45° off the contour.
@@ -397,18 +393,18 @@ test "the height of a bank doesn't decide between rows that are equally far off 
   drop: Drop,
 ) {
   if drop == 0 { return }
-  request = samples.surveyed_at(60, 60, samples.grid(7, 7, 10.0), (east, north) => {
+  trial = samples.surveyed_at(60, 60, samples.grid(7, 7, 10.0), (east, north) => {
     (east + north) / 20.0 - if east == 60.0 { F64(drop) / 10.0 } else { 0.0 }
   })
 
-  expect is_near(layout_of(Trial { ..request, blocks: 7 }).frame.bearing(), 90.0)
+  expect is_near(layout_of(Trial { ..trial, blocks: 7 }).frame.bearing(), 90.0)
 }
 
 test "a bank of a few centimeters isn't taken for part of a gentle, even slope" {
   (rise, drop) = (each(0.002, 0.005, 0.01, 0.02), each(0.005, 0.01, 0.014, 0.02, 0.024, 0.03))
-  request = samples.surveyed_at(30, 30, samples.grid(4, 4, 10.0), (east, north) => {
+  trial = samples.surveyed_at(30, 30, samples.grid(4, 4, 10.0), (east, north) => {
     rise * north - if east == 30.0 { drop } else { 0.0 }
   })
 
-  expect degrees_from(with_small_plots(request), frame.direction_of_bearing(0.0)) < 5.0
+  expect degrees_from(with_small_plots(trial), frame.direction_of_bearing(0.0)) < 5.0
 }

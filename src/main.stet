@@ -37,7 +37,7 @@ fn main() -> u8 {
   claim if plan.make returned _ { (result == 0) == (io.save_or_print returned _) }
 
   // The sheet is drawn from the very plan that was made, of the very trial that was read.
-  claim before plan.make(request) { last trial.read returned read and identical(read, request) }
+  claim before plan.make(planned) { last trial.read returned read and identical(read, planned) }
   claim before sheet.draw(drawn) { last plan.make returned made and identical(made, drawn) }
 
   // No sheet is drawn until each request that was left out has been reported.

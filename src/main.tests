@@ -4,7 +4,7 @@ import server/scenarios { CommandResult, read_file, run_command, write_file }
 import ./printed
 import ./samples { Hill, area, drained, field_day, line, rectangle, terrace }
 import ./surveys { Survey }
-import ./trial { Corner, SpotHeight, Trial }
+import ./trial { Corner, ObstacleEntry, PlotSize, Request, ShadeTree, SpotHeight, Trial }
 
 fn with_trial(source: Str, scene: fn()) {
   scenarios.run(main, autostart: false, files: [("trial.json", source)], scene)
@@ -52,19 +52,19 @@ test "a field that's too small says how many blocks it could fit" with scenarios
 }
 
 test "the number in a refusal can be asked for, and one more can't" (hill: Hill) with scenarios {
-  request = hill.trial()
-  with_trial(json.encode(Trial { ..request, blocks: 9999 }), () => {
+  trial = hill.trial()
+  with_trial(json.encode(Trial { ..trial, blocks: 9999 }), () => {
     refused = run_command("trial.json")
     expect refused.exit_code == 1 and refused.stdout == ""
     offer = (refused.stderr.cut_text("could fit ").1 else "").cut(' ').0.to_int()
       else panic("there's no offer")
 
-    write_file("trial.json", json.encode(Trial { ..request, blocks: offer + 1 }))
+    write_file("trial.json", json.encode(Trial { ..trial, blocks: offer + 1 }))
     one_more = refused.stderr.replace(" 9999 requested", " {offer + 1} requested")
     expect run_command("trial.json") == CommandResult { exit_code: 1, stderr: one_more }
     if offer == 0 { return }
 
-    write_file("trial.json", json.encode(Trial { ..request, blocks: offer }))
+    write_file("trial.json", json.encode(Trial { ..trial, blocks: offer }))
     drawn = run_command("trial.json")
     expect drawn.exit_code == 0 and drawn.stdout.contains(">B{offer}: ")
     expect not drawn.stdout.contains(">B{offer + 1}: ")
@@ -108,8 +108,8 @@ test "a survey of the lower fence alone is refused, and nothing is drawn" with s
   })
 }
 
-fn run_on(request: Trial) -> CommandResult {
-  write_file("trial.json", json.encode(request))
+fn run_on(trial: Trial) -> CommandResult {
+  write_file("trial.json", json.encode(trial))
   run_command("trial.json --out plan.svg")
 }
 
@@ -142,10 +142,10 @@ test "a survey along the diagonal leaves the other two corners uncovered" with s
 }
 
 test "corners are named in the file's order, and a repeated first one once" with scenarios {
-  request = lower_fence()
-  field = [2, 1, 0, 3, 2].map(at => request.field[at])
+  trial = lower_fence()
+  field = [2, 1, 0, 3, 2].map(at => trial.field[at])
   with_trial("", () => {
-    expect run_on(Trial { ..request, field }) == uncovered("C1, C4")
+    expect run_on(Trial { ..trial, field }) == uncovered("C1, C4")
   })
 }
 
@@ -166,10 +166,10 @@ test "an uncovered corner comes after the other mistakes, and before an offer" w
 
 test "just the uncovered corners are named, and a height at each is enough" (survey: Survey)
     with scenarios {
-  request = survey.trial()
-  with_trial(json.encode(request), () => {
+  trial = survey.trial()
+  with_trial(json.encode(trial), () => {
     answer = run_command("trial.json")
-    _ = request.terrain() catch _ {
+    _ = trial.terrain() catch _ {
       expect answer == spots_in_line()
       return
     }
@@ -183,7 +183,7 @@ test "just the uncovered corners are named, and a height at each is enough" (sur
     expect answer == uncovered(numbers.map(number => "C{number}").join(", "))
 
     added = numbers.map(number => surveys.spot_at(survey.corners()[number - 1]))
-    mended = Trial { ..request, spot_heights: request.spot_heights + added }
+    mended = Trial { ..trial, spot_heights: trial.spot_heights + added }
     write_file("trial.json", json.encode(mended))
     expect is_plan_or_offer(run_command("trial.json"))
   })
@@ -199,11 +199,11 @@ fn is_plan_or_offer(answer: CommandResult) -> Bool {
 }
 
 test "an offer allows for the alleys, to the centimeter" with scenarios {
-  request = Trial { ..rectangle(42.0, 26.0), blocks: 3 }
+  trial = Trial { ..rectangle(42.0, 26.0), blocks: 3 }
   offer = "could fit 2 blocks of the 3 requested: there's room for 6 plots, and each block needs 3"
   with_trial("", () => {
-    expect run_on(Trial { ..request, alley: 1.01 }) == refusal(1, offer)
-    expect run_on(Trial { ..request, alley: 1 }) == CommandResult {}
+    expect run_on(Trial { ..trial, alley: 1.01 }) == refusal(1, offer)
+    expect run_on(Trial { ..trial, alley: 1 }) == CommandResult {}
   })
 }
 
@@ -222,7 +222,7 @@ test "plots may touch a drain, but not take a centimeter of it" with scenarios {
 }
 
 test "no plot is put inside wet ground, or around a rock" with scenarios {
-  obstacles: List<trial.ObstacleEntry> = [
+  obstacles: List<ObstacleEntry> = [
     area("Wet ground", [(-5.0, -5.0), (14.0, -5.0), (14.0, 21.0), (-5.0, 21.0), (-5.0, -5.0)]),
     area("Rock", [(20.0, 3.0), (20.0, 4.0), (21.0, 4.0), (21.0, 3.0)]),
   ]
@@ -234,11 +234,11 @@ test "no plot is put inside wet ground, or around a rock" with scenarios {
 
 test "the round end of a path outside the field can reach a plot" with scenarios {
   path = [(-6.0, -8.0), (-0.6, -0.8)]
-  request = rectangle(42.0, 16.0)
+  trial = rectangle(42.0, 16.0)
   with_trial("", () => {
-    expect run_on(Trial { ..request, obstacles: [line("Footpath", path, 2.1)] })
+    expect run_on(Trial { ..trial, obstacles: [line("Footpath", path, 2.1)] })
       == one_block_of_two(5)
-    expect run_on(Trial { ..request, obstacles: [line("Footpath", path, 2)] }) == CommandResult {}
+    expect run_on(Trial { ..trial, obstacles: [line("Footpath", path, 2)] }) == CommandResult {}
   })
 }
 
@@ -325,8 +325,8 @@ test "if every request is left out, the sheet is as it would be with none" with 
 
 test "requests don't change an offer" with scenarios {
   offer = "could fit 2 blocks of the 3 requested: there's room for 6 plots, and each block needs 3"
-  request = Trial { ..field_day([(each(2, 99), "Geisha")]), blocks: 3 }
-  with_trial("", () => { expect run_on(request) == refusal(1, offer) })
+  trial = Trial { ..field_day([(each(2, 99), "Geisha")]), blocks: 3 }
+  with_trial("", () => { expect run_on(trial) == refusal(1, offer) })
 }
 
 type Pick = Int where 0 <= it <= 17
@@ -338,9 +338,9 @@ test "on the sheet, each request is met or reported, and the blocks stay whole" 
   plain = samples.plan_what_fits(hill.trial()) else return
   before = printed.read(sheet.draw(plain)).rows
 
-  var asked = List<trial.Request>(), met = List<trial.Request>(), stderr = ""
+  var asked = List<Request>(), met = List<Request>(), stderr = ""
   for (place, variety) in picks {
-    request = trial.Request {
+    request = Request {
       plot: place % (before.size + 2) + 1,
       variety: "V{variety % hill.varieties}",
     }
@@ -433,15 +433,15 @@ test "a distant spot comes before an uncovered corner, and after the limit of 10
 test "more heights along one fence don't get a narrow terrace refused" with scenarios {
   corners = [(0.0, 0.0), (0.0, 4.0), (120.0, 0.0), (120.0, 4.0)]
   places = corners + List.filled_by(599, i => (F64(i + 1) / 5.0, 0.0))
-  request = Trial {
+  trial = Trial {
     ..samples.surveyed_at(120, 4, places, (_, north) => north / 5.0),
-    plot: trial.PlotSize { border: 0 },
+    plot: PlotSize { border: 0 },
     varieties: ["A", "B", "C"],
     blocks: 2,
   }
 
   with_trial("", () => {
-    expect run_on(request) == CommandResult {}
+    expect run_on(trial) == CommandResult {}
     expect printed.read(saved_plan()).rows.map(row => row.height) == List.filled(6, 1750.4)
   })
 }
@@ -461,13 +461,13 @@ test "spots are in one line if their width, to the nearest centimeter, is under 
 }
 
 test "an invisible character in a name doesn't mirror the list of fixed plots" with scenarios {
-  request = Trial {
+  trial = Trial {
     ..field_day([(1, "Wush Wush"), (2, "74110")]),
     varieties: ["74110", "Geisha", "Wush Wush\u{202e}"],
   }
 
   with_trial("", () => {
-    expect run_on(request) == CommandResult {}
+    expect run_on(trial) == CommandResult {}
     expect saved_plan().contains(">Fixed by hand: Wush Wush in P1, 74110 in P2.<")
   })
 }
@@ -519,7 +519,7 @@ test "no direction control in a name gets onto the sheet, or into a message" wit
 test "an offer allows for a shade tree" with scenarios {
   shaded = Trial {
     ..field_day([]),
-    shade_trees: [trial.ShadeTree { east: 7.0, north: 4.0, radius: 1.0 }],
+    shade_trees: [ShadeTree { east: 7.0, north: 4.0, radius: 1.0 }],
   }
 
   with_trial("", () => { expect run_on(shaded) == one_block_of_two(5) })
@@ -539,7 +539,7 @@ test "a crossed fence comes before a faulty obstacle" with scenarios {
   faulty = Trial {
     ..field_day([]),
     field: samples.corners_of([(0.0, 0.0), (42.0, 16.0), (42.0, 0.0), (0.0, 16.0)]),
-    obstacles: [trial.ObstacleEntry { name: "Rock" }],
+    obstacles: [ObstacleEntry { name: "Rock" }],
   }
 
   message = "the field's sides from corners 1 and 3 cross or touch; "

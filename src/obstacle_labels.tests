@@ -3,7 +3,7 @@ import ./samples { RoughHill, area, drained, line, plan_what_fits, rectangle }
 import ./sheet
 import ./trial { ObstacleEntry, PlotSize, Trial }
 
-fn sheet_of(request: Trial) -> Sheet? { printed.read(sheet.draw(try plan_what_fits(request))) }
+fn sheet_of(trial: Trial) -> Sheet? { printed.read(sheet.draw(try plan_what_fits(trial))) }
 
 fn names_on(page: Sheet) -> List<printed.Shape> {
   page.map.filter(shape => shape.class.starts_with("obstacle-name"))
@@ -24,8 +24,8 @@ fn check_names(page: Sheet) {
 }
 
 test "no name covers a tag, or is cut off" (rough: RoughHill) {
-  request = rough.accepted() else return
-  page = sheet_of(Trial { ..request, blocks: 9999 }) else return
+  trial = rough.accepted() else return
+  page = sheet_of(Trial { ..trial, blocks: 9999 }) else return
   check_names(page)
 }
 
@@ -54,14 +54,14 @@ fn stone(name: Str, east: F64, north: F64) -> ObstacleEntry {
 
 test "a crowd of obstacles among plots with no border are all named, however long the names" {
   names = List.filled_by(40, i => "Stone {i}") + ["ድንጋይ", "Stone ".repeat(60) + "wall"]
-  request = Trial {
+  trial = Trial {
     ..rectangle(40.1, 16.0),
     plot: PlotSize { rows: each(1, 2), trees_per_row: 5, border: 0 },
     blocks: 9999,
     obstacles: names.map(name => stone(name, 20.0, 9.0)),
   }
 
-  page = sheet_of(request) else panic("a block fits")
+  page = sheet_of(trial) else panic("a block fits")
   expect names_on(page).map(name => copy name.text) == names
   check_names(page)
 }

@@ -15,28 +15,28 @@ test "heights at the foot and the top of a wall don't put a plot in a distant bl
 }
 
 test "the seed changes the varieties, and nothing else" {
-  request = trial.read(terrace)
-  first = make(request)
-  second = make(Trial { ..request, seed: 8 })
+  trial = trial.read(terrace)
+  first = make(trial)
+  second = make(Trial { ..trial, seed: 8 })
   expect first.plots.map(plot => plot.site) == second.plots.map(plot => plot.site)
   expect first.plots.map(plot => plot.variety) != second.plots.map(plot => plot.variety)
 }
 
 // Adds up the angles that the sides subtend, which is a full turn from inside.
-fn is_in_field(request: Trial, place: Position) -> Bool {
+fn is_in_field(trial: Trial, place: Position) -> Bool {
   var turned = 0.0
-  for i, corner in request.field {
+  for i, corner in trial.field {
     from = corner.position() - place
-    to = request.field[(i + 1) % request.field.size].position() - place
+    to = trial.field[(i + 1) % trial.field.size].position() - place
     turned += from.cross(to).atan2(from.dot(to))
   }
 
   turned.abs() > 3.0
 }
 
-fn peg_position(request: Trial, peg: staking.Peg) -> Position {
-  from = request.field[peg.from_corner - 1].position()
-  side = request.field[peg.to_corner - 1].position() - from
+fn peg_position(trial: Trial, peg: staking.Peg) -> Position {
+  from = trial.field[peg.from_corner - 1].position()
+  side = trial.field[peg.to_corner - 1].position() - from
   from + side.scale(F64(peg.distance) / 100.0 / side.length())
 }
 
@@ -44,10 +44,10 @@ fn peg_position(request: Trial, peg: staking.Peg) -> Position {
 test "staked with a tape, the plots are where they're drawn, in the field and out of the shade" (
   hill: Hill,
 ) {
-  request = hill.trial()
-  made = make(request) catch layout.TooSmall(_) { return }
-  start = peg_position(request, made.baseline.start)
-  line = peg_position(request, made.baseline.end) - start
+  trial = hill.trial()
+  made = make(trial) catch layout.TooSmall(_) { return }
+  start = peg_position(trial, made.baseline.start)
+  line = peg_position(trial, made.baseline.end) - start
   tape = Frame { origin: start, along: line.scale(1.0 / line.length()) }
 
   for plot in made.plots {
@@ -64,8 +64,8 @@ test "staked with a tape, the plots are where they're drawn, in the field and ou
         y: rect.bottom + 1 + (rect.top - rect.bottom - 2) * (i / 11) / 10,
       })
 
-      expect is_in_field(request, place)
-      expect request.shade_trees.all(tree => (tree.position() - place).length() >= tree.radius)
+      expect is_in_field(trial, place)
+      expect trial.shade_trees.all(tree => (tree.position() - place).length() >= tree.radius)
     }
   }
 }

@@ -4,7 +4,7 @@ import ./ground { Circle, Ground }
 import ./layout
 import ./obstacle { Obstacle }
 import ./plan { Plan }
-import ./trial { Corner, PlotSize, Request, ShadeTree, Spacing, SpotHeight, Trial }
+import ./trial { Corner, ObstacleEntry, PlotSize, Request, ShadeTree, Spacing, SpotHeight, Trial }
 
 // Corners are (x, y), and shade trees are (x, y, radius).
 pub fn ground_of(corners: [(Int, Int)], shade: [(Int, Int, Int)]) -> Ground {
@@ -45,12 +45,12 @@ pub fn corners_of(positions: [(F64, F64)]) -> List<Corner> {
   positions.map(((east, north)) => Corner { east, north })
 }
 
-pub fn line(name: Str, positions: [(F64, F64)], width: trial.Width) -> trial.ObstacleEntry {
-  trial.ObstacleEntry { name, line: corners_of(positions), width }
+pub fn line(name: Str, positions: [(F64, F64)], width: trial.Width) -> ObstacleEntry {
+  ObstacleEntry { name, line: corners_of(positions), width }
 }
 
-pub fn area(name: Str, corners: [(F64, F64)]) -> trial.ObstacleEntry {
-  trial.ObstacleEntry { name, area: corners_of(corners) }
+pub fn area(name: Str, corners: [(F64, F64)]) -> ObstacleEntry {
+  ObstacleEntry { name, area: corners_of(corners) }
 }
 
 // Two strips of three plots fit only if the drain is 15 m from the left, or from the right.
@@ -190,10 +190,10 @@ pub fn RoughHill.accepted(self) -> Trial? {
 }
 
 // Plans the trial, or else as many blocks of it as are offered. Returns none if that's none.
-pub fn plan_what_fits(request: Trial) -> Plan? {
-  plan.make(request) catch layout.TooSmall(room) {
+pub fn plan_what_fits(trial: Trial) -> Plan? {
+  plan.make(trial) catch layout.TooSmall(room) {
     if room.blocks == 0 { return none }
-    plan.make(Trial { ..request, blocks: room.blocks })
+    plan.make(Trial { ..trial, blocks: room.blocks })
   }
 }
 
