@@ -4,7 +4,6 @@
 // in hundredths of a millimeter, since it's the lengths that are to be rounded to the centimeter,
 // and not the positions. That's about as fine as keeps the square of 20 km inside an Int.
 import ./geometry { Point, Segment }
-import ./ground { Ground }
 import ./terrain { Position }
 
 const units_per_centimeter = 1000
@@ -42,12 +41,12 @@ pub fn uncovered_corners(corners: [Position], spots: [Position]) -> List<Int> {
 // Returns the number, from 1, of the first spot that's too far outside the fence to tell of the
 // field.
 pub fn first_distant_spot(corners: [Position], spots: [Position]) -> Int? {
-  field = Ground { fence: geometry.sides(corners.map(to_point)), shade: [] }
-  spots.find_where(spot => is_distant(field, to_point(spot))).map(at => at + 1)
+  fence = geometry.sides(corners.map(to_fine_point))
+  spots.find_where(spot => is_distant(fence, to_fine_point(spot))).map(at => at + 1)
 }
 
-fn is_distant(field: Ground, point: Point) -> Bool {
-  not field.encloses(point) and field.fence.all(side => {
+fn is_distant(fence: [Segment], point: Point) -> Bool {
+  not geometry.goes_around(fence, point) and fence.all(side => {
     root_in_centimeters(squared_distance_to_side(side, point)) > max_outside_fence
   })
 }
@@ -59,7 +58,7 @@ type Hull { sides: List<Segment> } where sides.size >= 3
 fn Hull.around(spots: [Position]) -> Hull { Hull { sides: hull_sides(spots) } }
 
 fn hull_sides(spots: [Position]) -> List<Segment> {
-  points = spots.map(to_point).sorted_by(point => (point.x, point.y))
+  points = spots.map(to_fine_point).sorted_by(point => (point.x, point.y))
   geometry.sides(half_hull(points) + half_hull(points.reversed()))
 }
 
@@ -96,7 +95,7 @@ fn Hull.width(self) -> Int {
 
 // To the nearest centimeter. No side faces a position that's in the hull.
 fn Hull.distance_to(self, position: Position) -> Int {
-  point = to_point(position)
+  point = to_fine_point(position)
   facing = @sides.filter(side => side.turn_to(point) < 0)
   nearest = facing.map(side => squared_distance_to_side(side, point)).min() else return 0
   root_in_centimeters(nearest)
@@ -129,7 +128,8 @@ fn root_in_centimeters(squared: Int) -> Int {
   (squared.isqrt() + units_per_centimeter / 2) / units_per_centimeter
 }
 
-fn to_point(position: Position) -> Point {
-  enlarged = position.scale(F64(units_per_centimeter))
-  Point.from_meters(enlarged.x, enlarged.y)
+// Scaling by 100,000 in one step would round a few positions the other way.
+fn to_fine_point(position: Position) -> Point {
+  units = position.scale(F64(units_per_centimeter)).scale(100.0)
+  Point.nearest(units.x, units.y)
 }

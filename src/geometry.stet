@@ -1,13 +1,18 @@
-// Exact plane geometry, in whole centimeters.
+// Exact plane geometry, on whole numbers of any one unit. The plan's unit is the centimeter, and
+// only coverage.stet has a finer one, which it keeps to itself.
 
 pub data Point { x: Int, y: Int }
 pub data Segment { from: Point, to: Point }
 
+pub fn Point.nearest(x: F64, y: F64) -> Point { Point { x: rounded(x), y: rounded(y) } }
+
 // Rounds a position in meters to the nearest centimeter.
 pub fn Point.from_meters(x: F64, y: F64) -> Point { Point { x: centimeters(x), y: centimeters(y) } }
 
-pub fn centimeters(length: F64) -> Int {
-  (length * 100.0).round().to_int() else panic("lengths are checked as the trial is read")
+pub fn centimeters(meters: F64) -> Int { rounded(meters * 100.0) }
+
+fn rounded(length: F64) -> Int {
+  length.round().to_int() else panic("lengths are checked as the trial is read")
 }
 
 // Each side ends where the next starts, and the last where the first does.
@@ -37,9 +42,7 @@ pub fn pieces(positions: [Point]) -> List<Segment> {
   List.filled_by(positions.size - 1, i => Segment { from: positions[i], to: positions[i + 1] })
 }
 
-pub fn Segment.length(self) -> Int {
-  centimeters(F64(@to.x - @from.x).hypot(F64(@to.y - @from.y)) / 100.0)
-}
+pub fn Segment.length(self) -> Int { rounded(F64(@to.x - @from.x).hypot(F64(@to.y - @from.y))) }
 
 pub fn Segment.scaled(self, x: Int, y: Int) -> Segment {
   Segment {
@@ -102,4 +105,26 @@ pub fn find_crossing(outline: [Segment]) -> (Int, Int)? {
   }
 
   none
+}
+
+pub spec fn passes_right_of(side: Segment, x: Int, y: Int) -> Bool {
+  (low, high) = if side.from.y < side.to.y { (side.from, side.to) } else { (side.to, side.from) }
+  low.y <= y < high.y and (x - low.x) * (high.y - low.y) < (high.x - low.x) * (y - low.y)
+}
+
+// A point is inside an outline, such as the fence, if that passes to its right an odd number of
+// times.
+pub spec fn is_enclosed(outline: [Segment], x: Int, y: Int) -> Bool {
+  outline.count(side => passes_right_of(side, x, y)) % 2 == 1
+}
+
+// Counts the sides to the point's right. A point on the outline may go either way.
+pub fn goes_around(outline: [Segment], point: Point) -> Bool {
+  claim result == is_enclosed(outline, point.x, point.y)
+
+  crossings = outline.count(side => {
+    side.spans(point.y) and side.turn_to(point).sign() == (side.to.y - side.from.y).sign()
+  })
+
+  crossings % 2 == 1
 }

@@ -1,5 +1,6 @@
-// The ground that may be planted, and the exact test of whether a plot is on it.
-import ./geometry { Point, Segment }
+// The ground that may be planted, and the exact test of whether a plot is on it. Lengths are in
+// whole centimeters.
+import ./geometry { Point, Segment, goes_around, is_enclosed, passes_right_of }
 import ./obstacle { Obstacle, Shape }
 
 part proofs/ground, proofs/lines
@@ -34,17 +35,6 @@ pub spec fn enters_at(side: Segment, plot: Rect, part: Int, whole: Int) -> Bool 
     and whole > 0
     and plot.left * whole < x < plot.right * whole
     and plot.bottom * whole < y < plot.top * whole
-}
-
-pub spec fn passes_right_of(side: Segment, x: Int, y: Int) -> Bool {
-  (low, high) = if side.from.y < side.to.y { (side.from, side.to) } else { (side.to, side.from) }
-  low.y <= y < high.y and (x - low.x) * (high.y - low.y) < (high.x - low.x) * (y - low.y)
-}
-
-// A point is inside an outline, such as the fence, if that passes to its right an odd number of
-// times.
-pub spec fn is_enclosed(fence: [Segment], x: Int, y: Int) -> Bool {
-  fence.count(side => passes_right_of(side, x, y)) % 2 == 1
 }
 
 // Whether (x, y) is in the plot, and less than half the width from the point that's `part` /
@@ -166,17 +156,6 @@ pub fn Ground.encloses(self, point: Point) -> Bool {
   claim result == is_enclosed(@fence, point.x, point.y)
 
   goes_around(@fence, point)
-}
-
-// Counts the sides to the point's right. A point on the outline may go either way.
-fn goes_around(outline: [Segment], point: Point) -> Bool {
-  claim result == is_enclosed(outline, point.x, point.y)
-
-  crossings = outline.count(side => {
-    side.spans(point.y) and side.turn_to(point).sign() == (side.to.y - side.from.y).sign()
-  })
-
-  crossings % 2 == 1
 }
 
 // The shortest way from a piece of a line to a plot starts at one of the piece's ends, or is square
