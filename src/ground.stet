@@ -84,11 +84,7 @@ pub spec fn Ground.is_closed(self) -> Bool {
 // What it means that a plot is uninterrupted: no shade or obstacle reaches it, no part of the fence
 // enters it, and all of it is in the field. This uses none of the code that tests for it.
 pub spec fn Ground.leaves_whole(self, plot: Rect) -> Bool {
-  (every tree in @shade {
-    every x: Int, y: Int {
-      if plot.covers(x, y) { not tree.shades(x, y) }
-    }
-  })
+  @leaves_unshaded(plot)
     and (every side in @fence {
       every part: Int, whole: Int { not enters_at(side, plot, part, whole) }
     })
@@ -96,6 +92,14 @@ pub spec fn Ground.leaves_whole(self, plot: Rect) -> Bool {
       if plot.surrounds(point.x, point.y) { is_enclosed(@fence, point.x, point.y) }
     })
     and (every obstacle in @obstacles { shares_no_ground(obstacle.shape, plot) })
+}
+
+pub spec fn Ground.leaves_unshaded(self, plot: Rect) -> Bool {
+  every tree in @shade {
+    every x: Int, y: Int {
+      if plot.covers(x, y) { not tree.shades(x, y) }
+    }
+  }
 }
 
 pub spec fn Circle.shades(self, x: Int, y: Int) -> Bool {
@@ -216,14 +220,8 @@ pub fn Ground.has_obstacle_at(self, point: Point) -> Bool {
 }
 
 pub fn Ground.is_clear(self, plot: Rect) -> Bool {
-  claim if result {
-    every tree in @shade {
-      every x: Int, y: Int {
-        if plot.covers(x, y) { not tree.shades(x, y) }
-      }
-    }
-  }
-
+  // The shade is claimed apart, since that holds even on ground whose outlines don't join up.
+  claim if result { @leaves_unshaded(plot) }
   claim if result and @is_closed() { @leaves_whole(plot) }
 
   center = plot.center()
