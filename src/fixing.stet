@@ -1,6 +1,7 @@
 // Gives plots the varieties that the researcher asked for, once they're shuffled and numbered.
 import ./blocks { Plot }
-import ./trial { Name, Request }
+import ./names { Name }
+import ./trial { Request }
 
 // A request that was left out.
 pub data Unmet { request: Request, reason: Reason }

@@ -2,7 +2,7 @@ import ./blocks { Site }
 import ./ground { Rect }
 import ./samples { requests }
 
-const names: List<Name> = ["A", "B", "C", "D"]
+const four_varieties: List<Name> = ["A", "B", "C", "D"]
 
 // Two blocks of four. One has the odd plot numbers, and the other the even ones.
 fn shuffled(seed: Int) -> List<Plot> {
@@ -16,7 +16,7 @@ fn shuffled(seed: Int) -> List<Plot> {
 
 test "a variety can be fixed once in each block, and the earlier request wins" (seed: Int) {
   var plots = shuffled(seed)
-  unmet = fix_plots(edit plots, requests([(3, "A"), (9, "B"), (1, "A"), (8, "A")]), names)
+  unmet = fix_plots(edit plots, requests([(3, "A"), (9, "B"), (1, "A"), (8, "A")]), four_varieties)
   expect unmet.map(left_out => left_out.message()) == [
     "couldn't put B in P9: the plan has 8 plots",
     "couldn't put A in P1: it's already fixed in P3, which is in the same block",
@@ -33,7 +33,7 @@ test "over many seeds, every order of a block's other plots is as likely" {
   orders = if count == 1 { 6 } else { 2 }
   for seed in 0..1000 * orders {
     var plots = shuffled(seed)
-    expect fix_plots(edit plots, asked[..count], names).is_empty()
+    expect fix_plots(edit plots, asked[..count], four_varieties).is_empty()
     times_drawn.increment(plots.filter(plot => plot.block == 0).map(plot => plot.variety))
   }
 

@@ -41,6 +41,12 @@ pub const terrace = """
   }
   """
 
+// Reads the terrace's file, with some of its text replaced.
+pub fn read_with(before: Str, after: Str) -> Trial {
+  expect terrace.contains(before)
+  trial.read(terrace.replace(before, after))
+}
+
 pub fn corners_of(positions: [(F64, F64)]) -> List<Corner> {
   positions.map(((east, north)) => Corner { east, north })
 }

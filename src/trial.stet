@@ -1,9 +1,9 @@
 // The researcher's file, and the checks that it has to pass. Its lengths are in meters.
 import json { Json }
-import unicode
 import vectors { Vec2 }
 import ./coverage
 import ./geometry { Point }
+import ./names { Name, variety_key, without_direction_controls }
 import ./terrain { Position, Spot, Terrain }
 
 // A point farther than this from the field is a mistyped number. The limit also keeps the exact
@@ -22,7 +22,6 @@ pub type TreeCount = Int where 1 <= it <= 10_000
 pub type BorderRows = Int where 0 <= it <= 10_000
 pub type BlockCount = Int where it >= 1
 pub type PlotNumber = Int where it >= 1
-pub type Name = Text where not visible_part(it).is_empty(), "can't be blank"
 
 pub data Corner { east: Coordinate, north: Coordinate }
 pub data SpotHeight { east: Coordinate, north: Coordinate, height: Height }
@@ -243,30 +242,4 @@ fn checked_requests(requests: [Request], varieties: [Name]) -> List<Request> {
   }
 
   checked
-}
-
-fn variety_key(name: Str) -> Text { unicode.name_key(visible_part(name)) }
-
-// Leaves out spaces and invisible characters, which a worker can't tell apart on the sheet.
-fn visible_part(name: Str) -> Text {
-  var visible = ""
-  for c in name.chars {
-    is_blank = c.is_space() or c.is_unsafe_to_print() or unicode.is_default_ignorable(c)
-    if not is_blank { visible.push_char(c) }
-  }
-
-  visible
-}
-
-// These invisible characters can mirror or reorder the words that follow a name.
-fn without_direction_controls(name: Name) -> Name {
-  var kept = ""
-  for c in name.chars {
-    is_control =
-      c is '\u{61c}' | '\u{200e}' | '\u{200f}' | '\u{202a}'..='\u{202e}' | '\u{2066}'..='\u{2069}'
-    if not is_control { kept.push_char(c) }
-  }
-
-  // allow(slow-guard): it's one more pass over each name, which loses nothing visible
-  kept
 }

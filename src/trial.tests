@@ -1,10 +1,5 @@
-import ./samples { terrace }
+import ./samples { read_with, terrace }
 import ./surveys { Survey }
-
-fn read_with(before: Str, after: Str) -> Trial {
-  expect terrace.contains(before)
-  read(terrace.replace(before, after))
-}
 
 test "a plot has two rows of five trees and one border row, unless the file says otherwise" {
   expect read(terrace).plot == PlotSize { rows: 2, trees_per_row: 5, border: 1 }
@@ -37,31 +32,6 @@ test "a mistyped position is refused" {
     `"seed"`,
     `"shade_trees": [{"east": 0, "north": 10001, "radius": 1}], "seed"`,
   ) fails Mistake.too_far(list: "shade_trees", item: 1)
-}
-
-test "varieties need names that differ by more than case and spaces" {
-  expect read_with(`"Dessu"`, `" geisha"`) fails Mistake.repeated_variety(" geisha")
-  expect read_with(`"Dessu"`, `" "`) fails json.Error { path: "varieties[2]", .. }
-  expect read_with(`"74110", "Geisha", "Dessu"`, "") fails Mistake.no_varieties
-}
-
-test "names that would look alike on the sheet are one variety" {
-  twin = each(
-    "Wush  Wush",
-    "WushWush",
-    `Wush\nWush`,
-    `Wush\u00a0Wush`,
-    `Wush Wush\u200b`,
-    `Wush Wush\u0001`,
-  )
-  expect read_with(`"Geisha", "Dessu"`, "\"Wush Wush\", \"{twin}\"") fails Mistake.repeated_variety(
-    _
-  )
-}
-
-test "a name has to show, and any difference that shows is enough" {
-  expect read_with(`"Dessu"`, `"\u200b"`) fails json.Error { path: "varieties[2]", .. }
-  expect read_with(`"Dessu"`, `"Geísha", "7411", "741.10", "ጌሻ", "ጌሸ"`).varieties.size == 7
 }
 
 test "numbers out of range and misspelled names are refused" {
