@@ -8,6 +8,7 @@ import json
 import system
 import ./fixing { Unmet }
 import ./layout
+import ./mistakes { Mistake }
 import ./plan
 import ./sheet
 import ./trial
@@ -49,7 +50,7 @@ fn main() -> u8 {
   claim (result == 1) == (plan.make failed layout.TooSmall)
 
   // A survey that's refused is a mistake in the trial.
-  claim result == 2 or not (plan.make failed trial.Mistake)
+  claim result == 2 or not (plan.make failed Mistake)
 
   options = cli.read<Options>("coffee-trial") catch e { return cli.report(e) }
   source = io.read(options.trial.path()) catch e { return report(2, "{e}") }
@@ -62,7 +63,7 @@ fn main() -> u8 {
     return match e {
       layout.TooSmall(room) => report(1, room.message())
       json.Error(reason) => report(2, "{reason}")
-      trial.Mistake(mistake) => report(2, mistake.message())
+      Mistake(mistake) => report(2, mistake.message())
     }
   }
 

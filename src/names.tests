@@ -1,6 +1,6 @@
 import json
+import ./mistakes { Mistake }
 import ./samples { read_with }
-import ./trial { Mistake }
 
 test "varieties need names that differ by more than case and spaces" {
   expect read_with(`"Dessu"`, `" geisha"`) fails Mistake.repeated_variety(" geisha")

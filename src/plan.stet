@@ -5,10 +5,11 @@ import ./frame { Frame }
 import ./geometry { Point }
 import ./ground { Ground, Rect }
 import ./layout { Layout }
+import ./mistakes { Mistake }
 import ./planting { Pattern }
 import ./staking { Baseline }
 import ./terrain { Terrain }
-import ./trial { BlockCount, Mistake, Trial }
+import ./trial { BlockCount, Trial }
 import ./walk { Tag }
 
 pub data Plan {

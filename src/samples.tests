@@ -2,6 +2,7 @@ import json
 import ./geometry { Point }
 import ./ground { Circle, Ground }
 import ./layout
+import ./mistakes { Mistake }
 import ./obstacle { Obstacle }
 import ./plan { Plan }
 import ./trial { Corner, ObstacleEntry, PlotSize, Request, ShadeTree, Spacing, SpotHeight, Trial }
@@ -189,7 +190,7 @@ fn RoughHill.trial(self) -> Trial {
 
 // A drain with two positions in a row the same is refused, so it has no sheet.
 pub fn RoughHill.accepted(self) -> Trial? {
-  trial.read(json.encode(@trial())) catch trial.Mistake(mistake) {
+  trial.read(json.encode(@trial())) catch Mistake(mistake) {
     expect mistake is :bad_obstacle(1, :repeated_position(_))
     return none
   }

@@ -3,7 +3,9 @@ import json { Json }
 import vectors { Vec2 }
 import ./coverage
 import ./geometry { Point }
+import ./mistakes { Mistake, ObstacleFault }
 import ./names { Name, variety_key, without_direction_controls }
+import ./outlines
 import ./terrain { Position, Spot, Terrain }
 
 // A point farther than this from the field is a mistyped number. The limit also keeps the exact
@@ -65,6 +67,9 @@ pub fn Corner.position(self) -> Position { Vec2 { x: @east, y: @north } }
 pub fn SpotHeight.position(self) -> Position { Vec2 { x: @east, y: @north } }
 pub fn ShadeTree.position(self) -> Position { Vec2 { x: @east, y: @north } }
 
+// To the nearest centimeter, on the survey's own axes.
+pub fn Corner.point(self) -> Point { Point.from_meters(@east, @north) }
+
 pub fn Trial.terrain(self) -> Terrain {
   spots = @spot_heights.map(spot => Spot { position: spot.position(), height: spot.height })
   Terrain.through(spots) else fail Mistake.spots_in_line
@@ -75,82 +80,22 @@ pub fn Trial.uncovered_corners(self) -> List<Int> {
   coverage.uncovered_corners(corners, @spot_heights.map(spot => spot.position()))
 }
 
-// Corners and list items are numbered from 1.
-pub type Mistake =
-  | too_few_corners
-  | sides_cross(Int, Int)
-  | too_far(list: Text, item: Int)
-  | bad_obstacle(item: Int, fault: Fault)
-  | distant_spot(item: Int)
-  | spots_in_line
-  | uncovered(List<Int>)
-  | no_varieties
-  | repeated_variety(Text)
-  | unknown_variety(item: Int, name: Text)
-  | repeated_plot(item: Int, plot: Int)
-
-pub fn Mistake.message(self) -> Text {
-  match self {
-    :too_few_corners => "the field needs at least 3 corners"
-    :sides_cross(first, second) => "the field's sides from corners {first} and {second} cross or touch; list each corner once, in order around the field"
-    :too_far(list, item) => "item {item} of {list} is over 10 km from the field's first corner"
-    :bad_obstacle(item, fault) => "item {item} of obstacles {fault.message()}"
-    :distant_spot(item) => "item {item} of spot_heights is more than 100 m outside the fence"
-    :spots_in_line => "the slope needs at least 3 spot heights that aren't in one line"
-    :uncovered(corners) => {
-      names = corners.map(number => "C{number}").join(", ")
-      "the spot heights don't cover the field: add a height at {names}"
-    }
-    :no_varieties => "the trial needs at least one variety"
-    :repeated_variety(name) => "the variety {name} is listed twice"
-    :unknown_variety(item, name) =>
-      "item {item} of fixed_plots asks for \"{name}\", which isn't in varieties"
-    :repeated_plot(item, plot) =>
-      "item {item} of fixed_plots names P{plot} again; give each plot once"
-  }
-}
-
-pub type Fault =
-  | no_shape
-  | both_shapes
-  | missing_width
-  | unwanted_width
-  | too_few_positions
-  | repeated_position(Int)
-  | too_few_corners
-  | sides_cross(Int, Int)
-
-fn Fault.message(self) -> Text {
-  match self {
-    :no_shape => "needs a line or an area"
-    :both_shapes => "has both a line and an area; give just one"
-    :missing_width => "is a line, so it needs a width"
-    :unwanted_width => "is an area, so it can't have a width"
-    :too_few_positions => "needs at least 2 positions in its line"
-    :repeated_position(first) => "has positions {first} and {first + 1} in the same place"
-    :too_few_corners => "needs at least 3 corners in its area"
-    :sides_cross(first, second) => "has sides from corners {first} and {second} that cross or touch; list each corner once, in order around the area"
-  }
-}
-
 pub fn read(source: [u8]) -> Trial {
   var trial = json.decode_strict<Trial>(source)
 
-  drop_closing_corner(edit trial.field)
+  outlines.drop_closing_corner(edit trial.field)
   for edit obstacle in trial.obstacles {
-    if edit obstacle.area is some(corners) { drop_closing_corner(edit corners) }
+    if edit obstacle.area is some(corners) { outlines.drop_closing_corner(edit corners) }
   }
 
-  if trial.field.size < 3 { fail Mistake.too_few_corners }
+  if outlines.lacks_corners(trial.field) { fail Mistake.bad_field(:too_few_corners) }
   fence = trial.field.map(corner => corner.position())
   spots = trial.spot_heights.map(spot => spot.position())
   origin = fence[0]
   check_reach(origin, "field", fence)
   check_reach(origin, "spot_heights", spots)
   check_reach(origin, "shade_trees", trial.shade_trees.map(tree => tree.position()))
-  if crossing_sides(trial.field) is some((first, second)) {
-    fail Mistake.sides_cross(first, second)
-  }
+  if outlines.fault_in(trial.field) is some(fault) { fail Mistake.bad_field(fault) }
 
   for at, obstacle in trial.obstacles { check_obstacle(origin, at + 1, obstacle) }
   check_varieties(trial.varieties)
@@ -164,11 +109,6 @@ pub fn read(source: [u8]) -> Trial {
   trial
 }
 
-// Mapping programs close an outline by repeating its first corner.
-fn drop_closing_corner(edit outline: List<Corner>) {
-  if outline.size > 1 and outline.first() == outline.last() { _ = outline.pop() }
-}
-
 fn is_too_far(origin: Position, position: Position) -> Bool {
   (position - origin).length() > max_reach
 }
@@ -177,14 +117,6 @@ fn check_reach(origin: Position, list: Str, positions: [Position]) {
   for at, position in positions {
     if is_too_far(origin, position) { fail Mistake.too_far(list: list, item: at + 1) }
   }
-}
-
-fn Corner.point(self) -> Point { Point.from_meters(@east, @north) }
-
-fn crossing_sides(outline: [Corner]) -> (Int, Int)? {
-  (first, second) =
-    try geometry.find_crossing(geometry.sides(outline.map(corner => corner.point())))
-  (first + 1, second + 1)
 }
 
 // The reach comes first, since the exact test of an outline relies on it.
@@ -197,10 +129,11 @@ fn check_obstacle(origin: Position, item: Int, obstacle: ObstacleEntry) {
   if obstacle.fault() is some(fault) { fail Mistake.bad_obstacle(item: item, fault: fault) }
 }
 
-fn ObstacleEntry.fault(self) -> Fault? {
+fn ObstacleEntry.fault(self) -> ObstacleFault? {
   match (@line, @width, @area) {
     (some(positions), some(_), none) => line_fault(positions)
-    (none, none, some(corners)) => area_fault(corners)
+    (none, none, some(corners)) =>
+      outlines.fault_in(corners).map(fault => ObstacleFault.bad_area(fault))
     (none, _, none) => :no_shape
     (some(_), _, some(_)) => :both_shapes
     (some(_), none, none) => :missing_width
@@ -208,15 +141,12 @@ fn ObstacleEntry.fault(self) -> Fault? {
   }
 }
 
-fn line_fault(positions: [Corner]) -> Fault? {
+fn line_fault(positions: [Corner]) -> ObstacleFault? {
   if positions.size < 2 { return :too_few_positions }
   pieces = geometry.pieces(positions.map(position => position.point()))
-  pieces.find_where(piece => piece.from == piece.to).map(at => Fault.repeated_position(at + 1))
-}
-
-fn area_fault(corners: [Corner]) -> Fault? {
-  if corners.size < 3 { return :too_few_corners }
-  crossing_sides(corners).map(((first, second)) => Fault.sides_cross(first, second))
+  pieces
+    .find_where(piece => piece.from == piece.to)
+    .map(at => ObstacleFault.repeated_position(at + 1))
 }
 
 // Two spellings of one name would put that variety in every block twice.

@@ -13,14 +13,13 @@ test "the first corner may be repeated at the end" {
 }
 
 test "a field has to enclose ground" {
-  expect read_with(`"east": 42, "north": 16`, `"east": -9, "north": 8`) fails Mistake.sides_cross(
-    2,
-    4,
+  expect read_with(`"east": 42, "north": 16`, `"east": -9, "north": 8`) fails Mistake.bad_field(
+    :sides_cross(2, 4)
   )
   expect read_with(
     `{"east": 42, "north": 16}, {"east": 0, "north": 16}`,
     `{"east": 0, "north": 0}`,
-  ) fails Mistake.too_few_corners
+  ) fails Mistake.bad_field(:too_few_corners)
 }
 
 test "a mistyped position is refused" {
@@ -79,7 +78,7 @@ test "an area's first corner may be repeated, and a line may return to its start
 }
 
 test "a faulty obstacle is refused by its number" {
-  cases: List<(Text, Fault)> = [
+  cases: List<(Text, ObstacleFault)> = [
     ("", :no_shape),
     (width, :no_shape),
     (line(bend) + area(bend), :both_shapes),
@@ -90,9 +89,9 @@ test "a faulty obstacle is refused by its number" {
     (line([(1.0, 1.0)]) + width, :too_few_positions),
     (line(bend + [(5.0, 5.0)]) + width, :repeated_position(3)),
     (line(bend + [(5.0, 5.004)]) + width, :repeated_position(3)),
-    (area([]), :too_few_corners),
-    (area([(0.0, 0.0), (5.0, 0.0), (0.0, 0.0)]), :too_few_corners),
-    (area(bend + [(3.0, -1.0)]), :sides_cross(1, 3)),
+    (area([]), :bad_area(:too_few_corners)),
+    (area([(0.0, 0.0), (5.0, 0.0), (0.0, 0.0)]), :bad_area(:too_few_corners)),
+    (area(bend + [(3.0, -1.0)]), :bad_area(:sides_cross(1, 3))),
   ]
 
   for (fields, fault) in cases {
