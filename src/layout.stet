@@ -146,7 +146,7 @@ fn frames_to_try(trial: Trial, uphill: Position?) -> List<Frame> {
 fn row_directions(trial: Trial, uphill: Position?) -> List<Position> {
   if trial.row_bearing is some(bearing) { return [frame.direction_of_bearing(bearing)] }
 
-  corners = trial.field.map(corner => corner.position())
+  corners = trial.fence_positions()
   var sides = List.filled_by(corners.size, i => corners[(i + 1) % corners.size] - corners[i])
   sides.sort_by(side => -side.length())
 

@@ -72,7 +72,7 @@ fn is_even(terrain: Terrain) -> Bool {
 // A narrow field can slip between all of a grid's points, and then its corners stand in for them.
 fn places_in_field(trial: Trial, frame: Frame, ground: Ground, grid: [Point]) -> List<Position> {
   inside = grid.filter(point => ground.encloses(point))
-  if inside.is_empty() { return trial.field.map(corner => corner.position()) }
+  if inside.is_empty() { return trial.fence_positions() }
   inside.map(point => frame.to_survey(point))
 }
 

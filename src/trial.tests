@@ -1,3 +1,4 @@
+import ./mistakes { ObstacleFault }
 import ./samples { read_with, terrace }
 import ./surveys { Survey }
 
