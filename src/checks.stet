@@ -1,11 +1,12 @@
 // The checks that a trial has to pass. The researcher is told of the first mistake alone, so their
-// order here is a rule, which NOTES.md lists.
+// order here is a rule, which NOTES.md lists. `trial.read` checks the file, and then `plan.make`
+// checks the survey.
 import ./coverage
 import ./geometry
 import ./mistakes { Mistake, ObstacleFault }
 import ./names { Name, variety_key }
 import ./outlines
-import ./terrain { Position }
+import ./terrain { Position, Terrain }
 import ./trial { Corner, ObstacleEntry, Request, Trial, max_reach }
 
 pub fn check_file(trial: Trial) {
@@ -20,9 +21,23 @@ pub fn check_file(trial: Trial) {
   for at, obstacle in trial.obstacles { check_obstacle(origin, at + 1, obstacle) }
   variety_keys = check_varieties(trial.varieties)
   check_requests(trial.fixed_plots, variety_keys)
-  if coverage.first_distant_spot(trial.fence_positions(), trial.spot_positions()) is some(item) {
-    fail Mistake.distant_spot(item: item)
-  }
+}
+
+// Refuses a survey that can't give the heights of the whole field, or else returns its terrain.
+pub fn check_survey(trial: Trial) -> Terrain {
+  if first_distant_spot(trial) is some(item) { fail Mistake.distant_spot(item: item) }
+  terrain = trial.terrain() else fail Mistake.spots_in_line
+  uncovered = uncovered_corners(trial)
+  if not uncovered.is_empty() { fail Mistake.uncovered(uncovered) }
+  terrain
+}
+
+pub fn first_distant_spot(trial: Trial) -> Int? {
+  coverage.first_distant_spot(trial.fence_positions(), trial.spot_positions())
+}
+
+pub fn uncovered_corners(trial: Trial) -> List<Int> {
+  coverage.uncovered_corners(trial.fence_positions(), trial.spot_positions())
 }
 
 fn is_too_far(origin: Position, position: Position) -> Bool {

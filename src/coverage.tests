@@ -47,7 +47,7 @@ test "lengths of up to 20 km are exact, at the largest coordinates" {
 
 test "widths and distances are the slow model's" (survey: Survey) {
   spots = survey.spots()
-  _ = survey.trial().terrain() catch _ { return }
+  if survey.trial().terrain() is none { return }
   hull = Hull.around(spots.map(surveys.position_of))
   expect F64(hull.width()) == surveys.nearest_centimeter(surveys.width_of(spots))
   for place in survey.corners() + spots {

@@ -12,7 +12,7 @@ fn tilted(east: F64, north: F64, blocks: Int) -> Trial {
   Trial { ..base, spot_heights, blocks }
 }
 
-fn layout_of(trial: Trial) -> Layout { fit(trial, trial.terrain()) }
+fn layout_of(trial: Trial) -> Layout { fit(trial, samples.terrain_of(trial)) }
 
 fn is_near(value: F64?, expected: F64) -> Bool { value is some(x) and (x - expected).abs() < 0.1 }
 
@@ -61,7 +61,7 @@ test "a field that's too small says what it holds" {
 test "the number of blocks that's offered fits, and one more doesn't" (hill: samples.Hill) {
   trial = hill.trial()
   _ = layout_of(Trial { ..trial, blocks: 9999 }) catch TooSmall(most) {
-    expect most.plots == capacity(trial, trial.terrain())
+    expect most.plots == capacity(trial, samples.terrain_of(trial))
     if most.blocks > 0 {
       layout = layout_of(Trial { ..trial, blocks: most.blocks })
       expect layout.plots.size >= most.blocks * trial.varieties.size

@@ -169,7 +169,7 @@ test "just the uncovered corners are named, and a height at each is enough" (sur
   trial = survey.trial()
   with_trial(json.encode(trial), () => {
     answer = run_command("trial.json")
-    _ = trial.terrain() catch _ {
+    if trial.terrain() is none {
       expect answer == spots_in_line()
       return
     }

@@ -13,7 +13,7 @@ test "on an even slope, uphill is straight up it, and on flat ground there's non
 ) {
   slope = Vec2 { x: F64(east), y: F64(north) }.scale(0.01)
   trial = square_field((x, y) => slope.x * x + slope.y * y)
-  terrain = trial.terrain()
+  terrain = samples.terrain_of(trial)
   at_spots = uphill_on_even_slope(terrain, trial.spot_positions())
   for found in [at_spots, find(trial, terrain)?.uphill] {
     match found {
@@ -25,7 +25,7 @@ test "on an even slope, uphill is straight up it, and on flat ground there's non
 
 test "on a ridge, uphill is across the ridge" {
   trial = square_field((east, _) => -0.2 * (east - 40.0).abs())
-  terrain = trial.terrain()
+  terrain = samples.terrain_of(trial)
   at_spots = uphill_on_uneven_ground(terrain, trial.spot_positions())
   expect each(at_spots, find(trial, terrain)?.uphill) is some(uphill) and uphill.x.abs() > 0.999
 }

@@ -1,5 +1,6 @@
 // Puts the steps together, from a trial to the plan that's drawn.
 import ./blocks { Plot, Site }
+import ./checks
 import ./fixing { Unmet }
 import ./frame { Frame }
 import ./geometry { Point }
@@ -27,17 +28,27 @@ pub data Plan {
 }
 
 pub fn make(trial: Trial) -> Plan {
-  // A field with an uncovered corner gets no plan and no offer of blocks. The refusal has all such
-  // corners, unless the spots are in one line.
-  claim if trial.terrain() fails _ { fails Mistake.spots_in_line }
-  claim if trial.terrain() returns _ and not trial.uncovered_corners().is_empty() {
-    fails Mistake.uncovered(named) and named == trial.uncovered_corners()
+  // A faulty survey gets no plan and no offer of blocks. The refusal is for a distant spot, or else
+  // for spots in one line, or else has all the uncovered corners.
+  claim if checks.first_distant_spot(trial) is some(item) {
+    fails Mistake.distant_spot(named) and named == item
+  }
+
+  claim if checks.first_distant_spot(trial) is none and trial.terrain() is none {
+    fails Mistake.spots_in_line
+  }
+
+  claim if checks.first_distant_spot(trial) is none
+      and trial.terrain() is not none
+      and not checks.uncovered_corners(trial).is_empty() {
+    fails Mistake.uncovered(named) and named == checks.uncovered_corners(trial)
   }
 
   // Any other trial is refused just when the search can't fit its plots, and the refusal says how
   // many it can.
-  claim if trial.terrain() returns terrain
-      and trial.uncovered_corners().is_empty()
+  claim if checks.first_distant_spot(trial) is none
+      and trial.terrain() is some(terrain)
+      and checks.uncovered_corners(trial).is_empty()
       and layout.capacity(trial, terrain) returns most {
     fails == (most < trial.blocks * trial.varieties.size)
       and if fails { fails layout.TooSmall(room) and room.is_true_of(trial, most) }
@@ -64,7 +75,10 @@ pub fn make(trial: Trial) -> Plan {
   }
 
   // A plot's height is the terrain's at its center, and no plot is above one in a later block.
-  claim if succeeds { identical(result.terrain, trial.terrain()) }
+  claim if succeeds {
+    trial.terrain() is some(terrain) and identical(result.terrain, terrain)
+  }
+
   claim if succeeds {
     every plot in result.plots {
       plot.site == site_at(plot.site.rect, result.frame, result.terrain)
@@ -129,10 +143,7 @@ pub fn make(trial: Trial) -> Plan {
   claim if succeeds { are_apart(result.plots) }
   claim if succeeds { leave_alleys(result.plots, trial.alley.units) }
 
-  terrain = trial.terrain()
-  uncovered = trial.uncovered_corners()
-  if not uncovered.is_empty() { fail Mistake.uncovered(uncovered) }
-
+  terrain = checks.check_survey(trial)
   fitted = layout.fit(trial, terrain)
   sites = sites_of(fitted, terrain)
   spec all_sites = sites
@@ -178,7 +189,7 @@ pub fn make(trial: Trial) -> Plan {
 pub proof fn offer_is_kept(trial: Trial, terrain: Terrain, blocks: BlockCount) {
   spec again = Trial { ..trial, blocks }
 
-  require trial.field.size >= 3, trial.terrain() returns found and identical(found, terrain)
+  require trial.field.size >= 3, trial.terrain() is some(found) and identical(found, terrain)
   require layout.capacity(trial, terrain) returns _ and layout.capacity(again, terrain) returns _
 
   claim if make(trial) fails layout.TooSmall(room) and make(again) fails _ { blocks > room.blocks }

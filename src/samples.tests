@@ -5,6 +5,7 @@ import ./layout
 import ./mistakes { Mistake }
 import ./obstacle { Obstacle }
 import ./plan { Plan }
+import ./terrain { Terrain }
 import ./trial { Corner, ObstacleEntry, PlotSize, Request, ShadeTree, Spacing, SpotHeight, Trial }
 
 // Corners are (x, y), and shade trees are (x, y, radius).
@@ -195,6 +196,9 @@ pub fn RoughHill.accepted(self) -> Trial? {
     return none
   }
 }
+
+// Unlike `checks.check_survey`, this lets the field reach any distance past the spots.
+pub fn terrain_of(trial: Trial) -> Terrain { trial.terrain() else panic("the spots cover an area") }
 
 // Plans the trial, or else as many blocks of it as are offered. Returns none if that's none.
 pub fn plan_what_fits(trial: Trial) -> Plan? {

@@ -2,9 +2,7 @@
 import json { Json }
 import vectors { Vec2 }
 import ./checks
-import ./coverage
 import ./geometry { Point }
-import ./mistakes { Mistake }
 import ./names { Name, variety_key, without_direction_controls }
 import ./outlines
 import ./terrain { Position, Spot, Terrain }
@@ -74,15 +72,15 @@ pub fn Corner.point(self) -> Point { Point.from_meters(@east, @north) }
 pub fn Trial.fence_positions(self) -> List<Position> { @field.map(corner => corner.position()) }
 pub fn Trial.spot_positions(self) -> List<Position> { @spot_heights.map(spot => spot.position()) }
 
-pub fn Trial.terrain(self) -> Terrain {
-  spots = @spot_heights.map(spot => Spot { position: spot.position(), height: spot.height })
-  Terrain.through(spots) else fail Mistake.spots_in_line
+// Returns none if the spots are in one line.
+pub fn Trial.terrain(self) -> Terrain? {
+  Terrain.through(@spot_heights.map(spot => Spot {
+    position: spot.position(),
+    height: spot.height,
+  }))
 }
 
-pub fn Trial.uncovered_corners(self) -> List<Int> {
-  coverage.uncovered_corners(@fence_positions(), @spot_positions())
-}
-
+// The survey is left for `plan.make` to check.
 pub fn read(source: [u8]) -> Trial {
   var trial = json.decode_strict<Trial>(source)
   trial.drop_closing_corners()

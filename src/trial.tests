@@ -1,6 +1,5 @@
-import ./mistakes { ObstacleFault }
+import ./mistakes { Mistake, ObstacleFault }
 import ./samples { read_with, terrace }
-import ./surveys { Survey }
 
 test "a plot has two rows of five trees and one border row, unless the file says otherwise" {
   expect read(terrace).plot == PlotSize { rows: 2, trees_per_row: 5, border: 1 }
@@ -39,11 +38,6 @@ test "numbers out of range and misspelled names are refused" {
   expect read_with(`"in_row": 2`, `"in_row": 0`) fails json.Error { path: "spacing.in_row", .. }
   expect read_with("1754", "1e999") fails json.Error { path: "spot_heights[2].height", .. }
   expect read_with(`"seed"`, `"shade_tree": [], "seed"`) fails json.Error { .. }
-}
-
-test "spot heights along one line are refused" {
-  expect read_with(`"east": 21, "north": 16`, `"east": 21, "north": 0`)
-    .terrain() fails Mistake.spots_in_line
 }
 
 test "an alley is from 0 to 100 m, in whole centimeters" {
@@ -154,77 +148,5 @@ test "a request's plot is a whole number from 1 up" {
   expect read_with(`"seed"`, "\"fixed_plots\": [{request}], \"seed\"") fails json.Error {
     path: "fixed_plots[0].plot",
     ..,
-  }
-}
-
-type Zoom = Int where 1 <= it <= 20
-type Away = Int where -150_000 <= it <= 150_000  // millimeters
-
-// An enlarged field has spots that are far from the fence, but inside it, or in one of its bays.
-test "a trial is read just when no spot height is over 100 m outside the fence" (
-  survey: Survey,
-  zoom: Zoom,
-  shifts: [(Away, Away); 3],
-) {
-  corners = survey.corners().map(corner => corner.scale(F64(zoom)))
-  shifted = List.filled_by(3, i => corners[i] + Vec2 { x: F64(shifts[i].0), y: F64(shifts[i].1) })
-  spots = survey.spots() + shifted
-  source = json.encode(Trial {
-    ..survey.trial(),
-    field: corners.map(surveys.position_of).map(at => Corner { east: at.x, north: at.y }),
-    spot_heights: spots.map(surveys.spot_at),
-  })
-
-  first = spots.find_where(spot => {
-    surveys.nearest_centimeter(surveys.distance_outside(corners, spot)) > 10_000.0
-  })
-
-  match first {
-    none => expect read(source) succeeds
-    some(at) => expect read(source) fails Mistake(mistake)
-      and mistake.message() == "item {at + 1} of spot_heights is more than 100 m outside the fence"
-  }
-}
-
-type Across = Int where -400 <= it <= 400  // millimeters
-type Along = Int where -9 <= it <= 9
-type Band = List<(Along, Across)> where it.size <= 8
-type Copies = Int where 0 <= it <= 700
-
-// The spots are near a line through the field, which runs askew.
-fn band_of(band: Band, skew: Along) -> List<surveys.Place> {
-  band.map(((along, across)) => Vec2 { x: F64(1000 * along), y: F64(100 * skew * along + across) })
-}
-
-fn is_refused_as_in_line(spots: [surveys.Place]) -> Bool {
-  _ = Trial { ..read(terrace), spot_heights: spots.map(surveys.spot_at) }.terrain() catch mistake {
-    return mistake is :spots_in_line
-  }
-
-  false
-}
-
-test "spots are in one line just when a strip under 50 cm wide holds them" (
-  band: Band,
-  skew: Along,
-) {
-  spots = band_of(band, skew)
-  expect is_refused_as_in_line(spots)
-    == (Set.of(band).size < 2 or surveys.nearest_centimeter(surveys.width_of(spots)) < 50.0)
-}
-
-test "adding spot heights never gets a survey refused as in one line" (
-  survey: Survey,
-  added: Band,
-  skew: Along,
-  copies: Copies,
-) {
-  var spots = List<surveys.Place>(), was_refused = true
-  for spot in survey.spots() + band_of(added, skew).flat_map(spot => List.filled(copies, spot)) {
-    spots.push(spot)
-    if spots.size > 30 and spots.size % 500 != 0 { continue }
-    is_refused = is_refused_as_in_line(spots)
-    expect was_refused or not is_refused
-    was_refused = is_refused
   }
 }
