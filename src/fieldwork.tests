@@ -1,15 +1,12 @@
 // Plants a field from its printed sheet and the researcher's survey, without the plan's numbers.
 import vectors { Vec2 }
 import ./printed { Place, Row, Sheet, numbers_in }
-import ./samples { Hill, RoughHill, plan_what_fits, terrace }
-import ./sheet
+import ./samples { Hill, RoughHill, sheet_for, terrace }
 import ./terrain { Position }
 import ./trial { Corner, ObstacleEntry, SpotHeight, Trial }
 
 // In meters. The corners and the pegs' distances are each rounded to the centimeter.
 const tolerance = 0.05
-
-fn sheet_for(trial: Trial) -> Sheet? { printed.read(sheet.draw(try plan_what_fits(trial))) }
 
 fn is_near(a: Position, b: Position) -> Bool { (a - b).length() < tolerance }
 

@@ -1,5 +1,5 @@
 import vectors { Vec2 }
-import ./samples { area_of, ground_of, line_of }
+import ./samples { area_of, ground_of, jagged, line_of }
 
 const square: List<(Int, Int)> = [(0, 0), (100, 0), (100, 100), (0, 100)]
 
@@ -74,8 +74,7 @@ test "in a jagged field, a plot is clear just when all its area is in the field"
   depth: Extent,
   is_clockwise: Bool,
 ) {
-  rays = [(1, 0), (1, 1), (0, 1), (-1, 1), (-1, 0), (-1, -1), (0, -1), (1, -1)]
-  var corners = List.filled_by(8, i => (rays[i].0 * reaches[i], rays[i].1 * reaches[i]))
+  var corners = jagged(reaches)
   if is_clockwise { corners.reverse() }
   field = ground_of(corners, [])
   for left in -8..=6 {
@@ -120,8 +119,7 @@ test "a plot is clear of a jagged area just when none of its area is in it" (
   size: (Extent, Extent),
   is_clockwise: Bool,
 ) {
-  rays = [(1, 0), (1, 1), (0, 1), (-1, 1), (-1, 0), (-1, -1), (0, -1), (1, -1)]
-  var corners = List.filled_by(8, i => (rays[i].0 * reaches[i], rays[i].1 * reaches[i]))
+  var corners = jagged(reaches)
   if is_clockwise { corners.reverse() }
   field = open_ground_with(area_of(corners))
   for left in -9..=7 {

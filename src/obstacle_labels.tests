@@ -1,9 +1,7 @@
 import ./printed { Sheet }
-import ./samples { RoughHill, area, drained, line, plan_what_fits, rectangle }
+import ./samples { RoughHill, area, drained, line, rectangle, sheet_for }
 import ./sheet
 import ./trial { ObstacleEntry, PlotSize, Trial }
-
-fn sheet_of(trial: Trial) -> Sheet? { printed.read(sheet.draw(try plan_what_fits(trial))) }
 
 fn names_on(page: Sheet) -> List<printed.Shape> {
   page.map.filter(shape => shape.class.starts_with("obstacle-name"))
@@ -25,12 +23,12 @@ fn check_names(page: Sheet) {
 
 test "no name covers a tag, or is cut off" (rough: RoughHill) {
   trial = rough.accepted() else return
-  page = sheet_of(Trial { ..trial, blocks: 9999 }) else return
+  page = sheet_for(Trial { ..trial, blocks: 9999 }) else return
   check_names(page)
 }
 
 test "a name is written on its obstacle, if there's room" {
-  page = sheet_of(drained(15.0)) else panic("it fits")
+  page = sheet_for(drained(15.0)) else panic("it fits")
   [name] = names_on(page) else panic("there's one name")
   expect name.text == "Drain" and name.at.x == 16.0 + 15.0 * 4.0
   expect not page.map.any(shape => shape.class == "leader")
@@ -42,7 +40,7 @@ test "where a path crosses a drain, each name is on its own obstacle alone" {
     line("Drain", [(15.0, -5.0), (15.0, 23.0)], 2),
   ]
 
-  page = sheet_of(Trial { ..rectangle(30.0, 18.0), obstacles }) else panic("a block fits")
+  page = sheet_for(Trial { ..rectangle(30.0, 18.0), obstacles }) else panic("a block fits")
   [path, drain] =
     names_on(page).map(name => (name.at - place(76.0, 52.0)).abs()) else panic("there are two")
   expect path.y < 4.0 < path.x and drain.x < 4.0 < drain.y
@@ -61,7 +59,7 @@ test "a crowd of obstacles among plots with no border are all named, however lon
     obstacles: names.map(name => stone(name, 20.0, 9.0)),
   }
 
-  page = sheet_of(trial) else panic("a block fits")
+  page = sheet_for(trial) else panic("a block fits")
   expect names_on(page).map(name => copy name.text) == names
   check_names(page)
 }

@@ -1,4 +1,4 @@
-import ./samples { area_of, ground_of, line_of }
+import ./samples { area_of, ground_of, jagged, line_of }
 
 const small = Footprint { width: 30, depth: 20 }
 
@@ -72,8 +72,7 @@ test "a jagged, shaded field holds as many plots as a slow search finds" (
   depth: Depth,
   wide_alley: Alley,
 ) {
-  field =
-    ground_of(jagged(reaches, 0, 0), shade.map(((x, y, radius)) => (Int(x), Int(y), Int(radius))))
+  field = ground_of(jagged(reaches), shade.map(((x, y, radius)) => (Int(x), Int(y), Int(radius))))
   check_against_slow_search(field, depth, each(0, wide_alley))
 }
 
@@ -88,19 +87,14 @@ test "a field with a bent line and a jagged area holds as many plots as a slow s
   alley: Alley,
 ) {
   field = Ground {
-    ..ground_of(jagged([100; 8], 0, 0), []),
+    ..ground_of(jagged([100; 8]), []),
     obstacles: [
       line_of(bends.map(((x, y)) => (Int(x), Int(y))), width),
-      area_of(jagged(reaches, center.0, center.1)),
+      area_of(jagged(reaches, center)),
     ],
   }
 
   check_against_slow_search(field, depth, alley)
-}
-
-fn jagged(reaches: [Reach; 8], x: Int, y: Int) -> List<(Int, Int)> {
-  rays = [(1, 0), (1, 1), (0, 1), (-1, 1), (-1, 0), (-1, -1), (0, -1), (1, -1)]
-  List.filled_by(8, i => (x + rays[i].0 * reaches[i], y + rays[i].1 * reaches[i]))
 }
 
 fn check_against_slow_search(field: Ground, depth: Depth, alley: Int) {

@@ -5,6 +5,8 @@ import ./layout
 import ./mistakes { Mistake }
 import ./obstacle { Obstacle }
 import ./plan { Plan }
+import ./printed { Sheet }
+import ./sheet
 import ./terrain { Terrain }
 import ./trial { Corner, ObstacleEntry, PlotSize, Request, ShadeTree, Spacing, SpotHeight, Trial }
 
@@ -23,6 +25,12 @@ pub fn line_of(positions: [(Int, Int)], width: Int) -> Obstacle {
 
 pub fn area_of(corners: [(Int, Int)]) -> Obstacle {
   Obstacle { name: "Rock", shape: :area(ground_of(corners, []).fence) }
+}
+
+// Eight corners, counterclockwise around the center, each at its own reach from it.
+pub fn jagged(reaches: [Int], center: (Int, Int) = (0, 0)) -> List<(Int, Int)> {
+  rays = [(1, 0), (1, 1), (0, 1), (-1, 1), (-1, 0), (-1, -1), (0, -1), (1, -1)]
+  List.filled_by(8, i => (center.0 + rays[i].0 * reaches[i], center.1 + rays[i].1 * reaches[i]))
 }
 
 // A field of 42 m by 16 m that rises to the north. It holds exactly two strips of three plots.
@@ -207,6 +215,8 @@ pub fn plan_what_fits(trial: Trial) -> Plan? {
     plan.make(Trial { ..trial, blocks: room.blocks })
   }
 }
+
+pub fn sheet_for(trial: Trial) -> Sheet? { printed.read(sheet.draw(try plan_what_fits(trial))) }
 
 // Three blocks of four varieties on a rectangle, with a spot height at each of these places.
 pub fn surveyed_at(

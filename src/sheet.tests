@@ -1,73 +1,52 @@
 import ./printed
-import ./samples { Hill, plan_what_fits, terrace }
+import ./samples { Hill, plan_what_fits, sheet_for, terrace }
 import ./trial
 import ./layout
 
-// Returns the lines of the inset that holds the map.
-fn map_lines(drawing: Str) -> List<Str> {
-  lines = drawing.lines()
-  start = lines.find_where(line => line.contains("class='field'")) else panic("there's no map")
-  length = lines[start..].find("</svg>") else panic("the map has no end")
-  copy lines[start..start + length]
-}
-
-fn attribute(line: Str, name: Str) -> F64 {
-  rest = line.cut_text(" {name}='").1 else panic("no such attribute")
-  rest.cut('\'').0.to_float() else panic("not a number")
-}
-
-fn centers(lines: [Str], class: Str) -> List<svg.Place> {
-  lines
-    .filter(line => line.starts_with("<circle class='{class}'"))
-    .map(line => place(attribute(line, "cx"), attribute(line, "cy")))
-}
-
 test "the terrace is drawn at 1:250, where 2 m is 8 mm" {
-  lines = map_lines(draw(plan.make(trial.read(terrace))))
-  corner = centers(lines, "corner")[0]
-  measured = centers(lines, "measured-tree")
-  expect centers(lines, "corner")[2] - corner == place(168.0, -64.0)
-  expect measured[0] - corner == place(12.0, -12.0) and measured[1] - corner == place(20.0, -12.0)
-  expect measured.size == 60 and centers(lines, "border-tree").size == 108
+  page = printed.read(draw(plan.make(trial.read(terrace))))
+  corners = page.circles("corner")
+  corner = corners[0].at
+  measured = page.circles("measured-tree")
+  expect corners[2].at - corner == place(168.0, -64.0)
+  expect measured[0].at - corner == place(12.0, -12.0)
+  expect measured[1].at - corner == place(20.0, -12.0)
+  expect measured.size == 60 and page.circles("border-tree").size == 108
 }
 
 test "each stake's distances are written beside it" {
-  lines = map_lines(draw(plan.make(trial.read(terrace))))
-  corner = centers(lines, "corner")[0]
+  page = printed.read(draw(plan.make(trial.read(terrace))))
+  corner = page.circles("corner")[0].at
   label =
-    lines.first_where(line => line.contains(">14.00 along, 8.00 left<")) else panic("no label")
-  expect (
-    place(attribute(label, "x"), attribute(label, "y")) - corner - place(56.0, -32.0)
-  ).length() < 2.0
+    page.map.first_where(shape => shape.text == "14.00 along, 8.00 left") else panic("no label")
+  expect (label.at - corner - place(56.0, -32.0)).length() < 2.0
 }
 
 test "each drawn plot has its label and all its trees, and the tags count up" (hill: Hill) {
   made = plan.make(hill.trial()) catch layout.TooSmall(_) { return }
-  lines = map_lines(draw(made))
+  page = printed.read(draw(made))
   (rows, columns, border) = hill.plot
-  measured = centers(lines, "measured-tree")
-  trees = measured + centers(lines, "border-tree")
-  boxes = lines.filter(line => line.starts_with("<rect class='plot"))
-  labels = lines.filter(line => line.contains(">P"))
+  measured = page.circles("measured-tree")
+  trees = measured + page.circles("border-tree")
+  boxes = page.boxes()
+  labels = page.map.filter(shape => shape.text.starts_with("P"))
   expect boxes.size == hill.blocks * hill.varieties and labels.size == boxes.size
 
   for at, box in boxes {
-    (x, y) = (attribute(box, "x"), attribute(box, "y"))
-    (right, bottom) = (x + attribute(box, "width"), y + attribute(box, "height"))
-    expect measured.count(tree => x < tree.x < right and y < tree.y < bottom) == rows * columns
-    expect trees.count(tree => x < tree.x < right and y < tree.y < bottom)
-      == (rows + 2 * border) * (columns + 2 * border)
-    expect x < attribute(labels[at], "x") < right and y < attribute(labels[at], "y") < bottom
+    expect box.kind == "rect" and labels[at].kind == "text"
+    expect measured.count(tree => box.holds(tree.at)) == rows * columns
+    expect trees.count(tree => box.holds(tree.at)) == (rows + 2 * border) * (columns + 2 * border)
+    expect box.holds(labels[at].at)
     (block, variety) = (made.plots[at].block + 1, made.plots[at].variety)
     endings: List<Text> = [" · B{block} · V{variety}", " · V{variety}", " · B{block}", ""]
-    expect endings.any(ending => labels[at].ends_with(">P{at + 1}{ending}</text>"))
+    expect endings.any(ending => labels[at].text == "P{at + 1}{ending}")
   }
 
   var tag = 0
-  for at, line in lines {
-    if not line.starts_with("<circle class='measured-tree'") { continue }
+  for at, shape in page.map {
+    if shape.class != "measured-tree" { continue }
     tag += 1
-    expect lines[at + 1].ends_with(">{tag}</text>")
+    expect page.map[at + 1].kind == "text" and page.map[at + 1].text == "{tag}"
   }
 }
 
@@ -123,7 +102,7 @@ test "the table has each variety once in each block, and each tag once" (hill: H
 }
 
 test "the dashed line passes the tags in order, and skips no tree along a row" (hill: Hill) {
-  sheet = printed.read(draw(plan_what_fits(hill.trial()) else return))
+  sheet = sheet_for(hill.trial()) else return
   route = sheet.tags().sorted_by(((_, tag)) => tag).map(((tree, _)) => tree)
   expect sheet.map.filter(shape => shape.class == "walk").map(line => copy line.points) == [route]
 
