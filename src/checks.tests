@@ -28,7 +28,7 @@ test "a spot height is refused as distant just when it's over 100 m outside the 
   spots = survey.spots() + shifted
   source = json.encode(Trial {
     ..survey.trial(),
-    field: corners.map(surveys.position_of).map(at => Corner { east: at.x, north: at.y }),
+    field: corners.map(surveys.corner_at),
     spot_heights: spots.map(surveys.spot_at),
   })
 
@@ -56,9 +56,9 @@ fn band_of(band: Band, skew: Along) -> List<surveys.Place> {
 
 fn is_refused_as_in_line(spots: [surveys.Place]) -> Bool {
   // No spot is distant from this field, since that would be refused first.
-  field = [(-1.0, -1.0), (1.0, -1.0), (1.0, 1.0), (-1.0, 1.0)]
-    .map(((x, y)) => surveys.position_of(Vec2 { x, y }.scale(100_000.0)))
-    .map(at => Corner { east: at.x, north: at.y })
+  field = [(-1.0, -1.0), (1.0, -1.0), (1.0, 1.0), (-1.0, 1.0)].map(
+    ((x, y)) => surveys.corner_at(Vec2 { x, y }.scale(100_000.0))
+  )
   mistake_in_survey(Trial {
     ..trial.read(terrace),
     field,

@@ -1,11 +1,10 @@
 import vectors { Vec2 }
+import ./samples
 import ./surveys { Survey }
 
 fn positions(pairs: [(F64, F64)]) -> List<Position> { pairs.map(((x, y)) => Vec2 { x, y }) }
 
-fn rectangle(depth: F64) -> List<Position> {
-  positions([(0.0, 0.0), (60.0, 0.0), (60.0, depth), (0.0, depth)])
-}
+fn rectangle(depth: F64) -> List<Position> { positions(samples.rectangle_corners(60.0, depth)) }
 
 test "a corner that's as far from the area as that is wide is covered" {
   expect uncovered_corners(rectangle(45.0), rectangle(22.5)) == []

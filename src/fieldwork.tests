@@ -191,7 +191,7 @@ test "on a long, narrow field, a stake's error grows only with its offset" (
   base = trial.read(terrace)
   up = Vec2 { x: F64(turn).to_radians().sin(), y: F64(turn).to_radians().cos() }
   field = List.filled_by(4, i => {
-    (across, along) = [(0.0, 0.0), (20.0, 0.0), (20.0, 300.0), (0.0, 300.0)][i]
+    (across, along) = samples.rectangle_corners(20.0, 300.0)[i]
     skew = F64(skews[i]) / 1000.0
     at = base.field[0].position() + up.scale(along + skew) + left_of(up).scale(across + skew)
     Corner { east: at.x, north: at.y }

@@ -1,4 +1,4 @@
-import ./samples { terrace }
+import ./samples { corners_of, rectangle_corners, terrace }
 import ./trial { Corner, PlotSize, ShadeTree, SpotHeight }
 
 // The terrace, on a plane that rises by these amounts in each meter.
@@ -50,7 +50,7 @@ test "a field that's too small says what it holds" {
     ..,
   }
 
-  field = [(0.0, 0.0), (9.0, 0.0), (0.0, 9.0)].map(((east, north)) => Corner { east, north })
+  field = corners_of([(0.0, 0.0), (9.0, 0.0), (0.0, 9.0)])
   expect layout_of(Trial { ..tilted(0.0, 0.2, 1), field }) fails TooSmall {
     blocks: 0,
     plots: 0,
@@ -84,8 +84,7 @@ test "any offer can be copied from the refusal into the trial file" (blocks: Blo
 }
 
 test "a field with 15 cm to spare isn't refused because its fence is 1 cm out of true" {
-  corners = [(0.0, 0.0), (42.0, 0.01), (42.0, 16.16), (0.0, 16.16)]
-  field = corners.map(((east, north)) => Corner { east, north })
+  field = corners_of([(0.0, 0.0), (42.0, 0.01), (42.0, 16.16), (0.0, 16.16)])
   expect layout_of(Trial { ..tilted(0.0, 0.2, 2), field, row_bearing: 90.0 }).plots.size == 6
 }
 
@@ -101,9 +100,8 @@ test "a bare rectangle at any angle is offered all the plots that it has the are
   // The plots are 14 m by 8 m, and 5 cm more allows for rounding.
   (width, depth) = (14.0 * F64(across) + 0.05, 8.0 * F64(up) + 0.05)
   (cos, sin) = (F64(turn).to_radians().cos(), F64(turn).to_radians().sin())
-  field = [(0.0, 0.0), (width, 0.0), (width, depth), (0.0, depth)].map(((x, y)) => {
-    Corner { east: x * cos - y * sin, north: x * sin + y * cos }
-  })
+  turned = rectangle_corners(width, depth).map(((x, y)) => (x * cos - y * sin, x * sin + y * cos))
+  field = corners_of(turned)
 
   _ = layout_of(Trial { ..tilted(0.0, 0.2, 99), field }) catch TooSmall(room) {
     expect room.plots == across * up and room.blocks == across * up / 3
@@ -134,8 +132,8 @@ test "plots that fit in strips along the contour are all found there" (
   }
 
   (below, above) = (F64(-bulges.0) / 100.0, depth + F64(bulges.1) / 100.0)
-  corners = [(0.0, 0.0), (7.0, below), (width, 0.0), (width, depth), (7.0, above), (0.0, depth)]
-  field = corners.map(((east, north)) => Corner { east, north })
+  field =
+    corners_of([(0.0, 0.0), (7.0, below), (width, 0.0), (width, depth), (7.0, above), (0.0, depth)])
   trial = Trial { ..tilted(0.0, 0.2, 4 * across), field, shade_trees, varieties: ["A"] }
   expect is_near(layout_of(Trial { ..trial, row_bearing: 90.0 }).degrees_off_contour, 0.0)
   expect layout_of(trial).degrees_off_contour is some(degrees) and degrees < 5.1
@@ -168,8 +166,7 @@ test "wherever a step of 1 m is on an even slope, the rows still follow the cont
 
 // A strip that runs along two sides of a square.
 fn l_shaped(east: F64, north: F64, width: F64) -> List<Corner> {
-  corners = [(0.0, 0.0), (east, 0.0), (east, width), (width, width), (width, north), (0.0, north)]
-  corners.map(((x, y)) => Corner { east: x, north: y })
+  corners_of([(0.0, 0.0), (east, 0.0), (east, width), (width, width), (width, north), (0.0, north)])
 }
 
 test "a narrow, bent field on a slope isn't taken for flat" {
@@ -370,7 +367,7 @@ test "rows follow terraces on a field of any length" {
 // rows have to run down the slope, so either way is as good, but a trial may be planted already.
 test "an even slope keeps its bearing, even where the reverse would do as well" {
   (rise, bearing) = each((0.05, 90.0), (0.1, 270.0), (0.25, 270.0), (-0.1, 270.0))
-  corners = [(0.0, 0.0), (42.0, 0.0), (42.0, 16.0), (0.0, 16.0)]
+  corners = rectangle_corners(42.0, 16.0)
   trial = samples.surveyed_at(42, 16, corners, (east, _) => rise * east)
   expect is_near(layout_of(Trial { ..trial, varieties: ["A", "B"] }).frame.bearing(), bearing)
 }

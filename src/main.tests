@@ -2,9 +2,9 @@
 import unicode
 import server/scenarios { CommandResult, read_file, run_command, write_file }
 import ./printed
-import ./samples { Hill, area, drained, field_day, line, rectangle, terrace }
+import ./samples { Hill, area, drained, field_day, line, rectangle, surveyed_rectangle, terrace }
 import ./surveys { Survey }
-import ./trial { Corner, ObstacleEntry, PlotSize, Request, ShadeTree, SpotHeight, Trial }
+import ./trial { ObstacleEntry, PlotSize, Request, ShadeTree, SpotHeight, Trial }
 
 fn with_trial(source: Str, scene: fn()) {
   scenarios.run(main, autostart: false, files: [("trial.json", source)], scene)
@@ -79,12 +79,9 @@ test "an offer of a thousand blocks is written as the trial file takes it" with 
 }
 
 // Five blocks of four varieties, on a field that's 60 m wide. Spots are (east, north, height).
-fn surveyed(depth: F64, spots: [(F64, F64, F64)]) -> Trial {
-  corners = [(0.0, 0.0), (60.0, 0.0), (60.0, depth), (0.0, depth)]
+fn five_blocks(depth: F64, spots: [(F64, F64, F64)]) -> Trial {
   Trial {
-    ..trial.read(terrace),
-    field: corners.map(((east, north)) => Corner { east, north }),
-    spot_heights: spots.map(((east, north, height)) => SpotHeight { east, north, height }),
+    ..surveyed_rectangle(60.0, depth, spots),
     varieties: ["74110", "74112", "Dessu", "Geisha"],
     blocks: 5,
     seed: 1,
@@ -92,7 +89,7 @@ fn surveyed(depth: F64, spots: [(F64, F64, F64)]) -> Trial {
 }
 
 fn lower_fence() -> Trial {
-  surveyed(45.0, [(0.0, 0.0, 1750.0), (30.0, 0.7, 1752.0), (60.0, 0.0, 1750.0)])
+  five_blocks(45.0, [(0.0, 0.0, 1750.0), (30.0, 0.7, 1752.0), (60.0, 0.0, 1750.0)])
 }
 
 fn uncovered(names: Str) -> CommandResult {
@@ -114,7 +111,7 @@ fn run_on(trial: Trial) -> CommandResult {
 }
 
 fn lower_half(depth: F64) -> Trial {
-  surveyed(depth, [
+  five_blocks(depth, [
     (0.0, 0.0, 1750.0),
     (60.0, 0.0, 1750.0),
     (60.0, 22.5, 1754.5),
@@ -123,7 +120,7 @@ fn lower_half(depth: F64) -> Trial {
 }
 
 test "with heights at the two top corners, that survey is accepted" with scenarios {
-  top = surveyed(45.0, [(60.0, 45.0, 1759.0), (0.0, 45.0, 1759.0)])
+  top = five_blocks(45.0, [(60.0, 45.0, 1759.0), (0.0, 45.0, 1759.0)])
   mended = Trial { ..top, spot_heights: lower_fence().spot_heights + top.spot_heights }
   with_trial("", () => { expect run_on(mended) == CommandResult {} })
 }
@@ -138,7 +135,9 @@ test "a survey of half the field covers it, and one of less doesn't" with scenar
 
 test "a survey along the diagonal leaves the other two corners uncovered" with scenarios {
   spots = [(0.0, 0.0, 1750.0), (33.0, 18.5, 1753.7), (60.0, 45.0, 1759.0), (27.0, 26.5, 1755.3)]
-  with_trial("", () => { expect run_on(surveyed(45.0, spots)) == uncovered("C2, C4") })
+  with_trial("", () => {
+    expect run_on(five_blocks(45.0, spots)) == uncovered("C2, C4")
+  })
 }
 
 test "corners are named in the file's order, and a repeated first one once" with scenarios {
@@ -150,8 +149,8 @@ test "corners are named in the file's order, and a repeated first one once" with
 }
 
 test "an uncovered corner comes after the other mistakes, and before an offer" with scenarios {
-  in_line = surveyed(45.0, [(0.0, 0.0, 1750.0), (30.0, 0.0, 1752.0), (60.0, 0.0, 1750.0)])
-  triangle = surveyed(45.0, [(0.0, 0.0, 1750.0), (60.0, 0.0, 1750.0), (60.0, 30.0, 1756.0)])
+  in_line = five_blocks(45.0, [(0.0, 0.0, 1750.0), (30.0, 0.0, 1752.0), (60.0, 0.0, 1750.0)])
+  triangle = five_blocks(45.0, [(0.0, 0.0, 1750.0), (60.0, 0.0, 1750.0), (60.0, 30.0, 1756.0)])
   with_trial("", () => {
     expect run_on(in_line) == spots_in_line()
     expect run_on(Trial { ..lower_fence(), varieties: ["A", "A"] })
@@ -395,8 +394,7 @@ fn half_surveyed(more: [(F64, F64, F64)]) -> Trial {
   base = samples.surveyed_at(84, 80, places, (_, north) => north / 5.0)
   Trial {
     ..base,
-    spot_heights: base.spot_heights
-      + more.map(((east, north, height)) => SpotHeight { east, north, height }),
+    spot_heights: base.spot_heights + samples.spots_of(more),
     varieties: ["A", "B", "C", "D", "E", "F"],
     blocks: 10,
     row_bearing: 90.0,
@@ -422,7 +420,7 @@ test "the first spot height that's over 100 m outside the fence is refused" with
 
 test "a distant spot comes before an uncovered corner, and after the limit of 10 km"
     with scenarios {
-  along_fence = surveyed(45.0, [(0.0, 0.0, 1750.0), (30.0, 0.7, 1752.0), (161.0, 0.0, 1750.0)])
+  along_fence = five_blocks(45.0, [(0.0, 0.0, 1750.0), (30.0, 0.7, 1752.0), (161.0, 0.0, 1750.0)])
   with_trial("", () => {
     expect run_on(along_fence) == distant(3)
     expect run_on(half_surveyed([benchmark, (0.0, 10_001.0, 1700.0)]))
@@ -455,7 +453,7 @@ test "spots are in one line if their width, to the nearest centimeter, is under 
       (0.5, uncovered("C3, C4")),
     ] {
       spots = [(0.0, 0.0, 1750.0), (30.0, width, 1750.1), (60.0, 0.0, 1750.0)]
-      expect run_on(surveyed(45.0, spots)) == answer
+      expect run_on(five_blocks(45.0, spots)) == answer
     }
   })
 }

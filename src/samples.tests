@@ -69,19 +69,66 @@ pub fn area(name: Str, corners: [(F64, F64)]) -> ObstacleEntry {
   ObstacleEntry { name, area: corners_of(corners) }
 }
 
+// Each spot is (east, north, height).
+pub fn spots_of(spots: [(F64, F64, F64)]) -> List<SpotHeight> {
+  spots.map(((east, north, height)) => SpotHeight { east, north, height })
+}
+
+// Counterclockwise from the origin.
+pub fn rectangle_corners(width: F64, depth: F64) -> List<(F64, F64)> {
+  [(0.0, 0.0), (width, 0.0), (width, depth), (0.0, depth)]
+}
+
+// From the origin, by columns.
+pub fn grid(columns: Int, rows: Int, step: F64) -> List<(F64, F64)> {
+  List.filled_by(columns * rows, i => (step * F64(i / rows), step * F64(i % rows)))
+}
+
+// The terrace's trial, on a field of another size and with other spots. Every rectangular trial
+// starts from this.
+pub fn surveyed_rectangle(width: F64, depth: F64, spots: [(F64, F64, F64)]) -> Trial {
+  field = corners_of(rectangle_corners(width, depth))
+  Trial { ..trial.read(terrace), field, spot_heights: spots_of(spots) }
+}
+
+// It rises 25% to the north, with a height at each corner, and its rows run east.
+pub fn rectangle(width: F64, depth: F64) -> Trial {
+  spots =
+    rectangle_corners(width, depth).map(((east, north)) => (east, north, 1750.0 + north / 4.0))
+  Trial { ..surveyed_rectangle(width, depth, spots), row_bearing: 90.0 }
+}
+
+// Three blocks of four varieties, with a spot at each of these places. `height` is above 1750 m.
+pub fn surveyed_at(
+  width: Int,
+  depth: Int,
+  places: [(F64, F64)],
+  height: fn(F64, F64) -> F64,
+) -> Trial {
+  spots = places.map(((east, north)) => (east, north, 1750.0 + height(east, north)))
+  Trial {
+    ..surveyed_rectangle(F64(width), F64(depth), spots),
+    varieties: ["A", "B", "C", "D"],
+    blocks: 3,
+    seed: 1,
+  }
+}
+
+// A field of 84 m by 48 m, for six blocks of six plots. It rises evenly to the north, and has nine
+// spot heights on a grid. Each of `bumps` is one more, as (east, north, height above the slope).
+pub fn even_slope(rise: F64, bumps: [(F64, F64, F64)]) -> Trial {
+  nine = List.filled_by(9, i => (F64(i % 3 * 42), F64(i / 3 * 24), 0.0))
+  spots = (nine + bumps).map(((east, north, bump)) => (east, north, 1750.0 + rise * north + bump))
+  Trial {
+    ..surveyed_rectangle(84.0, 48.0, spots),
+    varieties: List.filled_by(6, i => "V{i}"),
+    blocks: 6,
+  }
+}
+
 // Two strips of three plots fit only if the drain is 15 m from the left, or from the right.
 pub fn drained(east: F64) -> Trial {
   Trial { ..rectangle(44.0, 16.0), obstacles: [line("Drain", [(east, -5.0), (east, 21.0)], 2)] }
-}
-
-// The terrace's trial on a field of another size, with its rows running east.
-pub fn rectangle(width: F64, depth: F64) -> Trial {
-  field = corners_of([(0.0, 0.0), (width, 0.0), (width, depth), (0.0, depth)])
-  spot_heights = field.map(corner => {
-    SpotHeight { east: corner.east, north: corner.north, height: 1750.0 + corner.north / 4.0 }
-  })
-
-  Trial { ..trial.read(terrace), field, spot_heights, row_bearing: 90.0 }
 }
 
 pub fn requests(pairs: [(Int, Str)]) -> List<Request> {
@@ -94,21 +141,6 @@ pub fn field_day(pairs: [(Int, Str)]) -> Trial {
     ..rectangle(42.0, 16.0),
     varieties: ["74110", "Geisha", "Wush Wush"],
     fixed_plots: requests(pairs),
-  }
-}
-
-// A field of 84 m by 48 m, for six blocks of six plots. It rises evenly to the north, and has nine
-// spot heights on a grid. Each of `bumps` is one more, as (east, north, height above the slope).
-pub fn even_slope(rise: F64, bumps: [(F64, F64, F64)]) -> Trial {
-  grid = List.filled_by(9, i => (F64(i % 3 * 42), F64(i / 3 * 24), 0.0))
-  Trial {
-    ..trial.read(terrace),
-    field: [0, 2, 8, 6].map(i => Corner { east: grid[i].0, north: grid[i].1 }),
-    spot_heights: (grid + bumps).map(((east, north, bump)) => {
-      SpotHeight { east, north, height: 1750.0 + rise * north + bump }
-    }),
-    varieties: List.filled_by(6, i => "V{i}"),
-    blocks: 6,
   }
 }
 
@@ -217,27 +249,3 @@ pub fn plan_what_fits(trial: Trial) -> Plan? {
 }
 
 pub fn sheet_for(trial: Trial) -> Sheet? { printed.read(sheet.draw(try plan_what_fits(trial))) }
-
-// Three blocks of four varieties on a rectangle, with a spot height at each of these places.
-pub fn surveyed_at(
-  width: Int,
-  depth: Int,
-  places: [(F64, F64)],
-  height: fn(F64, F64) -> F64,
-) -> Trial {
-  Trial {
-    ..rectangle(F64(width), F64(depth)),
-    spot_heights: places.map(((east, north)) => {
-      SpotHeight { east, north, height: 1750.0 + height(east, north) }
-    }),
-    row_bearing: none,
-    varieties: ["A", "B", "C", "D"],
-    blocks: 3,
-    seed: 1,
-  }
-}
-
-// From the origin, by columns.
-pub fn grid(columns: Int, rows: Int, step: F64) -> List<(F64, F64)> {
-  List.filled_by(columns * rows, i => (step * F64(i / rows), step * F64(i % rows)))
-}

@@ -31,11 +31,12 @@ pub fn position_of(place: Place) -> Vec2<F64> {
 }
 
 pub fn Survey.trial(self) -> Trial {
-  Trial {
-    ..@hill.trial(),
-    field: @corners().map(position_of).map(at => Corner { east: at.x, north: at.y }),
-    spot_heights: @spots().map(spot_at),
-  }
+  Trial { ..@hill.trial(), field: @corners().map(corner_at), spot_heights: @spots().map(spot_at) }
+}
+
+pub fn corner_at(place: Place) -> Corner {
+  at = position_of(place)
+  Corner { east: at.x, north: at.y }
 }
 
 pub fn spot_at(place: Place) -> SpotHeight {
