@@ -1,6 +1,6 @@
-import ./samples { ground_of }
+import ./samples { ground_in_centimeters }
 
-fn triangle_field() -> Ground { ground_of([(0, 0), (6000, 0), (0, 6000)], []) }
+fn triangle_field() -> Ground { ground_in_centimeters([(0, 0), (6000, 0), (0, 6000)], []) }
 
 test "an even slope has straight contours at round heights, which stop at the fence" {
   contours = trace_over(triangle_field(), at => 1750.5 + F64(at.y) / 500.0)

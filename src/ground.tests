@@ -1,5 +1,5 @@
 import vectors { Vec2 }
-import ./samples { area_of, ground_of, jagged, line_of }
+import ./samples { area_in_centimeters, ground_in_centimeters, jagged, line_in_centimeters }
 
 const square: List<(Int, Int)> = [(0, 0), (100, 0), (100, 100), (0, 100)]
 
@@ -8,32 +8,35 @@ fn plot_at(left: Int, bottom: Int) -> Rect {
 }
 
 test "a plot may touch the fence, but not cross it or lie outside" {
-  field = ground_of(square, [])
+  field = ground_in_centimeters(square, [])
   expect field.is_clear(plot_at(0, 0)) and field.is_clear(plot_at(60, 80))
   expect not field.is_clear(each(plot_at(-1, 0), plot_at(0, -1), plot_at(61, 80), plot_at(60, 81)))
   expect not field.is_clear(each(plot_at(100, 0), plot_at(-40, 0), plot_at(0, 100)))
 }
 
 test "a gully interrupts a plot whose four corners are all in the field" {
-  field = ground_of([(0, 0), (100, 0), (100, 100), (11, 100), (10, 30), (9, 100), (0, 100)], [])
+  field = ground_in_centimeters(
+    [(0, 0), (100, 0), (100, 100), (11, 100), (10, 30), (9, 100), (0, 100)],
+    [],
+  )
   expect field.is_clear(plot_at(0, 10))
   expect not field.is_clear(each(plot_at(0, 11), plot_at(0, 50)))
 }
 
 test "a shade tree interrupts a plot from inside it, or by reaching over its edge" {
   plot = plot_at(30, 30)
-  expect not ground_of(square, [(50, 40, 1)]).is_clear(plot)
-  expect not ground_of(square, [(50, 54, 5)]).is_clear(plot)
-  expect ground_of(square, [(50, 55, 5)]).is_clear(plot)
-  expect ground_of(square, [(73, 54, 5)]).is_clear(plot)
-  expect not ground_of(square, [(72, 54, 5)]).is_clear(plot)
+  expect not ground_in_centimeters(square, [(50, 40, 1)]).is_clear(plot)
+  expect not ground_in_centimeters(square, [(50, 54, 5)]).is_clear(plot)
+  expect ground_in_centimeters(square, [(50, 55, 5)]).is_clear(plot)
+  expect ground_in_centimeters(square, [(73, 54, 5)]).is_clear(plot)
+  expect not ground_in_centimeters(square, [(72, 54, 5)]).is_clear(plot)
 }
 
 type Near = Int where -5 <= it <= 110
 
 test "in a diamond, a plot is clear just when all its corners are in it" (x: Near, y: Near) {
   corners = [(50, 0), (100, 50), (50, 100), (0, 50)]
-  field = ground_of(each(corners.map(corner => corner), corners.reversed()), [])
+  field = ground_in_centimeters(each(corners.map(corner => corner), corners.reversed()), [])
   is_inside = [x, x + 40].all(east => {
     [y, y + 20].all(north => (east - 50).abs() + (north - 50).abs() <= 50)
   })
@@ -76,7 +79,7 @@ test "in a jagged field, a plot is clear just when all its area is in the field"
 ) {
   var corners = jagged(reaches)
   if is_clockwise { corners.reverse() }
-  field = ground_of(corners, [])
+  field = ground_in_centimeters(corners, [])
   for left in -8..=6 {
     for bottom in -8..=6 {
       plot = Rect { left, bottom, right: left + width, top: bottom + depth }
@@ -91,18 +94,18 @@ test "a side with no length interrupts a plot that it's in" {
 }
 
 fn open_ground_with(obstacle: Obstacle) -> Ground {
-  field = ground_of([(-999, -999), (999, -999), (999, 999), (-999, 999)], [])
+  field = ground_in_centimeters([(-999, -999), (999, -999), (999, 999), (-999, 999)], [])
   Ground { ..field, obstacles: [obstacle] }
 }
 
 test "an obstacle interrupts a plot that it would fit inside, or that it holds whole" {
   obstacle = each(
-    area_of([(5, 5), (7, 5), (5, 7)]),
-    area_of([(0, 0), (40, 0), (40, 20), (0, 20)]),
-    area_of([(-100, -10), (200, -10), (20, 200)]),
-    line_of([(8, 8), (9, 8)], 10),
-    line_of([(8, 8), (8, 8)], 10),
-    line_of([(-500, -30), (500, -30)], 200),
+    area_in_centimeters([(5, 5), (7, 5), (5, 7)]),
+    area_in_centimeters([(0, 0), (40, 0), (40, 20), (0, 20)]),
+    area_in_centimeters([(-100, -10), (200, -10), (20, 200)]),
+    line_in_centimeters([(8, 8), (9, 8)], 10),
+    line_in_centimeters([(8, 8), (8, 8)], 10),
+    line_in_centimeters([(-500, -30), (500, -30)], 200),
   )
 
   expect not open_ground_with(obstacle).is_clear(plot_at(0, 0))
@@ -110,8 +113,8 @@ test "an obstacle interrupts a plot that it would fit inside, or that it holds w
 
 test "a plot may touch a line's side or its round end, and half a centimeter counts" {
   positions = each([(45, -90), (45, 90)], [(43, 24), (90, 50)], [(-11, 2), (5, -10)])
-  expect open_ground_with(line_of(positions, 10)).is_clear(plot_at(0, 0))
-  expect not open_ground_with(line_of(positions, 11)).is_clear(plot_at(0, 0))
+  expect open_ground_with(line_in_centimeters(positions, 10)).is_clear(plot_at(0, 0))
+  expect not open_ground_with(line_in_centimeters(positions, 11)).is_clear(plot_at(0, 0))
 }
 
 test "a plot is clear of a jagged area just when none of its area is in it" (
@@ -121,7 +124,7 @@ test "a plot is clear of a jagged area just when none of its area is in it" (
 ) {
   var corners = jagged(reaches)
   if is_clockwise { corners.reverse() }
-  field = open_ground_with(area_of(corners))
+  field = open_ground_with(area_in_centimeters(corners))
   for left in -9..=7 {
     for bottom in -9..=7 {
       plot = Rect { left, bottom, right: left + size.0, top: bottom + size.1 }
@@ -161,7 +164,7 @@ test "a plot is clear of a bent line just when it's half the width away" (
   bottom: Close,
 ) {
   positions = bends.map(((x, y)) => (Int(x), Int(y)))
-  field = open_ground_with(line_of(positions, width))
+  field = open_ground_with(line_in_centimeters(positions, width))
   for left in -60..=45 {
     plot = Rect { left, bottom, right: left + size.0 * size.0, top: bottom + size.1 * size.1 }
     expect field.is_clear(plot) == [0, 1].all(i => {

@@ -39,8 +39,8 @@ test "turning the rows doesn't make the baseline cross what only touches the fen
     ..samples.rectangle(44.0, 60.0),
     row_bearing: F64(each(50..130)),
     obstacles: [
-      samples.line("Path", [(-1.0, -7.0), (-1.0, 73.0)], 2),
-      samples.area("Marsh", [(44.0, -3.0), (60.0, 30.0), (44.0, 65.0)]),
+      samples.line_in_meters("Path", [(-1.0, -7.0), (-1.0, 73.0)], 2),
+      samples.area_in_meters("Marsh", [(44.0, -3.0), (60.0, 30.0), (44.0, 65.0)]),
     ],
   }
 
@@ -53,7 +53,7 @@ test "on a plan that's square to the survey, a centimeter past a peg is a crossi
 
 test "the key explains the shapes of obstacle that the trial has" {
   (lines, areas) = (each(0, 1), each(0, 1))
-  rock = samples.area("Rock", [(1.0, 1.0), (2.0, 1.0), (1.0, 2.0)])
+  rock = samples.area_in_meters("Rock", [(1.0, 1.0), (2.0, 1.0), (1.0, 2.0)])
   trial = samples.drained(15.0)
   obstacles = List.filled(lines, trial.obstacles[0]) + List.filled(areas, rock)
   key = draw_key(plan.make(Trial { ..trial, blocks: 1, obstacles })).canvas.shapes.text()

@@ -197,8 +197,8 @@ fn between_banks(blocks: Int) -> Trial {
   Trial {
     ..samples.rectangle(60.0, 12.0),
     obstacles: [
-      samples.line("Bank", [(-12.0, -1.8), (72.0, 1.7)], 4),
-      samples.line("Bank", [(-12.0, 10.35), (72.0, 13.85)], 4),
+      samples.line_in_meters("Bank", [(-12.0, -1.8), (72.0, 1.7)], 4),
+      samples.line_in_meters("Bank", [(-12.0, 10.35), (72.0, 13.85)], 4),
     ],
     row_bearing: none,
     varieties: ["74110", "Geisha"],
@@ -219,7 +219,7 @@ test "rows follow a terrace's banks, unless a bearing is given" {
 }
 
 test "rows keep to the contour, or on flat ground the fence, if the blocks fit that way" {
-  path = samples.line("Path", [(-12.0, -9.0), (72.0, -5.5)], 1)
+  path = samples.line_in_meters("Path", [(-12.0, -9.0), (72.0, -5.5)], 1)
   trial = Trial { ..tilted(0.0, each(0.0, 0.2), 1), varieties: ["A"], obstacles: [path] }
   expect is_near(layout_of(trial).frame.bearing(), 90.0)
 }
@@ -230,10 +230,10 @@ test "just the 8 longest pieces are followed, and the earlier on a tie" {
   // Each path is as long as a bank, and outside the field.
   paths = List.filled_by(8, i => {
     start = 100.1 + 37.3 * F64(i)
-    samples.line("Path", [(start, start), (start + 3.5, start + 84.0)], 1)
+    samples.line_in_meters("Path", [(start, start), (start + 3.5, start + 84.0)], 1)
   })
 
-  short = samples.line("Path", List.filled_by(20, i => (F64(i), 50.0 + F64(i % 2))), 1)
+  short = samples.line_in_meters("Path", List.filled_by(20, i => (F64(i), 50.0 + F64(i % 2))), 1)
   obstacles = each(trial.obstacles + paths, paths.first_items(7) + [short] + trial.obstacles)
   expect layout_of(Trial { ..trial, obstacles }).plots.size == 4
   expect layout_of(Trial { ..trial, obstacles: paths + trial.obstacles }) fails TooSmall { .. }
@@ -247,7 +247,7 @@ fn banked() -> Trial {
 }
 
 test "a bank along the fence doesn't turn the rows, whether or not it's an obstacle" {
-  bank = samples.area("Bank", [(90.0, 0.0), (100.0, 0.0), (100.0, 60.0), (90.0, 60.0)])
+  bank = samples.area_in_meters("Bank", [(90.0, 0.0), (100.0, 0.0), (100.0, 60.0), (90.0, 60.0)])
   made = layout_of(Trial { ..banked(), obstacles: List.filled(each(1, 0), bank) })
   expect is_near(made.frame.bearing(), 90.0) and is_near(made.degrees_off_contour, 0.0)
 }
@@ -377,11 +377,11 @@ test "ground under an obstacle has no say, even if it's most of the field" {
     north / 20.0 - 0.4 * max(east - 30.0, 0.0)
   })
 
-  bank = samples.area("Bank", [(30.0, 0.0), (100.0, 0.0), (100.0, 60.0), (30.0, 60.0)])
+  bank = samples.area_in_meters("Bank", [(30.0, 0.0), (100.0, 0.0), (100.0, 60.0), (30.0, 60.0)])
   made = layout_of(Trial { ..trial, obstacles: [bank] })
   expect is_near(made.frame.bearing(), 90.0) and is_near(made.degrees_off_contour, 0.0)
 
-  all = samples.area("Marsh", [(-9.0, -9.0), (109.0, -9.0), (109.0, 69.0), (-9.0, 69.0)])
+  all = samples.area_in_meters("Marsh", [(-9.0, -9.0), (109.0, -9.0), (109.0, 69.0), (-9.0, 69.0)])
   expect layout_of(Trial { ..trial, obstacles: [all] }) fails TooSmall { plots: 0, .. }
 }
 

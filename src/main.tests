@@ -2,7 +2,9 @@
 import unicode
 import server/scenarios { CommandResult, read_file, run_command, write_file }
 import ./printed
-import ./samples { Hill, area, drained, field_day, line, rectangle, surveyed_rectangle, terrace }
+import ./samples {
+  Hill, area_in_meters, drained, field_day, line_in_meters, rectangle, surveyed_rectangle, terrace,
+}
 import ./surveys { Survey }
 import ./trial { ObstacleEntry, PlotSize, Request, ShadeTree, SpotHeight, Trial }
 
@@ -222,8 +224,14 @@ test "plots may touch a drain, but not take a centimeter of it" with scenarios {
 
 test "no plot is put inside wet ground, or around a rock" with scenarios {
   obstacles: List<ObstacleEntry> = [
-    area("Wet ground", [(-5.0, -5.0), (14.0, -5.0), (14.0, 21.0), (-5.0, 21.0), (-5.0, -5.0)]),
-    area("Rock", [(20.0, 3.0), (20.0, 4.0), (21.0, 4.0), (21.0, 3.0)]),
+    area_in_meters("Wet ground", [
+      (-5.0, -5.0),
+      (14.0, -5.0),
+      (14.0, 21.0),
+      (-5.0, 21.0),
+      (-5.0, -5.0),
+    ]),
+    area_in_meters("Rock", [(20.0, 3.0), (20.0, 4.0), (21.0, 4.0), (21.0, 3.0)]),
   ]
 
   with_trial("", () => {
@@ -235,14 +243,15 @@ test "the round end of a path outside the field can reach a plot" with scenarios
   path = [(-6.0, -8.0), (-0.6, -0.8)]
   trial = rectangle(42.0, 16.0)
   with_trial("", () => {
-    expect run_on(Trial { ..trial, obstacles: [line("Footpath", path, 2.1)] })
+    expect run_on(Trial { ..trial, obstacles: [line_in_meters("Footpath", path, 2.1)] })
       == one_block_of_two(5)
-    expect run_on(Trial { ..trial, obstacles: [line("Footpath", path, 2)] }) == CommandResult {}
+    expect run_on(Trial { ..trial, obstacles: [line_in_meters("Footpath", path, 2)] })
+      == CommandResult {}
   })
 }
 
 test "a bank may lie in an alley" with scenarios {
-  bank = line("Bank", [(-5.0, 8.5), (47.0, 8.5)], 1)
+  bank = line_in_meters("Bank", [(-5.0, 8.5), (47.0, 8.5)], 1)
   offer = "could fit 3 blocks of the 4 requested: there's room for 9 plots, and each block needs 3"
   with_trial("", () => {
     expect run_on(Trial { ..rectangle(42.0, 26.0), blocks: 4, alley: 1, obstacles: [bank] })
@@ -252,8 +261,8 @@ test "a bank may lie in an alley" with scenarios {
 
 test "a faulty obstacle comes before an uncovered corner, and a sound one excuses none"
     with scenarios {
-  top = area("Rock", [(-9.0, 30.0), (69.0, 30.0), (69.0, 50.0), (-9.0, 50.0)])
-  crossed = area("Rock", [(20.0, 3.0), (22.0, 5.0), (22.0, 3.0), (20.0, 5.0)])
+  top = area_in_meters("Rock", [(-9.0, 30.0), (69.0, 30.0), (69.0, 50.0), (-9.0, 50.0)])
+  crossed = area_in_meters("Rock", [(20.0, 3.0), (22.0, 5.0), (22.0, 3.0), (20.0, 5.0)])
   message = "item 2 of obstacles has sides from corners 1 and 3 that cross or touch; "
     + "list each corner once, in order around the area"
   with_trial("", () => {
@@ -488,7 +497,7 @@ fn with_marked_names(mark: Str) -> Trial {
   name = "{mark}Wush{mark} Wush{mark}"
   Trial {
     ..drained(15.0),
-    obstacles: [line("{mark}Dra{mark}in{mark}", [(15.0, -5.0), (15.0, 21.0)], 2)],
+    obstacles: [line_in_meters("{mark}Dra{mark}in{mark}", [(15.0, -5.0), (15.0, 21.0)], 2)],
     varieties: ["{mark}741{mark}10{mark}", "ጌሻ{mark}", name],
     fixed_plots: samples.requests([(1, "Wush Wush"), (2, "74110{mark}"), (3, name), (7, "ጌሻ")]),
   }
@@ -561,7 +570,7 @@ test "a faulty obstacle comes before a repeated variety" with scenarios {
   faulty = Trial {
     ..field_day([]),
     varieties: ["Geisha", "Geisha"],
-    obstacles: [area("Rock", [(5.0, 5.0), (7.0, 5.0), (5.0, 5.0)])],
+    obstacles: [area_in_meters("Rock", [(5.0, 5.0), (7.0, 5.0), (5.0, 5.0)])],
   }
 
   with_trial("", () => {

@@ -1,5 +1,5 @@
 import ./printed { Sheet }
-import ./samples { RoughHill, area, drained, line, rectangle, sheet_for }
+import ./samples { RoughHill, area_in_meters, drained, line_in_meters, rectangle, sheet_for }
 import ./sheet
 import ./trial { ObstacleEntry, PlotSize, Trial }
 
@@ -36,8 +36,8 @@ test "a name is written on its obstacle, if there's room" {
 
 test "where a path crosses a drain, each name is on its own obstacle alone" {
   obstacles: List<ObstacleEntry> = [
-    line("Path", [(-5.0, 9.0), (35.0, 9.0)], 2),
-    line("Drain", [(15.0, -5.0), (15.0, 23.0)], 2),
+    line_in_meters("Path", [(-5.0, 9.0), (35.0, 9.0)], 2),
+    line_in_meters("Drain", [(15.0, -5.0), (15.0, 23.0)], 2),
   ]
 
   page = sheet_for(Trial { ..rectangle(30.0, 18.0), obstacles }) else panic("a block fits")
@@ -47,7 +47,7 @@ test "where a path crosses a drain, each name is on its own obstacle alone" {
 }
 
 fn stone(name: Str, east: F64, north: F64) -> ObstacleEntry {
-  area(name, [(east, north), (east + 0.1, north), (east, north + 0.1)])
+  area_in_meters(name, [(east, north), (east + 0.1, north), (east, north + 0.1)])
 }
 
 test "a crowd of obstacles among plots with no border are all named, however long the names" {
@@ -66,11 +66,11 @@ test "a crowd of obstacles among plots with no border are all named, however lon
 
 test "an obstacle is named if any of it is on the map, and never enlarges it" {
   obstacles: List<ObstacleEntry> = [
-    line("Long path", [(-9000.0, -2.5), (9000.0, -1.5)], 0.1),
-    line("River", [(-53.9, -900.0), (-53.9, 900.0)], 100),
-    line("Far river", [(-54.0, -900.0), (-54.0, 900.0)], 100),
+    line_in_meters("Long path", [(-9000.0, -2.5), (9000.0, -1.5)], 0.1),
+    line_in_meters("River", [(-53.9, -900.0), (-53.9, 900.0)], 100),
+    line_in_meters("Far river", [(-54.0, -900.0), (-54.0, 900.0)], 100),
     stone("Far stone", 500.0, 8.0),
-    area("Forest", [(-900.0, 17.0), (900.0, 17.0), (0.0, 900.0)]),
+    area_in_meters("Forest", [(-900.0, 17.0), (900.0, 17.0), (0.0, 900.0)]),
   ]
 
   bare = rectangle(42.0, 16.0)

@@ -1,9 +1,9 @@
-import ./samples { area_of, ground_of, jagged, line_of }
+import ./samples { area_in_centimeters, ground_in_centimeters, jagged, line_in_centimeters }
 
 const small = Footprint { width: 30, depth: 20 }
 
 fn box(width: Int, depth: Int, shade: [(Int, Int, Int)]) -> Ground {
-  ground_of([(0, 0), (width, 0), (width, depth), (0, depth)], shade)
+  ground_in_centimeters([(0, 0), (width, 0), (width, depth), (0, depth)], shade)
 }
 
 fn corners(packing: Packing) -> List<(Int, Int)> {
@@ -41,8 +41,10 @@ test "alleys go between strips, and not beside the fence or within a strip" (
 }
 
 test "nothing is planted between the arms of a U" {
-  field =
-    ground_of([(0, 0), (100, 0), (100, 40), (70, 40), (70, 20), (30, 20), (30, 40), (0, 40)], [])
+  field = ground_in_centimeters(
+    [(0, 0), (100, 0), (100, 40), (70, 40), (70, 20), (30, 20), (30, 40), (0, 40)],
+    [],
+  )
   expect corners(pack(field, small, 0, each(:quick, :thorough)))
     == [(0, 0), (30, 0), (60, 0), (0, 20), (70, 20)]
 }
@@ -72,7 +74,10 @@ test "a jagged, shaded field holds as many plots as a slow search finds" (
   depth: Depth,
   wide_alley: Alley,
 ) {
-  field = ground_of(jagged(reaches), shade.map(((x, y, radius)) => (Int(x), Int(y), Int(radius))))
+  field = ground_in_centimeters(
+    jagged(reaches),
+    shade.map(((x, y, radius)) => (Int(x), Int(y), Int(radius))),
+  )
   check_against_slow_search(field, depth, each(0, wide_alley))
 }
 
@@ -87,10 +92,10 @@ test "a field with a bent line and a jagged area holds as many plots as a slow s
   alley: Alley,
 ) {
   field = Ground {
-    ..ground_of(jagged([100; 8]), []),
+    ..ground_in_centimeters(jagged([100; 8]), []),
     obstacles: [
-      line_of(bends.map(((x, y)) => (Int(x), Int(y))), width),
-      area_of(jagged(reaches, center)),
+      line_in_centimeters(bends.map(((x, y)) => (Int(x), Int(y))), width),
+      area_in_centimeters(jagged(reaches, center)),
     ],
   }
 

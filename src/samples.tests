@@ -11,20 +11,20 @@ import ./terrain { Terrain }
 import ./trial { Corner, ObstacleEntry, PlotSize, Request, ShadeTree, Spacing, SpotHeight, Trial }
 
 // Corners are (x, y), and shade trees are (x, y, radius).
-pub fn ground_of(corners: [(Int, Int)], shade: [(Int, Int, Int)]) -> Ground {
+pub fn ground_in_centimeters(corners: [(Int, Int)], shade: [(Int, Int, Int)]) -> Ground {
   Ground {
     fence: geometry.sides(corners.map(((x, y)) => Point { x, y })),
     shade: shade.map(((x, y, radius)) => Circle { center: Point { x, y }, radius }),
   }
 }
 
-pub fn line_of(positions: [(Int, Int)], width: Int) -> Obstacle {
+pub fn line_in_centimeters(positions: [(Int, Int)], width: Int) -> Obstacle {
   pieces = geometry.pieces(positions.map(((x, y)) => Point { x, y }))
   Obstacle { name: "Drain", shape: :line(pieces: pieces, width: width) }
 }
 
-pub fn area_of(corners: [(Int, Int)]) -> Obstacle {
-  Obstacle { name: "Rock", shape: :area(ground_of(corners, []).fence) }
+pub fn area_in_centimeters(corners: [(Int, Int)]) -> Obstacle {
+  Obstacle { name: "Rock", shape: :area(ground_in_centimeters(corners, []).fence) }
 }
 
 // Eight corners, counterclockwise around the center, each at its own reach from it.
@@ -61,11 +61,11 @@ pub fn corners_of(positions: [(F64, F64)]) -> List<Corner> {
   positions.map(((east, north)) => Corner { east, north })
 }
 
-pub fn line(name: Str, positions: [(F64, F64)], width: trial.Width) -> ObstacleEntry {
+pub fn line_in_meters(name: Str, positions: [(F64, F64)], width: trial.Width) -> ObstacleEntry {
   ObstacleEntry { name, line: corners_of(positions), width }
 }
 
-pub fn area(name: Str, corners: [(F64, F64)]) -> ObstacleEntry {
+pub fn area_in_meters(name: Str, corners: [(F64, F64)]) -> ObstacleEntry {
   ObstacleEntry { name, area: corners_of(corners) }
 }
 
@@ -128,7 +128,10 @@ pub fn even_slope(rise: F64, bumps: [(F64, F64, F64)]) -> Trial {
 
 // Two strips of three plots fit only if the drain is 15 m from the left, or from the right.
 pub fn drained(east: F64) -> Trial {
-  Trial { ..rectangle(44.0, 16.0), obstacles: [line("Drain", [(east, -5.0), (east, 21.0)], 2)] }
+  Trial {
+    ..rectangle(44.0, 16.0),
+    obstacles: [line_in_meters("Drain", [(east, -5.0), (east, 21.0)], 2)],
+  }
 }
 
 pub fn requests(pairs: [(Int, Str)]) -> List<Request> {
@@ -224,7 +227,10 @@ fn RoughHill.trial(self) -> Trial {
 
   Trial {
     ..@hill.trial(),
-    obstacles: [line("Drain", drain, trial.Meters.units(@width)), area("Rock", rock)],
+    obstacles: [
+      line_in_meters("Drain", drain, trial.Meters.units(@width)),
+      area_in_meters("Rock", rock),
+    ],
     alley: trial.Meters.units(@alley),
   }
 }

@@ -1,17 +1,17 @@
 import ./ground { Ground, Rect }
-import ./samples { area_of, ground_of, line_of }
+import ./samples { area_in_centimeters, ground_in_centimeters, line_in_centimeters }
 
 test "a line takes half its width to each side, rounded outward" {
-  expect blocked_by_obstacle(line_of([(50, -90), (50, 90)], each(11, 12)).shape, 0, 20)
+  expect blocked_by_obstacle(line_in_centimeters([(50, -90), (50, 90)], each(11, 12)).shape, 0, 20)
     == [Span { left: 44, right: 56 }]
 }
 
 test "an obstacle that only touches the strip takes none of it" {
   obstacle = each(
-    line_of([(0, -5), (90, -5)], 10),
-    line_of([(0, 25), (40, 90)], 10),
-    area_of([(0, 0), (90, 0), (40, -9)]),
-    area_of([(0, 20), (90, 20), (40, 29)]),
+    line_in_centimeters([(0, -5), (90, -5)], 10),
+    line_in_centimeters([(0, 25), (40, 90)], 10),
+    area_in_centimeters([(0, 0), (90, 0), (40, -9)]),
+    area_in_centimeters([(0, 20), (90, 20), (40, 29)]),
   )
 
   expect blocked_by_obstacle(obstacle.shape, 0, 20).is_empty()
@@ -29,8 +29,8 @@ test "a plot fits right beside a line's span and no nearer, up to the greatest l
 ) {
   edge = 1_100_000
   field = Ground {
-    ..ground_of([(-edge, -edge), (edge, -edge), (edge, edge), (-edge, edge)], []),
-    obstacles: [line_of([(from.0, from.1), (to.0, to.1)], width)],
+    ..ground_in_centimeters([(-edge, -edge), (edge, -edge), (edge, edge), (-edge, edge)], []),
+    obstacles: [line_in_centimeters([(from.0, from.1), (to.0, to.1)], width)],
   }
 
   (lowest, highest) = (min(from.1, to.1) - width / 2 - 799, max(from.1, to.1) + width / 2 - 1)

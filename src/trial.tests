@@ -51,15 +51,15 @@ fn positions(list: [(F64, F64)]) -> Text {
   "[" + list.map(((east, north)) => "\{\"east\": {east}, \"north\": {north}}").join(", ") + "]"
 }
 
-fn line(list: [(F64, F64)]) -> Text { `, "line": ` + positions(list) }
-fn area(list: [(F64, F64)]) -> Text { `, "area": ` + positions(list) }
+fn line_json(list: [(F64, F64)]) -> Text { `, "line": ` + positions(list) }
+fn area_json(list: [(F64, F64)]) -> Text { `, "area": ` + positions(list) }
 
 const bend: List<(F64, F64)> = [(0.0, 0.0), (5.0, 0.0), (5.0, 5.0)]
 const width = `, "width": 2`
 
 // Reads a trial whose second obstacle has these fields after its name.
 fn read_obstacle(fields: Str, name: Str = "Drain") -> ObstacleEntry {
-  first = `{"name": "Drain"` + line(bend) + width + "}"
+  first = `{"name": "Drain"` + line_json(bend) + width + "}"
   read_with(
     `"seed"`,
     "\"obstacles\": [{first}, \{\"name\": \"{name}\"{fields}}], \"seed\"",
@@ -68,25 +68,25 @@ fn read_obstacle(fields: Str, name: Str = "Drain") -> ObstacleEntry {
 
 test "an area's first corner may be repeated, and a line may return to its start" {
   ring = bend + [(0.0, 0.0)]
-  expect read_obstacle(area(ring)) == samples.area("Drain", bend)
-  expect read_obstacle(line(ring) + width) == samples.line("Drain", ring, 2)
+  expect read_obstacle(area_json(ring)) == samples.area_in_meters("Drain", bend)
+  expect read_obstacle(line_json(ring) + width) == samples.line_in_meters("Drain", ring, 2)
 }
 
 test "a faulty obstacle is refused by its number" {
   cases: List<(Text, ObstacleFault)> = [
     ("", :no_shape),
     (width, :no_shape),
-    (line(bend) + area(bend), :both_shapes),
-    (line(bend) + width + area([]), :both_shapes),
-    (line(bend), :missing_width),
-    (area(bend) + width, :unwanted_width),
-    (line([]) + width, :too_few_positions),
-    (line([(1.0, 1.0)]) + width, :too_few_positions),
-    (line(bend + [(5.0, 5.0)]) + width, :repeated_position(3)),
-    (line(bend + [(5.0, 5.004)]) + width, :repeated_position(3)),
-    (area([]), :bad_area(:too_few_corners)),
-    (area([(0.0, 0.0), (5.0, 0.0), (0.0, 0.0)]), :bad_area(:too_few_corners)),
-    (area(bend + [(3.0, -1.0)]), :bad_area(:sides_cross(1, 3))),
+    (line_json(bend) + area_json(bend), :both_shapes),
+    (line_json(bend) + width + area_json([]), :both_shapes),
+    (line_json(bend), :missing_width),
+    (area_json(bend) + width, :unwanted_width),
+    (line_json([]) + width, :too_few_positions),
+    (line_json([(1.0, 1.0)]) + width, :too_few_positions),
+    (line_json(bend + [(5.0, 5.0)]) + width, :repeated_position(3)),
+    (line_json(bend + [(5.0, 5.004)]) + width, :repeated_position(3)),
+    (area_json([]), :bad_area(:too_few_corners)),
+    (area_json([(0.0, 0.0), (5.0, 0.0), (0.0, 0.0)]), :bad_area(:too_few_corners)),
+    (area_json(bend + [(3.0, -1.0)]), :bad_area(:sides_cross(1, 3))),
   ]
 
   for (fields, fault) in cases {
@@ -99,15 +99,15 @@ test "a faulty obstacle is refused by its number" {
 
 test "an obstacle's mistyped position is refused, even in a faulty outline" {
   far = bend + [(each(-10_000.01, 10_000_000.0), 0.0)]
-  expect read_obstacle(each(line(far) + width, area(far))) fails Mistake.too_far(
+  expect read_obstacle(each(line_json(far) + width, area_json(far))) fails Mistake.too_far(
     list: "obstacles",
     item: 2,
   )
 }
 
 test "an obstacle has a name, and a width is from 0.1 to 100 m, in whole centimeters" {
-  expect read_obstacle(area(bend), " ") fails json.Error { path: "obstacles[1].name", .. }
-  sized = line(bend) + `, "width": `
+  expect read_obstacle(area_json(bend), " ") fails json.Error { path: "obstacles[1].name", .. }
+  sized = line_json(bend) + `, "width": `
   expect read_obstacle(sized + "0.1").width == 0.1 and read_obstacle(sized + "100").width == 100
   expect read_obstacle(sized + each("0.09", "100.01", "1.005")) fails json.Error {
     path: "obstacles[1].width",
