@@ -12,6 +12,9 @@ fn with_trial(source: Str, scene: fn()) {
   scenarios.run(main, autostart: false, files: [("trial.json", source)], scene)
 }
 
+// For tests that write their own trials, with `run_on`.
+fn on_machine(scene: fn()) { scenarios.run(main, autostart: false, scene: scene) }
+
 fn refusal(exit_code: u8, message: Str) -> CommandResult {
   CommandResult { exit_code, stderr: "coffee-trial: {message}\n" }
 }
@@ -124,11 +127,11 @@ fn lower_half(depth: F64) -> Trial {
 test "with heights at the two top corners, that survey is accepted" with scenarios {
   top = five_blocks(45.0, [(60.0, 45.0, 1759.0), (0.0, 45.0, 1759.0)])
   mended = Trial { ..top, spot_heights: lower_fence().spot_heights + top.spot_heights }
-  with_trial("", () => { expect run_on(mended) == CommandResult {} })
+  on_machine(() => { expect run_on(mended) == CommandResult {} })
 }
 
 test "a survey of half the field covers it, and one of less doesn't" with scenarios {
-  with_trial("", () => {
+  on_machine(() => {
     expect run_on(lower_half(45.02)) == uncovered("C3, C4")
     expect read_file("plan.svg") is none
     expect run_on(lower_half(45.0)) == CommandResult {}
@@ -137,7 +140,7 @@ test "a survey of half the field covers it, and one of less doesn't" with scenar
 
 test "a survey along the diagonal leaves the other two corners uncovered" with scenarios {
   spots = [(0.0, 0.0, 1750.0), (33.0, 18.5, 1753.7), (60.0, 45.0, 1759.0), (27.0, 26.5, 1755.3)]
-  with_trial("", () => {
+  on_machine(() => {
     expect run_on(five_blocks(45.0, spots)) == uncovered("C2, C4")
   })
 }
@@ -145,7 +148,7 @@ test "a survey along the diagonal leaves the other two corners uncovered" with s
 test "corners are named in the file's order, and a repeated first one once" with scenarios {
   trial = lower_fence()
   field = [2, 1, 0, 3, 2].map(at => trial.field[at])
-  with_trial("", () => {
+  on_machine(() => {
     expect run_on(Trial { ..trial, field }) == uncovered("C1, C4")
   })
 }
@@ -153,7 +156,7 @@ test "corners are named in the file's order, and a repeated first one once" with
 test "an uncovered corner comes after the other mistakes, and before an offer" with scenarios {
   in_line = five_blocks(45.0, [(0.0, 0.0, 1750.0), (30.0, 0.0, 1752.0), (60.0, 0.0, 1750.0)])
   triangle = five_blocks(45.0, [(0.0, 0.0, 1750.0), (60.0, 0.0, 1750.0), (60.0, 30.0, 1756.0)])
-  with_trial("", () => {
+  on_machine(() => {
     expect run_on(in_line) == spots_in_line()
     expect run_on(Trial { ..lower_fence(), varieties: ["A", "A"] })
       == refusal(2, "the variety A is listed twice")
@@ -202,7 +205,7 @@ fn is_plan_or_offer(answer: CommandResult) -> Bool {
 test "an offer allows for the alleys, to the centimeter" with scenarios {
   trial = Trial { ..rectangle(42.0, 26.0), blocks: 3 }
   offer = "could fit 2 blocks of the 3 requested: there's room for 6 plots, and each block needs 3"
-  with_trial("", () => {
+  on_machine(() => {
     expect run_on(Trial { ..trial, alley: 1.01 }) == refusal(1, offer)
     expect run_on(Trial { ..trial, alley: 1 }) == CommandResult {}
   })
@@ -216,7 +219,7 @@ fn one_block_of_two(plots: Int) -> CommandResult {
 }
 
 test "plots may touch a drain, but not take a centimeter of it" with scenarios {
-  with_trial("", () => {
+  on_machine(() => {
     expect run_on(drained(15.01)) == one_block_of_two(4)
     expect run_on(drained(15.0)) == CommandResult {}
   })
@@ -234,7 +237,7 @@ test "no plot is put inside wet ground, or around a rock" with scenarios {
     area_in_meters("Rock", [(20.0, 3.0), (20.0, 4.0), (21.0, 4.0), (21.0, 3.0)]),
   ]
 
-  with_trial("", () => {
+  on_machine(() => {
     expect run_on(Trial { ..rectangle(42.0, 16.0), obstacles }) == one_block_of_two(3)
   })
 }
@@ -242,7 +245,7 @@ test "no plot is put inside wet ground, or around a rock" with scenarios {
 test "the round end of a path outside the field can reach a plot" with scenarios {
   path = [(-6.0, -8.0), (-0.6, -0.8)]
   trial = rectangle(42.0, 16.0)
-  with_trial("", () => {
+  on_machine(() => {
     expect run_on(Trial { ..trial, obstacles: [line_in_meters("Footpath", path, 2.1)] })
       == one_block_of_two(5)
     expect run_on(Trial { ..trial, obstacles: [line_in_meters("Footpath", path, 2)] })
@@ -253,7 +256,7 @@ test "the round end of a path outside the field can reach a plot" with scenarios
 test "a bank may lie in an alley" with scenarios {
   bank = line_in_meters("Bank", [(-5.0, 8.5), (47.0, 8.5)], 1)
   offer = "could fit 3 blocks of the 4 requested: there's room for 9 plots, and each block needs 3"
-  with_trial("", () => {
+  on_machine(() => {
     expect run_on(Trial { ..rectangle(42.0, 26.0), blocks: 4, alley: 1, obstacles: [bank] })
       == refusal(1, offer)
   })
@@ -265,7 +268,7 @@ test "a faulty obstacle comes before an uncovered corner, and a sound one excuse
   crossed = area_in_meters("Rock", [(20.0, 3.0), (22.0, 5.0), (22.0, 3.0), (20.0, 5.0)])
   message = "item 2 of obstacles has sides from corners 1 and 3 that cross or touch; "
     + "list each corner once, in order around the area"
-  with_trial("", () => {
+  on_machine(() => {
     expect run_on(Trial { ..drained(15.0), obstacles: drained(15.0).obstacles + [crossed] })
       == refusal(2, message)
     expect run_on(Trial { ..lower_fence(), obstacles: [top, crossed] }) == refusal(2, message)
@@ -300,7 +303,7 @@ fn varieties_on(drawing: Str) -> List<Text> {
 fn saved_plan() -> Text { read_file("plan.svg") else panic("no plan was saved") }
 
 test "fixed plots get their varieties, in part of a block or all of it" with scenarios {
-  with_trial("", () => {
+  on_machine(() => {
     expect run_on(field_day([(2, "Geisha"), (1, "Wush Wush")])) == CommandResult {}
     expect varieties_on(saved_plan())
       == ["Wush Wush", "Geisha", "74110", "74110", "Geisha", "Wush Wush"]
@@ -312,7 +315,7 @@ test "fixed plots get their varieties, in part of a block or all of it" with sce
 }
 
 test "a request for a plot that the plan lacks is reported, and the next is met" with scenarios {
-  with_trial("", () => {
+  on_machine(() => {
     expect run_on(field_day([(7, "geisha"), (6, "74110")]))
       == CommandResult { stderr: "coffee-trial: couldn't put Geisha in P7: the plan has 6 plots\n" }
     expect varieties_on(saved_plan())[5] == "74110"
@@ -334,7 +337,7 @@ test "if every request is left out, the sheet is as it would be with none" with 
 test "requests don't change an offer" with scenarios {
   offer = "could fit 2 blocks of the 3 requested: there's room for 6 plots, and each block needs 3"
   trial = Trial { ..field_day([(each(2, 99), "Geisha")]), blocks: 3 }
-  with_trial("", () => { expect run_on(trial) == refusal(1, offer) })
+  on_machine(() => { expect run_on(trial) == refusal(1, offer) })
 }
 
 type Pick = Int where 0 <= it <= 17
@@ -369,7 +372,7 @@ test "on the sheet, each request is met or reported, and the blocks stay whole" 
     }
   }
 
-  with_trial("", () => {
+  on_machine(() => {
     expect run_on(Trial { ..plain.trial, fixed_plots: asked }) == CommandResult { stderr }
     after = printed.read(saved_plan())
     for request in met {
@@ -418,7 +421,7 @@ const benchmark = (500.0, 900.0, 1700.0)
 
 test "the first spot height that's over 100 m outside the fence is refused" with scenarios {
   at_limit = (144.0, 160.0, 1782.0)
-  with_trial("", () => {
+  on_machine(() => {
     expect run_on(half_surveyed([benchmark])) == distant(26)
     expect run_on(half_surveyed([at_limit, (42.0, 180.01, 1786.0), benchmark])) == distant(27)
     expect run_on(half_surveyed([(42.0, 180.005, 1786.0)])) == distant(26)
@@ -430,7 +433,7 @@ test "the first spot height that's over 100 m outside the fence is refused" with
 test "a distant spot comes before an uncovered corner, and after the limit of 10 km"
     with scenarios {
   along_fence = five_blocks(45.0, [(0.0, 0.0, 1750.0), (30.0, 0.7, 1752.0), (161.0, 0.0, 1750.0)])
-  with_trial("", () => {
+  on_machine(() => {
     expect run_on(along_fence) == distant(3)
     expect run_on(half_surveyed([benchmark, (0.0, 10_001.0, 1700.0)]))
       == refusal(2, "item 27 of spot_heights is over 10 km from the field's first corner")
@@ -447,7 +450,7 @@ test "more heights along one fence don't get a narrow terrace refused" with scen
     blocks: 2,
   }
 
-  with_trial("", () => {
+  on_machine(() => {
     expect run_on(trial) == CommandResult {}
     expect printed.read(saved_plan()).rows.map(row => row.height) == List.filled(6, 1750.4)
   })
@@ -455,7 +458,7 @@ test "more heights along one fence don't get a narrow terrace refused" with scen
 
 test "spots are in one line if their width, to the nearest centimeter, is under 50 cm"
     with scenarios {
-  with_trial("", () => {
+  on_machine(() => {
     for (width, answer) in [
       (0.494, spots_in_line()),
       (0.495, uncovered("C3, C4")),
@@ -473,7 +476,7 @@ test "an invisible character in a name doesn't mirror the list of fixed plots" w
     varieties: ["74110", "Geisha", "Wush Wush\u{202e}"],
   }
 
-  with_trial("", () => {
+  on_machine(() => {
     expect run_on(trial) == CommandResult {}
     expect saved_plan().contains(">Fixed by hand: Wush Wush in P1, 74110 in P2.<")
   })
@@ -507,7 +510,7 @@ test "no direction control in a name gets onto the sheet, or into a message" wit
   expect direction_controls().size == 12
   mark = each(direction_controls())
   marked = with_marked_names("{mark}")
-  with_trial("", () => {
+  on_machine(() => {
     plain = run_on(with_marked_names(""))
     plain_sheet = saved_plan()
     answer = run_on(marked)
@@ -529,13 +532,13 @@ test "an offer allows for a shade tree" with scenarios {
     shade_trees: [ShadeTree { east: 7.0, north: 4.0, radius: 1.0 }],
   }
 
-  with_trial("", () => { expect run_on(shaded) == one_block_of_two(5) })
+  on_machine(() => { expect run_on(shaded) == one_block_of_two(5) })
 }
 
 test "a second request for a variety in one block is reported, and the first is met"
     with scenarios {
   warning = "couldn't put Geisha in P3: it's already fixed in P2, which is in the same block"
-  with_trial("", () => {
+  on_machine(() => {
     expect run_on(field_day([(2, "Geisha"), (3, "geisha")]))
       == CommandResult { stderr: "coffee-trial: {warning}\n" }
     expect saved_plan().contains(">Fixed by hand: Geisha in P2.<")
@@ -551,14 +554,14 @@ test "a crossed fence comes before a faulty obstacle" with scenarios {
 
   message = "the field's sides from corners 1 and 3 cross or touch; "
     + "list each corner once, in order around the field"
-  with_trial("", () => { expect run_on(faulty) == refusal(2, message) })
+  on_machine(() => { expect run_on(faulty) == refusal(2, message) })
 }
 
 test "too few corners come before a mistyped position, and that before a crossed fence"
     with scenarios {
   two = samples.corners_of([(0.0, 0.0), (42_000.0, 16.0)])
   crossed = two + samples.corners_of([(42.0, 0.0), (0.0, 16.0)])
-  with_trial("", () => {
+  on_machine(() => {
     expect run_on(Trial { ..field_day([]), field: two })
       == refusal(2, "the field needs at least 3 corners")
     expect run_on(Trial { ..field_day([]), field: crossed })
@@ -573,14 +576,14 @@ test "a faulty obstacle comes before a repeated variety" with scenarios {
     obstacles: [area_in_meters("Rock", [(5.0, 5.0), (7.0, 5.0), (5.0, 5.0)])],
   }
 
-  with_trial("", () => {
+  on_machine(() => {
     expect run_on(faulty) == refusal(2, "item 1 of obstacles needs at least 3 corners in its area")
   })
 }
 
 test "a repeated variety comes before a faulty request" with scenarios {
   faulty = Trial { ..field_day([(1, "Dessu")]), varieties: ["Wush Wush", "74110", "wushwush"] }
-  with_trial("", () => {
+  on_machine(() => {
     expect run_on(faulty) == refusal(2, "the variety wushwush is listed twice")
   })
 }
@@ -588,7 +591,7 @@ test "a repeated variety comes before a faulty request" with scenarios {
 test "a faulty request comes before a distant spot" with scenarios {
   var faulty = field_day([(1, "Dessu")])
   faulty.spot_heights.push(SpotHeight { east: 21.0, north: 200.0, height: 1800.0 })
-  with_trial("", () => {
+  on_machine(() => {
     expect run_on(faulty)
       == refusal(2, `item 1 of fixed_plots asks for "Dessu", which isn't in varieties`)
   })
@@ -596,7 +599,7 @@ test "a faulty request comes before a distant spot" with scenarios {
 
 test "a distant spot comes before spots in one line" with scenarios {
   spot_heights = [0.0, 42.0, 143.0].map(east => SpotHeight { east, north: 0.0, height: 1750.0 })
-  with_trial("", () => {
+  on_machine(() => {
     expect run_on(Trial { ..field_day([]), spot_heights }) == distant(3)
   })
 }
