@@ -8,6 +8,8 @@ import ./samples {
 import ./surveys { Survey }
 import ./trial { ObstacleEntry, PlotSize, Request, ShadeTree, SpotHeight, Trial }
 
+// ## Running the command
+
 fn with_trial(source: Str, scene: fn()) {
   scenarios.run(main, autostart: false, files: [("trial.json", source)], scene)
 }
@@ -15,9 +17,18 @@ fn with_trial(source: Str, scene: fn()) {
 // For tests that write their own trials, with `run_on`.
 fn on_machine(scene: fn()) { scenarios.run(main, autostart: false, scene: scene) }
 
+fn run_on(trial: Trial) -> CommandResult {
+  write_file("trial.json", json.encode(trial))
+  run_command("trial.json --out plan.svg")
+}
+
+fn saved_plan() -> Text { read_file("plan.svg") else panic("no plan was saved") }
+
 fn refusal(exit_code: u8, message: Str) -> CommandResult {
   CommandResult { exit_code, stderr: "coffee-trial: {message}\n" }
 }
+
+// ## Files
 
 test "the drawing is printed or saved, and is the same each time" with scenarios {
   with_trial(terrace, () => {
@@ -40,11 +51,7 @@ test "a file that can't be used is named, and the trial is never overwritten" wi
   })
 }
 
-test "a mistake in the trial is named" with scenarios {
-  with_trial(terrace.replace("Dessu", "Geisha"), () => {
-    expect run_command("trial.json") == refusal(2, "the variety Geisha is listed twice")
-  })
-}
+// ## Offers of fewer blocks
 
 test "a field that's too small says how many blocks it could fit" with scenarios {
   with_trial(terrace.replace(`"blocks": 2`, `"blocks": 3`), () => {
@@ -83,139 +90,22 @@ test "an offer of a thousand blocks is written as the trial file takes it" with 
   })
 }
 
-// Five blocks of four varieties, on a field that's 60 m wide. Spots are (east, north, height).
-fn five_blocks(depth: F64, spots: [(F64, F64, F64)]) -> Trial {
-  Trial {
-    ..surveyed_rectangle(60.0, depth, spots),
-    varieties: ["74110", "74112", "Dessu", "Geisha"],
-    blocks: 5,
-    seed: 1,
-  }
-}
-
-fn lower_fence() -> Trial {
-  five_blocks(45.0, [(0.0, 0.0, 1750.0), (30.0, 0.7, 1752.0), (60.0, 0.0, 1750.0)])
-}
-
-fn uncovered(names: Str) -> CommandResult {
-  refusal(2, "the spot heights don't cover the field: add a height at {names}")
-}
-
-test "a survey of the lower fence alone is refused, and nothing is drawn" with scenarios {
-  with_trial(json.encode(lower_fence()), () => {
-    write_file("plan.svg", "an earlier plan")
-    expect run_command("trial.json --out plan.svg") == uncovered("C3, C4")
-    expect read_file("plan.svg") == "an earlier plan"
-    expect run_command("trial.json") == uncovered("C3, C4")
-  })
-}
-
-fn run_on(trial: Trial) -> CommandResult {
-  write_file("trial.json", json.encode(trial))
-  run_command("trial.json --out plan.svg")
-}
-
-fn lower_half(depth: F64) -> Trial {
-  five_blocks(depth, [
-    (0.0, 0.0, 1750.0),
-    (60.0, 0.0, 1750.0),
-    (60.0, 22.5, 1754.5),
-    (0.0, 22.5, 1754.5),
-  ])
-}
-
-test "with heights at the two top corners, that survey is accepted" with scenarios {
-  top = five_blocks(45.0, [(60.0, 45.0, 1759.0), (0.0, 45.0, 1759.0)])
-  mended = Trial { ..top, spot_heights: lower_fence().spot_heights + top.spot_heights }
-  on_machine(() => { expect run_on(mended) == CommandResult {} })
-}
-
-test "a survey of half the field covers it, and one of less doesn't" with scenarios {
-  on_machine(() => {
-    expect run_on(lower_half(45.02)) == uncovered("C3, C4")
-    expect read_file("plan.svg") is none
-    expect run_on(lower_half(45.0)) == CommandResult {}
-  })
-}
-
-test "a survey along the diagonal leaves the other two corners uncovered" with scenarios {
-  spots = [(0.0, 0.0, 1750.0), (33.0, 18.5, 1753.7), (60.0, 45.0, 1759.0), (27.0, 26.5, 1755.3)]
-  on_machine(() => {
-    expect run_on(five_blocks(45.0, spots)) == uncovered("C2, C4")
-  })
-}
-
-test "corners are named in the file's order, and a repeated first one once" with scenarios {
-  trial = lower_fence()
-  field = [2, 1, 0, 3, 2].map(at => trial.field[at])
-  on_machine(() => {
-    expect run_on(Trial { ..trial, field }) == uncovered("C1, C4")
-  })
-}
-
-test "an uncovered corner comes after the other mistakes, and before an offer" with scenarios {
-  in_line = five_blocks(45.0, [(0.0, 0.0, 1750.0), (30.0, 0.0, 1752.0), (60.0, 0.0, 1750.0)])
-  triangle = five_blocks(45.0, [(0.0, 0.0, 1750.0), (60.0, 0.0, 1750.0), (60.0, 30.0, 1756.0)])
-  on_machine(() => {
-    expect run_on(in_line) == spots_in_line()
-    expect run_on(Trial { ..lower_fence(), varieties: ["A", "A"] })
-      == refusal(2, "the variety A is listed twice")
-
-    expect run_on(Trial { ..triangle, blocks: 99, row_bearing: 90.0 }) == uncovered("C4")
-    offer =
-      "could fit 5 blocks of the 99 requested: there's room for 20 plots, and each block needs 4"
-    expect run_on(Trial { ..lower_half(45.0), blocks: 99, row_bearing: 90.0 }) == refusal(1, offer)
-  })
-}
-
-test "just the uncovered corners are named, and a height at each is enough" (survey: Survey)
-    with scenarios {
-  trial = survey.trial()
-  with_trial(json.encode(trial), () => {
-    answer = run_command("trial.json")
-    if trial.terrain() is none {
-      expect answer == spots_in_line()
-      return
-    }
-
-    numbers = survey.uncovered()
-    if numbers.is_empty() {
-      expect is_plan_or_offer(answer)
-      return
-    }
-
-    expect answer == uncovered(numbers.map(number => "C{number}").join(", "))
-
-    added = numbers.map(number => surveys.spot_at(survey.corners()[number - 1]))
-    mended = Trial { ..trial, spot_heights: trial.spot_heights + added }
-    write_file("trial.json", json.encode(mended))
-    expect is_plan_or_offer(run_command("trial.json"))
-  })
-}
-
-fn spots_in_line() -> CommandResult {
-  refusal(2, "the slope needs at least 3 spot heights that aren't in one line")
-}
-
-fn is_plan_or_offer(answer: CommandResult) -> Bool {
-  (answer.exit_code == 0 and answer.stdout.starts_with("<svg "))
-    or (answer.exit_code == 1 and answer.stderr.contains("could fit "))
-}
-
-test "an offer allows for the alleys, to the centimeter" with scenarios {
-  trial = Trial { ..rectangle(42.0, 26.0), blocks: 3 }
-  offer = "could fit 2 blocks of the 3 requested: there's room for 6 plots, and each block needs 3"
-  on_machine(() => {
-    expect run_on(Trial { ..trial, alley: 1.01 }) == refusal(1, offer)
-    expect run_on(Trial { ..trial, alley: 1 }) == CommandResult {}
-  })
-}
+// ## Shade trees, obstacles and alleys
 
 fn one_block_of_two(plots: Int) -> CommandResult {
   refusal(
     1,
     "could fit 1 block of the 2 requested: there's room for {plots} plots, and each block needs 3",
   )
+}
+
+test "an offer allows for a shade tree" with scenarios {
+  shaded = Trial {
+    ..field_day([]),
+    shade_trees: [ShadeTree { east: 7.0, north: 4.0, radius: 1.0 }],
+  }
+
+  on_machine(() => { expect run_on(shaded) == one_block_of_two(5) })
 }
 
 test "plots may touch a drain, but not take a centimeter of it" with scenarios {
@@ -253,6 +143,15 @@ test "the round end of a path outside the field can reach a plot" with scenarios
   })
 }
 
+test "an offer allows for the alleys, to the centimeter" with scenarios {
+  trial = Trial { ..rectangle(42.0, 26.0), blocks: 3 }
+  offer = "could fit 2 blocks of the 3 requested: there's room for 6 plots, and each block needs 3"
+  on_machine(() => {
+    expect run_on(Trial { ..trial, alley: 1.01 }) == refusal(1, offer)
+    expect run_on(Trial { ..trial, alley: 1 }) == CommandResult {}
+  })
+}
+
 test "a bank may lie in an alley" with scenarios {
   bank = line_in_meters("Bank", [(-5.0, 8.5), (47.0, 8.5)], 1)
   offer = "could fit 3 blocks of the 4 requested: there's room for 9 plots, and each block needs 3"
@@ -262,45 +161,172 @@ test "a bank may lie in an alley" with scenarios {
   })
 }
 
-test "a faulty obstacle comes before an uncovered corner, and a sound one excuses none"
-    with scenarios {
-  top = area_in_meters("Rock", [(-9.0, 30.0), (69.0, 30.0), (69.0, 50.0), (-9.0, 50.0)])
-  crossed = area_in_meters("Rock", [(20.0, 3.0), (22.0, 5.0), (22.0, 3.0), (20.0, 5.0)])
-  message = "item 2 of obstacles has sides from corners 1 and 3 that cross or touch; "
-    + "list each corner once, in order around the area"
+// ## The survey
+
+// Five blocks of four varieties, on a field that's 60 m wide. Spots are (east, north, height).
+fn five_blocks(depth: F64, spots: [(F64, F64, F64)]) -> Trial {
+  Trial {
+    ..surveyed_rectangle(60.0, depth, spots),
+    varieties: ["74110", "74112", "Dessu", "Geisha"],
+    blocks: 5,
+    seed: 1,
+  }
+}
+
+fn lower_fence() -> Trial {
+  five_blocks(45.0, [(0.0, 0.0, 1750.0), (30.0, 0.7, 1752.0), (60.0, 0.0, 1750.0)])
+}
+
+fn lower_half(depth: F64) -> Trial {
+  five_blocks(depth, [
+    (0.0, 0.0, 1750.0),
+    (60.0, 0.0, 1750.0),
+    (60.0, 22.5, 1754.5),
+    (0.0, 22.5, 1754.5),
+  ])
+}
+
+// The lower half of a field of 84 m by 80 m has 25 heights. These come after them.
+fn half_surveyed(more: [(F64, F64, F64)]) -> Trial {
+  places = samples.grid(5, 5, 1.0).map(((x, y)) => (21.0 * x, 10.0 * y))
+  base = samples.surveyed_at(84, 80, places, (_, north) => north / 5.0)
+  Trial {
+    ..base,
+    spot_heights: base.spot_heights + samples.spots_of(more),
+    varieties: ["A", "B", "C", "D", "E", "F"],
+    blocks: 10,
+    row_bearing: 90.0,
+  }
+}
+
+const benchmark = (500.0, 900.0, 1700.0)
+
+fn distant(item: Int) -> CommandResult {
+  refusal(2, "item {item} of spot_heights is more than 100 m outside the fence")
+}
+
+fn spots_in_line() -> CommandResult {
+  refusal(2, "the slope needs at least 3 spot heights that aren't in one line")
+}
+
+fn uncovered(names: Str) -> CommandResult {
+  refusal(2, "the spot heights don't cover the field: add a height at {names}")
+}
+
+fn is_plan_or_offer(answer: CommandResult) -> Bool {
+  (answer.exit_code == 0 and answer.stdout.starts_with("<svg "))
+    or (answer.exit_code == 1 and answer.stderr.contains("could fit "))
+}
+
+test "the first spot height that's over 100 m outside the fence is refused" with scenarios {
+  at_limit = (144.0, 160.0, 1782.0)
   on_machine(() => {
-    expect run_on(Trial { ..drained(15.0), obstacles: drained(15.0).obstacles + [crossed] })
-      == refusal(2, message)
-    expect run_on(Trial { ..lower_fence(), obstacles: [top, crossed] }) == refusal(2, message)
-    expect run_on(Trial { ..lower_fence(), obstacles: [top] }) == uncovered("C3, C4")
+    expect run_on(half_surveyed([benchmark])) == distant(26)
+    expect run_on(half_surveyed([at_limit, (42.0, 180.01, 1786.0), benchmark])) == distant(27)
+    expect run_on(half_surveyed([(42.0, 180.005, 1786.0)])) == distant(26)
+    expect read_file("plan.svg") is none
+    expect run_on(half_surveyed([at_limit, (42.0, 180.004, 1786.0)])) == CommandResult {}
   })
 }
 
-test "a faulty request draws nothing, and comes before an uncovered corner" with scenarios {
-  spot_heights = if each(true, false) {
-    lower_fence().spot_heights
-  } else {
-    field_day([]).spot_heights
+test "spots are in one line if their width, to the nearest centimeter, is under 50 cm"
+    with scenarios {
+  on_machine(() => {
+    for (width, answer) in [
+      (0.494, spots_in_line()),
+      (0.495, uncovered("C3, C4")),
+      (0.5, uncovered("C3, C4")),
+    ] {
+      spots = [(0.0, 0.0, 1750.0), (30.0, width, 1750.1), (60.0, 0.0, 1750.0)]
+      expect run_on(five_blocks(45.0, spots)) == answer
+    }
+  })
+}
+
+test "more heights along one fence don't get a narrow terrace refused" with scenarios {
+  corners = [(0.0, 0.0), (0.0, 4.0), (120.0, 0.0), (120.0, 4.0)]
+  places = corners + List.filled_by(599, i => (F64(i + 1) / 5.0, 0.0))
+  trial = Trial {
+    ..samples.surveyed_at(120, 4, places, (_, north) => north / 5.0),
+    plot: PlotSize { border: 0 },
+    varieties: ["A", "B", "C"],
+    blocks: 2,
   }
 
-  unknown = Trial { ..field_day([(1, "Geisha"), (2, "Dessu")]), spot_heights }
-  repeated = Trial { ..field_day([(1, "Geisha"), (5, "Wush Wush"), (1, "74110")]), spot_heights }
-  sound = Trial { ..field_day([(1, "Geisha")]), spot_heights }
-  with_trial(json.encode(sound).replace(`"plot":1`, `"plot":0`), () => {
-    expect run_command("trial.json") == refusal(2, `"fixed_plots[0].plot": must be at least 1`)
-    expect run_on(unknown)
-      == refusal(2, `item 2 of fixed_plots asks for "Dessu", which isn't in varieties`)
-    expect run_on(repeated)
-      == refusal(2, "item 3 of fixed_plots names P1 again; give each plot once")
-    expect read_file("plan.svg") is none
+  on_machine(() => {
+    expect run_on(trial) == CommandResult {}
+    expect printed.read(saved_plan()).rows.map(row => row.height) == List.filled(6, 1750.4)
   })
 }
+
+test "a survey of the lower fence alone is refused, and nothing is drawn" with scenarios {
+  with_trial(json.encode(lower_fence()), () => {
+    write_file("plan.svg", "an earlier plan")
+    expect run_command("trial.json --out plan.svg") == uncovered("C3, C4")
+    expect read_file("plan.svg") == "an earlier plan"
+    expect run_command("trial.json") == uncovered("C3, C4")
+  })
+}
+
+test "with heights at the two top corners, that survey is accepted" with scenarios {
+  top = five_blocks(45.0, [(60.0, 45.0, 1759.0), (0.0, 45.0, 1759.0)])
+  mended = Trial { ..top, spot_heights: lower_fence().spot_heights + top.spot_heights }
+  on_machine(() => { expect run_on(mended) == CommandResult {} })
+}
+
+test "a survey of half the field covers it, and one of less doesn't" with scenarios {
+  on_machine(() => {
+    expect run_on(lower_half(45.02)) == uncovered("C3, C4")
+    expect read_file("plan.svg") is none
+    expect run_on(lower_half(45.0)) == CommandResult {}
+  })
+}
+
+test "a survey along the diagonal leaves the other two corners uncovered" with scenarios {
+  spots = [(0.0, 0.0, 1750.0), (33.0, 18.5, 1753.7), (60.0, 45.0, 1759.0), (27.0, 26.5, 1755.3)]
+  on_machine(() => {
+    expect run_on(five_blocks(45.0, spots)) == uncovered("C2, C4")
+  })
+}
+
+test "corners are named in the file's order, and a repeated first one once" with scenarios {
+  trial = lower_fence()
+  field = [2, 1, 0, 3, 2].map(at => trial.field[at])
+  on_machine(() => {
+    expect run_on(Trial { ..trial, field }) == uncovered("C1, C4")
+  })
+}
+
+test "just the uncovered corners are named, and a height at each is enough" (survey: Survey)
+    with scenarios {
+  trial = survey.trial()
+  with_trial(json.encode(trial), () => {
+    answer = run_command("trial.json")
+    if trial.terrain() is none {
+      expect answer == spots_in_line()
+      return
+    }
+
+    numbers = survey.uncovered()
+    if numbers.is_empty() {
+      expect is_plan_or_offer(answer)
+      return
+    }
+
+    expect answer == uncovered(numbers.map(number => "C{number}").join(", "))
+
+    added = numbers.map(number => surveys.spot_at(survey.corners()[number - 1]))
+    mended = Trial { ..trial, spot_heights: trial.spot_heights + added }
+    write_file("trial.json", json.encode(mended))
+    expect is_plan_or_offer(run_command("trial.json"))
+  })
+}
+
+// ## Fixed plots
 
 fn varieties_on(drawing: Str) -> List<Text> {
   printed.read(drawing).rows.map(row => copy row.variety)
 }
-
-fn saved_plan() -> Text { read_file("plan.svg") else panic("no plan was saved") }
 
 test "fixed plots get their varieties, in part of a block or all of it" with scenarios {
   on_machine(() => {
@@ -319,6 +345,16 @@ test "a request for a plot that the plan lacks is reported, and the next is met"
     expect run_on(field_day([(7, "geisha"), (6, "74110")]))
       == CommandResult { stderr: "coffee-trial: couldn't put Geisha in P7: the plan has 6 plots\n" }
     expect varieties_on(saved_plan())[5] == "74110"
+  })
+}
+
+test "a second request for a variety in one block is reported, and the first is met"
+    with scenarios {
+  warning = "couldn't put Geisha in P3: it's already fixed in P2, which is in the same block"
+  on_machine(() => {
+    expect run_on(field_day([(2, "Geisha"), (3, "geisha")]))
+      == CommandResult { stderr: "coffee-trial: {warning}\n" }
+    expect saved_plan().contains(">Fixed by hand: Geisha in P2.<")
   })
 }
 
@@ -400,73 +436,11 @@ test "on the sheet, each request is met or reported, and the blocks stay whole" 
   })
 }
 
-// The lower half of a field of 84 m by 80 m has 25 heights. These come after them.
-fn half_surveyed(more: [(F64, F64, F64)]) -> Trial {
-  places = samples.grid(5, 5, 1.0).map(((x, y)) => (21.0 * x, 10.0 * y))
-  base = samples.surveyed_at(84, 80, places, (_, north) => north / 5.0)
-  Trial {
-    ..base,
-    spot_heights: base.spot_heights + samples.spots_of(more),
-    varieties: ["A", "B", "C", "D", "E", "F"],
-    blocks: 10,
-    row_bearing: 90.0,
-  }
-}
+// ## Names
 
-fn distant(item: Int) -> CommandResult {
-  refusal(2, "item {item} of spot_heights is more than 100 m outside the fence")
-}
-
-const benchmark = (500.0, 900.0, 1700.0)
-
-test "the first spot height that's over 100 m outside the fence is refused" with scenarios {
-  at_limit = (144.0, 160.0, 1782.0)
-  on_machine(() => {
-    expect run_on(half_surveyed([benchmark])) == distant(26)
-    expect run_on(half_surveyed([at_limit, (42.0, 180.01, 1786.0), benchmark])) == distant(27)
-    expect run_on(half_surveyed([(42.0, 180.005, 1786.0)])) == distant(26)
-    expect read_file("plan.svg") is none
-    expect run_on(half_surveyed([at_limit, (42.0, 180.004, 1786.0)])) == CommandResult {}
-  })
-}
-
-test "a distant spot comes before an uncovered corner, and after the limit of 10 km"
-    with scenarios {
-  along_fence = five_blocks(45.0, [(0.0, 0.0, 1750.0), (30.0, 0.7, 1752.0), (161.0, 0.0, 1750.0)])
-  on_machine(() => {
-    expect run_on(along_fence) == distant(3)
-    expect run_on(half_surveyed([benchmark, (0.0, 10_001.0, 1700.0)]))
-      == refusal(2, "item 27 of spot_heights is over 10 km from the field's first corner")
-  })
-}
-
-test "more heights along one fence don't get a narrow terrace refused" with scenarios {
-  corners = [(0.0, 0.0), (0.0, 4.0), (120.0, 0.0), (120.0, 4.0)]
-  places = corners + List.filled_by(599, i => (F64(i + 1) / 5.0, 0.0))
-  trial = Trial {
-    ..samples.surveyed_at(120, 4, places, (_, north) => north / 5.0),
-    plot: PlotSize { border: 0 },
-    varieties: ["A", "B", "C"],
-    blocks: 2,
-  }
-
-  on_machine(() => {
-    expect run_on(trial) == CommandResult {}
-    expect printed.read(saved_plan()).rows.map(row => row.height) == List.filled(6, 1750.4)
-  })
-}
-
-test "spots are in one line if their width, to the nearest centimeter, is under 50 cm"
-    with scenarios {
-  on_machine(() => {
-    for (width, answer) in [
-      (0.494, spots_in_line()),
-      (0.495, uncovered("C3, C4")),
-      (0.5, uncovered("C3, C4")),
-    ] {
-      spots = [(0.0, 0.0, 1750.0), (30.0, width, 1750.1), (60.0, 0.0, 1750.0)]
-      expect run_on(five_blocks(45.0, spots)) == answer
-    }
+test "a mistake in the trial is named" with scenarios {
+  with_trial(terrace.replace("Dessu", "Geisha"), () => {
+    expect run_command("trial.json") == refusal(2, "the variety Geisha is listed twice")
   })
 }
 
@@ -526,22 +500,17 @@ test "no direction control in a name gets onto the sheet, or into a message" wit
   })
 }
 
-test "an offer allows for a shade tree" with scenarios {
-  shaded = Trial {
-    ..field_day([]),
-    shade_trees: [ShadeTree { east: 7.0, north: 4.0, radius: 1.0 }],
-  }
+// ## Which mistake comes first
 
-  on_machine(() => { expect run_on(shaded) == one_block_of_two(5) })
-}
-
-test "a second request for a variety in one block is reported, and the first is met"
+test "too few corners come before a mistyped position, and that before a crossed fence"
     with scenarios {
-  warning = "couldn't put Geisha in P3: it's already fixed in P2, which is in the same block"
+  two = samples.corners_of([(0.0, 0.0), (42_000.0, 16.0)])
+  crossed = two + samples.corners_of([(42.0, 0.0), (0.0, 16.0)])
   on_machine(() => {
-    expect run_on(field_day([(2, "Geisha"), (3, "geisha")]))
-      == CommandResult { stderr: "coffee-trial: {warning}\n" }
-    expect saved_plan().contains(">Fixed by hand: Geisha in P2.<")
+    expect run_on(Trial { ..field_day([]), field: two })
+      == refusal(2, "the field needs at least 3 corners")
+    expect run_on(Trial { ..field_day([]), field: crossed })
+      == refusal(2, "item 2 of field is over 10 km from the field's first corner")
   })
 }
 
@@ -557,18 +526,6 @@ test "a crossed fence comes before a faulty obstacle" with scenarios {
   on_machine(() => { expect run_on(faulty) == refusal(2, message) })
 }
 
-test "too few corners come before a mistyped position, and that before a crossed fence"
-    with scenarios {
-  two = samples.corners_of([(0.0, 0.0), (42_000.0, 16.0)])
-  crossed = two + samples.corners_of([(42.0, 0.0), (0.0, 16.0)])
-  on_machine(() => {
-    expect run_on(Trial { ..field_day([]), field: two })
-      == refusal(2, "the field needs at least 3 corners")
-    expect run_on(Trial { ..field_day([]), field: crossed })
-      == refusal(2, "item 2 of field is over 10 km from the field's first corner")
-  })
-}
-
 test "a faulty obstacle comes before a repeated variety" with scenarios {
   faulty = Trial {
     ..field_day([]),
@@ -578,6 +535,20 @@ test "a faulty obstacle comes before a repeated variety" with scenarios {
 
   on_machine(() => {
     expect run_on(faulty) == refusal(2, "item 1 of obstacles needs at least 3 corners in its area")
+  })
+}
+
+test "a faulty obstacle comes before an uncovered corner, and a sound one excuses none"
+    with scenarios {
+  top = area_in_meters("Rock", [(-9.0, 30.0), (69.0, 30.0), (69.0, 50.0), (-9.0, 50.0)])
+  crossed = area_in_meters("Rock", [(20.0, 3.0), (22.0, 5.0), (22.0, 3.0), (20.0, 5.0)])
+  message = "item 2 of obstacles has sides from corners 1 and 3 that cross or touch; "
+    + "list each corner once, in order around the area"
+  on_machine(() => {
+    expect run_on(Trial { ..drained(15.0), obstacles: drained(15.0).obstacles + [crossed] })
+      == refusal(2, message)
+    expect run_on(Trial { ..lower_fence(), obstacles: [top, crossed] }) == refusal(2, message)
+    expect run_on(Trial { ..lower_fence(), obstacles: [top] }) == uncovered("C3, C4")
   })
 }
 
@@ -597,9 +568,54 @@ test "a faulty request comes before a distant spot" with scenarios {
   })
 }
 
+test "a faulty request draws nothing, and comes before an uncovered corner" with scenarios {
+  spot_heights = if each(true, false) {
+    lower_fence().spot_heights
+  } else {
+    field_day([]).spot_heights
+  }
+
+  unknown = Trial { ..field_day([(1, "Geisha"), (2, "Dessu")]), spot_heights }
+  repeated = Trial { ..field_day([(1, "Geisha"), (5, "Wush Wush"), (1, "74110")]), spot_heights }
+  sound = Trial { ..field_day([(1, "Geisha")]), spot_heights }
+  with_trial(json.encode(sound).replace(`"plot":1`, `"plot":0`), () => {
+    expect run_command("trial.json") == refusal(2, `"fixed_plots[0].plot": must be at least 1`)
+    expect run_on(unknown)
+      == refusal(2, `item 2 of fixed_plots asks for "Dessu", which isn't in varieties`)
+    expect run_on(repeated)
+      == refusal(2, "item 3 of fixed_plots names P1 again; give each plot once")
+    expect read_file("plan.svg") is none
+  })
+}
+
 test "a distant spot comes before spots in one line" with scenarios {
   spot_heights = [0.0, 42.0, 143.0].map(east => SpotHeight { east, north: 0.0, height: 1750.0 })
   on_machine(() => {
     expect run_on(Trial { ..field_day([]), spot_heights }) == distant(3)
+  })
+}
+
+test "a distant spot comes before an uncovered corner, and after the limit of 10 km"
+    with scenarios {
+  along_fence = five_blocks(45.0, [(0.0, 0.0, 1750.0), (30.0, 0.7, 1752.0), (161.0, 0.0, 1750.0)])
+  on_machine(() => {
+    expect run_on(along_fence) == distant(3)
+    expect run_on(half_surveyed([benchmark, (0.0, 10_001.0, 1700.0)]))
+      == refusal(2, "item 27 of spot_heights is over 10 km from the field's first corner")
+  })
+}
+
+test "an uncovered corner comes after the other mistakes, and before an offer" with scenarios {
+  in_line = five_blocks(45.0, [(0.0, 0.0, 1750.0), (30.0, 0.0, 1752.0), (60.0, 0.0, 1750.0)])
+  triangle = five_blocks(45.0, [(0.0, 0.0, 1750.0), (60.0, 0.0, 1750.0), (60.0, 30.0, 1756.0)])
+  on_machine(() => {
+    expect run_on(in_line) == spots_in_line()
+    expect run_on(Trial { ..lower_fence(), varieties: ["A", "A"] })
+      == refusal(2, "the variety A is listed twice")
+
+    expect run_on(Trial { ..triangle, blocks: 99, row_bearing: 90.0 }) == uncovered("C4")
+    offer =
+      "could fit 5 blocks of the 99 requested: there's room for 20 plots, and each block needs 4"
+    expect run_on(Trial { ..lower_half(45.0), blocks: 99, row_bearing: 90.0 }) == refusal(1, offer)
   })
 }
