@@ -1,7 +1,7 @@
 import json
 import ./geometry { Point }
 import ./ground { Circle, Ground }
-import ./layout
+import ./layout { Layout }
 import ./mistakes { Mistake }
 import ./obstacle { Obstacle }
 import ./plan { Plan }
@@ -9,6 +9,8 @@ import ./printed { Sheet }
 import ./sheet
 import ./terrain { Terrain }
 import ./trial { Corner, ObstacleEntry, PlotSize, Request, ShadeTree, Spacing, SpotHeight, Trial }
+
+// ## Ground on the plan
 
 // Corners are (x, y), and shade trees are (x, y, radius).
 pub fn ground_in_centimeters(corners: [(Int, Int)], shade: [(Int, Int, Int)]) -> Ground {
@@ -32,6 +34,8 @@ pub fn jagged(reaches: [Int], center: (Int, Int) = (0, 0)) -> List<(Int, Int)> {
   rays = [(1, 0), (1, 1), (0, 1), (-1, 1), (-1, 0), (-1, -1), (0, -1), (1, -1)]
   List.filled_by(8, i => (center.0 + rays[i].0 * reaches[i], center.1 + rays[i].1 * reaches[i]))
 }
+
+// ## Trials, in meters
 
 // A field of 42 m by 16 m that rises to the north. It holds exactly two strips of three plots.
 pub const terrace = """
@@ -126,6 +130,17 @@ pub fn even_slope(rise: F64, bumps: [(F64, F64, F64)]) -> Trial {
   }
 }
 
+// The terrace, on a plane that rises by these amounts in each meter.
+pub fn tilted(east: F64, north: F64, blocks: Int) -> Trial {
+  base = trial.read(terrace)
+  spot_heights = base.spot_heights.map(spot => SpotHeight {
+    ..spot,
+    height: 1750.0 + east * spot.east + north * spot.north,
+  })
+
+  Trial { ..base, spot_heights, blocks }
+}
+
 // Two strips of three plots fit only if the drain is 15 m from the left, or from the right.
 pub fn drained(east: F64) -> Trial {
   Trial {
@@ -146,6 +161,8 @@ pub fn field_day(pairs: [(Int, Str)]) -> Trial {
     fixed_plots: requests(pairs),
   }
 }
+
+// ## Generated trials
 
 type Reach = Int where 15 <= it <= 45
 type Offset = Int where -30 <= it <= 30
@@ -243,8 +260,16 @@ pub fn RoughHill.accepted(self) -> Trial? {
   }
 }
 
+// ## Planning a trial
+
 // Unlike `checks.check_survey`, this lets the field reach any distance past the spots.
 pub fn terrain_of(trial: Trial) -> Terrain { trial.terrain() else panic("the spots cover an area") }
+
+pub fn layout_of(trial: Trial) -> Layout { layout.fit(trial, terrain_of(trial)) }
+
+pub fn is_near(value: F64?, expected: F64) -> Bool {
+  value is some(x) and (x - expected).abs() < 0.1
+}
 
 // Plans the trial, or else as many blocks of it as are offered. Returns none if that's none.
 pub fn plan_what_fits(trial: Trial) -> Plan? {

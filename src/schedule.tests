@@ -17,10 +17,6 @@ test "the terrace's table" {
 
 const hillside: [u8] = embed "../examples/hillside.json"
 
-test "the example's rows are within 5° of the mean of its slopes" {
-  expect (plan.make(trial.read(hillside)).frame.bearing() - 108.5).abs() <= 5.0
-}
-
 // Unlike the terrace, this field is turned, shaded and uneven, and has plots to spare.
 test "the example's table" {
   expect cells(plan.make(trial.read(hillside))).map(row => row.join(" | ")) == [

@@ -1,11 +1,29 @@
 import ./mistakes { Mistake, ObstacleFault }
 import ./samples { read_with, terrace }
 
+// ## The file as a whole
+
 test "a plot has two rows of five trees and one border row, unless the file says otherwise" {
   expect read(terrace).plot == PlotSize { rows: 2, trees_per_row: 5, border: 1 }
   expect read_with(`"seed"`, `"plot": {"rows": 3, "border": 0}, "seed"`).plot
     == PlotSize { rows: 3, trees_per_row: 5, border: 0 }
 }
+
+test "numbers out of range and misspelled names are refused" {
+  expect read_with(`"blocks": 2`, `"blocks": 0`) fails json.Error { path: "blocks", .. }
+  expect read_with(`"in_row": 2`, `"in_row": 0`) fails json.Error { path: "spacing.in_row", .. }
+  expect read_with("1754", "1e999") fails json.Error { path: "spot_heights[2].height", .. }
+  expect read_with(`"seed"`, `"shade_tree": [], "seed"`) fails json.Error { .. }
+}
+
+test "an alley is from 0 to 100 m, in whole centimeters" {
+  expect read_with(`"seed"`, `"alley": 0, "seed"`) == read(terrace)
+  expect read_with(`"seed"`, `"alley": 100, "seed"`).alley.units == 10_000
+  alley = each("-0.01", "100.01", "1.005")
+  expect read_with(`"seed"`, "\"alley\": {alley}, \"seed\"") fails json.Error { path: "alley", .. }
+}
+
+// ## The field
 
 test "the first corner may be repeated at the end" {
   last = `{"east": 0, "north": 16}`
@@ -33,19 +51,7 @@ test "a mistyped position is refused" {
   ) fails Mistake.too_far(list: "shade_trees", item: 1)
 }
 
-test "numbers out of range and misspelled names are refused" {
-  expect read_with(`"blocks": 2`, `"blocks": 0`) fails json.Error { path: "blocks", .. }
-  expect read_with(`"in_row": 2`, `"in_row": 0`) fails json.Error { path: "spacing.in_row", .. }
-  expect read_with("1754", "1e999") fails json.Error { path: "spot_heights[2].height", .. }
-  expect read_with(`"seed"`, `"shade_tree": [], "seed"`) fails json.Error { .. }
-}
-
-test "an alley is from 0 to 100 m, in whole centimeters" {
-  expect read_with(`"seed"`, `"alley": 0, "seed"`) == read(terrace)
-  expect read_with(`"seed"`, `"alley": 100, "seed"`).alley.units == 10_000
-  alley = each("-0.01", "100.01", "1.005")
-  expect read_with(`"seed"`, "\"alley\": {alley}, \"seed\"") fails json.Error { path: "alley", .. }
-}
+// ## Obstacles
 
 fn positions(list: [(F64, F64)]) -> Text {
   "[" + list.map(((east, north)) => "\{\"east\": {east}, \"north\": {north}}").join(", ") + "]"
@@ -114,6 +120,8 @@ test "an obstacle has a name, and a width is from 0.1 to 100 m, in whole centime
     ..,
   }
 }
+
+// ## Requests
 
 fn read_requests(pairs: [(Int, Str)]) -> List<Request> {
   read(json.encode(Trial { ..read(terrace), fixed_plots: samples.requests(pairs) })).fixed_plots
