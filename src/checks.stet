@@ -9,7 +9,8 @@ import ./outlines
 import ./terrain { Position, Terrain }
 import ./trial { Corner, ObstacleEntry, Request, Trial, max_reach }
 
-pub fn check_file(trial: Trial) {
+// Returns where each request's variety is in the list of varieties.
+pub fn check_file(trial: Trial) -> List<Int> {
   if outlines.lacks_corners(trial.field) { fail Mistake.bad_field(:too_few_corners) }
 
   origin = trial.field[0].position()
@@ -19,8 +20,8 @@ pub fn check_file(trial: Trial) {
   if outlines.fault_in(trial.field) is some(fault) { fail Mistake.bad_field(fault) }
 
   for at, obstacle in trial.obstacles { check_obstacle(origin, at + 1, obstacle) }
-  variety_keys = check_varieties(trial.varieties)
-  check_requests(trial.fixed_plots, variety_keys)
+  listed_at = check_varieties(trial.varieties)
+  check_requests(trial.fixed_plots, listed_at)
 }
 
 // Refuses a survey that can't give the heights of the whole field, or else returns its terrain.
@@ -80,24 +81,28 @@ fn line_fault(positions: [Corner]) -> ObstacleFault? {
     .map(at => ObstacleFault.repeated_position(at + 1))
 }
 
-// Two spellings of one name would put that variety in every block twice. Returns the names' keys.
-fn check_varieties(varieties: [Name]) -> Set<Text> {
+// Two spellings of one name would put that variety in every block twice. Returns where each name's
+// key is in the list.
+fn check_varieties(varieties: [Name]) -> Map<Text, Int> {
   if varieties.is_empty() { fail Mistake.no_varieties }
-  var keys = Set<Text>()
-  for name in varieties {
-    if not keys.add(variety_key(name)) { fail Mistake.repeated_variety(name) }
+  var listed_at = Map<Text, Int>()
+  for at, name in varieties {
+    key = variety_key(name)
+    if listed_at.has(key) { fail Mistake.repeated_variety(name) }
+    listed_at[key] = at
   }
 
-  keys
+  listed_at
 }
 
-fn check_requests(requests: [Request], variety_keys: Set<Text>) {
-  var named = Set<Int>()
+fn check_requests(requests: [Request], listed_at: Map<Text, Int>) -> List<Int> {
+  var requested = List<Int>(), named = Set<Int>()
   for at, request in requests {
-    if not variety_keys.has(variety_key(request.variety)) {
-      fail Mistake.unknown_variety(item: at + 1, name: request.variety)
-    }
-
+    variety = listed_at.get(variety_key(request.variety))
+      else fail Mistake.unknown_variety(item: at + 1, name: request.variety)
     if not named.add(request.plot) { fail Mistake.repeated_plot(item: at + 1, plot: request.plot) }
+    requested.push(variety)
   }
+
+  requested
 }

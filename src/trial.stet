@@ -3,7 +3,7 @@ import json { Json }
 import vectors { Vec2 }
 import ./checks
 import ./geometry { Point }
-import ./names { Name, variety_key, without_direction_controls }
+import ./names { Name, without_direction_controls }
 import ./outlines
 import ./terrain { Position, Spot, Terrain }
 
@@ -84,11 +84,11 @@ pub fn Trial.terrain(self) -> Terrain? {
 pub fn read(source: [u8]) -> Trial {
   var trial = json.decode_strict<Trial>(source)
   trial.drop_closing_corners()
-  checks.check_file(trial)
+  requested = checks.check_file(trial)
 
   // The names are changed last, so that a refusal quotes them as they were typed.
   trial.clean_names()
-  trial.respell_requests()
+  trial.respell_requests(requested)
   trial
 }
 
@@ -104,11 +104,7 @@ fn Trial.clean_names(edit self) {
   for edit obstacle in @obstacles { obstacle.name = without_direction_controls(obstacle.name) }
 }
 
-// Spells each request's variety as the list of varieties does.
-fn Trial.respell_requests(edit self) {
-  spellings = Map.of(@varieties, name => (variety_key(name), copy name))
-  for edit request in @fixed_plots {
-    request.variety =
-      spellings.get(variety_key(request.variety)) else panic("a request's variety has been checked")
-  }
+// Spells each request's variety as the list does. `requested` says where each is in the list.
+fn Trial.respell_requests(edit self, requested: [Int]) {
+  for at, variety in requested { @fixed_plots[at].variety = @varieties[variety] }
 }
