@@ -56,16 +56,15 @@
   each way.
 - Flat ground suits any contour, so it has no say. The field is flat if its slopes average 0.1% or
   less.
-- Rows are straight. They're tried along the main contour, every 5° from it, along and square to the
-  8 longest sides, and along the 8 longest pieces of the obstacles' lines, but not square to those.
-  A piece runs from one position to the next, and counts in full even outside the field. On flat
-  ground, the longest side comes first, and the pieces come after the sides.
+- Rows are straight. They're tried along the main contour, every 5° from it, and along and square to
+  the 8 longest sides. On flat ground, the longest side comes first, and the pieces of the
+  obstacles' lines come after the sides. A piece runs from one position to the next, and counts in
+  full even outside the field. Rows aren't tried square to it.
 - The rows' direction is chosen first, and level blocks second.
 
 ### Plots and blocks
 - A plot's ground reaches half a spacing beyond its outer trees. It may touch the fence, a shade
   tree's circle or the next plot in its strip. With no alley, strips may touch too.
-- Each plot's border trees are of its own variety.
 - A strip is first tried at 40 places within its depth and alley, and then at every centimeter. The
   rows may turn up to 5° farther than they must, where that saves such a tight fit.
 - "Could fit" is the most that the search finds in straight, parallel strips.
